@@ -1,0 +1,42 @@
+const two_beds = """
+  \{
+    "stages": \{"white bud": 20, "bloom": 29.5},
+    "beds": [
+      \{"name": "north", "stage": "bloom"},
+      \{"name": "east", "stage": "white bud"}
+    ]
+  }
+  """
+
+// Returns why the farm is refused once `from` is changed to `to`.
+fn refusal(from: Str, to: Str) -> Text {
+  _ = parse(two_beds.replace(from, to)) catch e { return e.reason }
+  "accepted"
+}
+
+test "each bed gets the limit of its growth stage" {
+  expect parse(two_beds).beds.map(bed => "{bed.name} {bed.limit}") == ["north 29.50", "east 20.00"]
+}
+
+test "a stage has exactly one limit, in Fahrenheit" {
+  expect refusal(`"stage": "bloom"`, `"stage": "hook"`) == "north's stage isn't in stages"
+  expect refusal(`"white bud": 20`, `"white bud": 20, "bloom": 20`)
+    .contains("line 2\": appears twice")
+  expect refusal("29.5", each("-1.4", "2.95", "295")).contains("must be 5 to 50")
+}
+
+test "a bed's name is one word, and no other bed has it" {
+  expect refusal("east", "North") == "the name North is taken"
+  expect refusal("east", each("", "east end", "..", "a/b")).contains("must be 1 to 32 letters")
+}
+
+test "a farm has at least one bed" {
+  expect parse(`{"stages": {}, "beds": []}`) fails InvalidFarm {
+    reason: "there must be 1 to 200 beds",
+  }
+}
+
+test "a misspelled field is refused" {
+  expect refusal(`"beds"`, `"stale_minuets": 5, "beds"`)
+    == "line 3: the name at column 3 isn't allowed here"
+}

@@ -1,0 +1,78 @@
+// frost --listen HOST:PORT --farm FOLDER
+//
+// A UDP server that tells a bedside pager which cranberry bed will reach its frost limit first, and
+// how long the watcher can safely wait. It keeps no state, and reads the files for each request.
+
+import cli
+import io
+import net
+import serving
+import tasks
+import ./farm
+import ./protocol { Request }
+
+const max_requests_at_once = 8
+
+data Options is cli.Cli {
+  listen: net.Address,  // where the pager sends its requests
+  farm: cli.File,       // the folder that holds farm.json and loggers/
+}
+
+data Call { sender: net.Peer, request: Request }
+
+fn reply_to(request: Request, folder: Path) -> Text {
+  bog = farm.load(folder) catch problem {
+    Log.line("{problem}")
+    return protocol.error_reply(request.tag, Clock.now(), problem)
+  }
+
+  protocol.verdict_reply(request.tag, Clock.now(), bog)
+}
+
+// Anything but a request is ignored. Two servers that answered each other's errors would never
+// stop.
+fn next_call(socket: net.Socket) -> tasks.Next<Call> {
+  var datagram = List<u8>()
+  match Udp.receive(socket, edit datagram, protocol.max_request_bytes) {
+    :ok(_, sender) => {
+      request = protocol.parse_request(datagram) else return :not_yet
+      :ok(Call { sender, request })
+    }
+    :refused | :timed_out => :not_yet
+    :closed | :canceled | :malformed => :done
+  }
+}
+
+fn answer(socket: net.Socket, call: Call, folder: Path) {
+  reply = reply_to(call.request, folder)
+  if Udp.reply(socket, call.sender, reply) is not :sent { Log.line("a reply couldn't be sent") }
+}
+
+// Returns true if it was canceled, and false if the socket failed.
+fn serve(socket: net.Socket, folder: Path) -> Bool {
+  tasks.workers<Call>(
+    max_tasks: max_requests_at_once,
+    limits: tasks.request_limits,
+    () => next_call(socket),
+    call => answer(socket, call, folder),
+  )
+  tasks.is_canceled()
+}
+
+// The exit code is 2 for a bad option or farm file, and 1 for any other failure.
+fn main() -> u8 {
+  options = cli.read<Options>("frost") catch e { return cli.report(e) }
+  folder = options.farm.path()
+
+  // The grower should hear of a mistake now, and not in the night.
+  _ = farm.load(folder) catch e { return io.report(2, "frost: {e}") }
+
+  _serving = serving.begin()
+  socket = net.listen_udp(options.listen.host, options.listen.port) catch e {
+    return io.report(1, "frost: {e}")
+  }
+
+  Console.line("listening on {options.listen}")
+  was_stopped = tasks.cancel_when(() => serve(socket, folder), () => { _ = Signal.wait_for_term() })
+  if was_stopped { 0 } else { io.report(1, "frost: the socket failed") }
+}
