@@ -21,11 +21,25 @@ pub fn is_name(text: Str) -> Bool {
 
 pub data Bed { name: Name, limit: Limit }
 
-pub data Farm { beds: List<Bed> }
+pub type StaleMinutes = Int where 1 <= it <= 60
+pub type HourlyFall = Fahrenheit where 0.1 <= it <= 20
+
+// How far the grower trusts her loggers.
+pub data Caution {
+  stale_minutes: StaleMinutes = 20,
+  // A steady bed starts to cool again as soon as the wind drops or the sky clears.
+  min_fall_per_hour: HourlyFall = 1,
+}
+
+pub data Farm { beds: List<Bed>, caution: Caution }
 
 data BedEntry { name: Name, stage: Text }
 
-data FarmFile is Json { stages: Map<Text, Limit>, beds: List<BedEntry> }
+data FarmFile is Json {
+  stages: Map<Text, Limit>,
+  beds: List<BedEntry>,
+  caution: Caution = Caution {},
+}
 
 pub data InvalidFarm { reason: Text }
 
@@ -43,7 +57,7 @@ pub fn load(folder: Path) -> Farm {
 
 pub fn parse(bytes: [u8]) -> Farm {
   file = json.decode_strict<FarmFile>(bytes) catch e { fail InvalidFarm { reason: "{e}" } }
-  Farm { beds: file.checked_beds() }
+  Farm { beds: file.checked_beds(), caution: file.caution }
 }
 
 fn FarmFile.checked_beds(self) -> List<Bed> {

@@ -40,3 +40,10 @@ test "a misspelled field is refused" {
   expect refusal(`"beds"`, `"stale_minuets": 5, "beds"`)
     == "line 3: the name at column 3 isn't allowed here"
 }
+
+test "a setting that's left out has its default, and one that's out of range is refused" {
+  bog = parse(two_beds.replace(`"beds"`, `"caution": {"stale_minutes": 5}, "beds"`))
+  expect bog.caution == Caution { stale_minutes: 5, min_fall_per_hour: 1 }
+  expect refusal(`"beds"`, `"caution": {"stale_minutes": 61}, "beds"`).contains("must be 1 to 60")
+  expect refusal(`"beds"`, `"caution": {"min_fall_per_hour": 0}, "beds"`).contains("must be 0.1")
+}

@@ -1,0 +1,122 @@
+// Projects one bed's cooling from its readings.
+import ./farm { Caution, Fahrenheit, Limit }
+
+// A trend runs from an earlier reading to the newest. A shorter one would be mostly noise.
+const min_trend_seconds = 600
+pub const max_trend_seconds = 3600
+
+// A logger's clock may be this far ahead of the server's.
+const max_skew_seconds = 120
+
+// The range refuses the -999 and the like that loggers write for a broken probe.
+pub type Temperature = Fahrenheit where -60 <= it <= 140
+
+pub data Reading { at: Moment, temperature: Temperature }
+
+// Why a bed can't be projected.
+pub table Doubt | words: Str {
+  no_readings   | "no readings"
+  stale         | "stale readings"
+  too_few       | "too few readings"
+  clock_ahead   | "logger clock ahead"
+  out_of_order  | "readings out of order"
+}
+
+// `minutes_left` counts from now, is rounded down, and is 0 for a bed that's at its limit already.
+pub data Projection { temperature: Temperature, minutes_left: Size }
+
+pub type Outlook = projected(Projection) | unknown(Doubt)
+
+// Whether a reading is recent enough to go by, and isn't dated in the future.
+pub spec fn is_fresh(reading: Reading, caution: Caution, now: Moment) -> Bool {
+  -120 <= now.seconds() - reading.at.seconds() <= 60 * caution.stale_minutes
+}
+
+spec fn is_trend(earlier: Reading, newest: Reading) -> Bool {
+  10 * 60 <= newest.at.seconds() - earlier.at.seconds() <= 60 * 60
+}
+
+// Whether the bed won't have passed its limit `seconds` after its newest reading, whether it cools
+// at the grower's minimum rate or follows any one of its trends.
+spec fn lasts(
+  seconds: Int,
+  readings: [Reading],
+  newest: Reading,
+  limit: Limit,
+  caution: Caution,
+) -> Bool {
+  margin = newest.temperature.units - limit.units
+  caution.min_fall_per_hour.units * seconds <= margin * 3600 and every earlier in readings {
+    if is_trend(earlier, newest) {
+      fall = earlier.temperature.units - newest.temperature.units
+      fall * seconds <= margin * (newest.at.seconds() - earlier.at.seconds())
+    }
+  }
+}
+
+// `readings` are in the order that the logger wrote them.
+pub fn outlook(readings: [Reading], limit: Limit, caution: Caution, now: Moment) -> Outlook {
+  // A bed is projected exactly when its last reading is its newest, is fresh, and either ends a
+  // trend or is at the limit already.
+  claim (result is :projected(_))
+    == (readings.last() is some(newest)
+      and is_fresh(newest, caution, now)
+      and readings.all(reading => reading.at <= newest.at)
+      and (newest.temperature <= limit or readings.any(earlier => is_trend(earlier, newest))))
+
+  // The bed lasts for as long as it's said to, and not for a minute longer.
+  claim if result is :projected(projection) and readings.last() is some(newest) {
+    promised = max(now.seconds() - newest.at.seconds(), 0) + 60 * projection.minutes_left
+    projection.temperature == newest.temperature
+      and (projection.minutes_left == 0 or lasts(promised, readings, newest, limit, caution))
+      and not lasts(promised + 60, readings, newest, limit, caution)
+  }
+
+  // A bed that's freezing is never given time to spare, however fast it's warming.
+  claim if result is :projected(projection) and projection.temperature <= limit {
+    projection.minutes_left == 0
+  }
+
+  newest = readings.last() else return :unknown(:no_readings)
+  if readings.any(reading => reading.at > newest.at) { return :unknown(:out_of_order) }
+
+  age = now.seconds() - newest.at.seconds()
+  if age < -max_skew_seconds { return :unknown(:clock_ahead) }
+  if age > 60 * caution.stale_minutes { return :unknown(:stale) }
+
+  temperature = newest.temperature
+  if temperature <= limit {
+    return :projected(Projection { temperature, minutes_left: 0 })
+  }
+
+  seconds = seconds_to_limit(readings, newest, limit, caution) else return :unknown(:too_few)
+  :projected(Projection { temperature, minutes_left: max(seconds - max(age, 0), 0) / 60 })
+}
+
+// Counts from the newest reading, at the steepest of the bed's trends. An average over the hour
+// would hide a fall that has only just begun. Returns none if there's no trend.
+fn seconds_to_limit(readings: [Reading], newest: Reading, limit: Limit, caution: Caution) -> Int? {
+  require newest.temperature > limit
+  claim (result is not none) == readings.any(earlier => is_trend(earlier, newest))
+  claim if result is some(longest) {
+    0 <= longest <= 1 << 32 and every seconds: Size {
+      lasts(seconds, readings, newest, limit, caution) == (seconds <= longest)
+    }
+  }
+
+  margin = newest.temperature.units - limit.units
+  var soonest = margin * 3600 / caution.min_fall_per_hour.units, has_trend = false
+  for at, earlier in readings {
+    invariant every seconds: Size {
+      lasts(seconds, readings[..at], newest, limit, caution) == (seconds <= soonest)
+    }
+
+    span = newest.at.seconds() - earlier.at.seconds()
+    if span < min_trend_seconds or span > max_trend_seconds { continue }
+    has_trend = true
+    fall = earlier.temperature.units - newest.temperature.units
+    if fall > 0 { soonest = min(soonest, margin * span / fall) }
+  }
+
+  if has_trend { soonest } else { none }
+}

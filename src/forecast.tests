@@ -1,0 +1,64 @@
+const now = Moment.from_seconds(1_800_000_000)
+
+// Each pair is how long ago a reading was taken, and its temperature. The limit is 29.5.
+fn outlook_of(history: [(Duration, Temperature)], caution: Caution = Caution {}) -> Outlook {
+  readings = history.map(((ago, temperature)) => Reading { at: now - ago, temperature })
+  outlook(readings, 29.5, caution, now)
+}
+
+fn minutes_left(history: [(Duration, Temperature)], caution: Caution = Caution {}) -> Int? {
+  :projected(projection) = outlook_of(history, caution) else return none
+  projection.minutes_left
+}
+
+test "a steady fall is carried on to the limit" {
+  expect minutes_left([(60m, 37.5), (30m, 35.5), (0m, 33.5)]) == 60
+}
+
+test "the time since the newest reading is already spent" {
+  expect minutes_left([(45m, 35.5), (15m, 33.5)]) == 45
+  expect minutes_left([(30m, 35.5), (1s, 33.5)]) == 59
+  expect minutes_left([(45m, 32), (15m, 30)]) == 0
+}
+
+test "a fall that has just begun counts in full" {
+  expect minutes_left([(60m, 35), (30m, 35), (10m, 35.5), (0m, 33.5)]) == 20
+}
+
+test "a pause doesn't hide the fall before it" {
+  expect minutes_left([(60m, 41.5), (20m, 33.5), (10m, 33.5), (0m, 33.5)]) == 30
+}
+
+test "a trend is from 10 to 60 minutes long" {
+  expect minutes_left([(61m, 60), (30m, 35.5), (9m, 60), (0m, 33.5)]) == 60
+  expect outlook_of([(each(0s, 599s, 3601s), 35), (0m, 33.5)]) == :unknown(:too_few)
+}
+
+test "a steady or warming bed is taken to cool at the grower's minimum" {
+  expect minutes_left([(30m, each(30, 31.5)), (0m, 31.5)]) == 120
+  expect minutes_left([(30m, 30), (0m, 31.5)], Caution { min_fall_per_hour: 4 }) == 30
+}
+
+test "one reading is enough to show that a bed is at its limit" {
+  expect minutes_left([(0m, each(29.5, 20, -60))]) == 0
+}
+
+test "readings go stale after the grower's limit, however warm they are" {
+  expect minutes_left([(50m, 70), (20m, 70)]) is not none
+  expect outlook_of([(50m, 70), (20m + 1s, 70)]) == :unknown(:stale)
+  expect outlook_of([(50m, 70), (6m, 70)], Caution { stale_minutes: 5 }) == :unknown(:stale)
+  expect outlook_of([]) == :unknown(:no_readings)
+}
+
+test "a logger's clock may be two minutes ahead, which adds no time" {
+  expect minutes_left([(28m, 35.5), (-2m, 33.5)]) == 60
+  expect outlook_of([(28m, 35.5), (each(-121s, -900_000h), 33.5)]) == :unknown(:clock_ahead)
+}
+
+test "a logger whose clock was put back isn't believed" {
+  expect outlook_of([(30m, 40), (5m, 40), (15m, 30)]) == :unknown(:out_of_order)
+}
+
+test "of two readings with one time, the one written later counts" {
+  expect minutes_left([(30m, 35.5), (0m, 35), (0m, 33.5)]) == 60
+}
