@@ -20,6 +20,8 @@ pub table Doubt | words: Str {
   too_few       | "too few readings"
   clock_ahead   | "logger clock ahead"
   out_of_order  | "readings out of order"
+  bad_reading   | "last reading is bad"
+  unreadable    | "logger files unreadable"
 }
 
 // `minutes_left` counts from now, is rounded down, and is 0 for a bed that's at its limit already.

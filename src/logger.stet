@@ -1,0 +1,81 @@
+// Reads a bed's latest readings from its logger's files. Each line is a time and a temperature, and
+// the files' names sort from oldest to newest. They're read backward, so a season's worth costs no
+// more than a night's.
+import csv
+import io
+import time
+import ./farm { Fahrenheit, Name }
+import ./forecast { Doubt, Reading, Temperature }
+
+// This holds two hours of readings that are a second apart.
+const max_bytes_per_bed = 256 << 10
+
+// The readings that have been found so far, from the last one written backward.
+type History { readings: List<Reading> = [], bytes_left: Size = max_bytes_per_bed }
+
+// Returns the last reading that was written and those of the hour before it, in written order.
+pub fn latest_readings(folder: Path, bed: Name) -> List<Reading> fails Doubt {
+  read_history("{folder}/loggers/{bed}").readings.reversed() catch io.Error(problem) {
+    Log.line("{problem}")
+    fail Doubt.unreadable
+  }
+}
+
+fn read_history(folder: Path) -> History {
+  var history = History {}
+  for name in reverse io.list_names(folder) {
+    if name.starts_with(".") or not name.lower_ascii().ends_with(".csv") { continue }
+    if history.add_file(io.open("{folder}/{name}")) is :enough { break }
+  }
+
+  history
+}
+
+type Progress = enough | needs_more
+
+fn History.add_file(edit self, file: io.File) -> Progress {
+  size = file.size()
+  var tail = List.filled(min(size, @bytes_left), u8(0))
+  start = size - tail.size
+  if file.read_at(start, edit tail) < tail.size { fail file.error(:changed) }
+  @bytes_left -= tail.size
+  if start == 0 { return @add_lines(tail) }
+
+  // The tail may begin partway through a line.
+  if tail.cut('\n').1 is some(whole_lines) { _ = @add_lines(whole_lines) }
+  :enough
+}
+
+fn History.add_lines(edit self, text: [u8]) -> Progress {
+  // What follows the last line ending may be half written, as "3" is on its way to "31.5".
+  end = text.find_last('\n') else return :needs_more
+  for bytes in reverse text[..end].split('\n').list() {
+    line = bytes.trim().utf8_lossy()
+    if line.is_empty() or is_header(line) { continue }
+    reading = parse_reading(line) else {
+      // A bad line is forgiven once a good one has followed it.
+      if @readings.is_empty() { fail Doubt.bad_reading }
+      continue
+    }
+
+    @readings.push(reading)
+    if (@readings[0].at - reading.at).abs().seconds() > forecast.max_trend_seconds {
+      return :enough
+    }
+  }
+
+  :needs_more
+}
+
+fn is_header(line: Str) -> Bool {
+  line.trim_prefix("\u{feff}").trim_chars("\"").lower_ascii().starts_with("time")
+}
+
+fn parse_reading(line: Str) -> Reading? {
+  rows = csv.rows(line, ',') catch _ { return none }
+  [[at, degrees]] = rows else return none
+
+  // A logger that converts from Celsius may write 33.980000000000004.
+  rounded = try Fahrenheit.from_float(try degrees.trim().to_float(), :half_even)
+  Reading { at: try time.parse(at.trim()), temperature: try Temperature.of(rounded) }
+}
