@@ -1,9 +1,11 @@
 // The grower's description of her farm, which she keeps in farm.json.
+import graph
 import io
 import json { Json }
 import system
 
 pub const max_beds = 200  // A reply that names this many still fits in one datagram.
+const home_name = "home"
 const max_file_bytes = 4 << 20
 const name_characters = ascii_set_where(c => c is 'a'..='z' | 'A'..='Z' | '0'..='9' | '-' | '_')
 
@@ -19,7 +21,13 @@ pub fn is_name(text: Str) -> Bool {
   1 <= text.size <= 32 and text.bytes.all(byte => name_characters.has(byte))
 }
 
-pub data Bed { name: Name, limit: Limit }
+const max_minutes = 600
+type RoadMinutes = Int where 0 <= it <= max_minutes
+pub type PumpMinutes = Int where 1 <= it <= max_minutes
+pub type DriveMinutes = Int where 0 <= it <= max_beds * max_minutes
+
+// `pump_minutes` is the time from arriving at the bed until its sprinklers are running.
+pub data Bed { name: Name, limit: Limit, pump_minutes: PumpMinutes }
 
 pub type StaleMinutes = Int where 1 <= it <= 60
 pub type HourlyFall = Fahrenheit where 0.1 <= it <= 20
@@ -31,13 +39,24 @@ pub data Caution {
   min_fall_per_hour: HourlyFall = 1,
 }
 
-pub data Farm { beds: List<Bed>, caution: Caution }
+// A place is a bed's position in `beds`, or `home()`. `drives[place][bed]` is by the quickest
+// roads.
+pub data Farm { beds: List<Bed>, drives: List<List<DriveMinutes>>, caution: Caution }
+  where beds.size <= max_beds,
+    drives.size == beds.size + 1,
+    drives.all(row => row.size == beds.size)
 
-data BedEntry { name: Name, stage: Text }
+pub fn Farm.home(self) -> Size { @beds.size }
+
+data BedEntry { name: Name, stage: Text, pump_minutes: PumpMinutes }
+
+// A road can be driven both ways.
+data Road { from: Name, to: Name, minutes: RoadMinutes }
 
 data FarmFile is Json {
   stages: Map<Text, Limit>,
   beds: List<BedEntry>,
+  roads: List<Road>,
   caution: Caution = Caution {},
 }
 
@@ -57,7 +76,8 @@ pub fn load(folder: Path) -> Farm {
 
 pub fn parse(bytes: [u8]) -> Farm {
   file = json.decode_strict<FarmFile>(bytes) catch e { fail InvalidFarm { reason: "{e}" } }
-  Farm { beds: file.checked_beds(), caution: file.caution }
+  beds = file.checked_beds()
+  Farm { beds, drives: quickest_drives(beds, file.roads), caution: file.caution }
 }
 
 fn FarmFile.checked_beds(self) -> List<Bed> {
@@ -66,12 +86,39 @@ fn FarmFile.checked_beds(self) -> List<Bed> {
   }
 
   // Some disks ignore case, and would give "North" and "north" the same logger files.
-  var taken = Set<Text>(), beds = List<Bed>()
-  for BedEntry { name, stage } in @beds {
+  var taken = Set.of([Text(home_name)]), beds = List<Bed>()
+  for BedEntry { name, stage, pump_minutes } in @beds {
     if not taken.add(name.lower_ascii()) { fail InvalidFarm { reason: "the name {name} is taken" } }
     limit = @stages.get(stage) else fail InvalidFarm { reason: "{name}'s stage isn't in stages" }
-    beds.push(Bed { name, limit })
+    beds.push(Bed { name, limit, pump_minutes })
   }
 
   beds
+}
+
+fn place_named(beds: [Bed], name: Str) -> Size {
+  if name == home_name { return beds.size }
+  beds.find_where(bed => bed.name == name)
+    else fail InvalidFarm { reason: "a road leads to {name}, which isn't a bed" }
+}
+
+fn quickest_drives(beds: [Bed], roads: [Road]) -> List<List<DriveMinutes>> {
+  ends = roads.map(road => (Int(place_named(beds, road.from)), Int(place_named(beds, road.to))))
+  network = graph.Network.undirected(beds.size + 1, ends) else panic("each road joins two places")
+  minutes = roads.map(road => u32(road.minutes))
+
+  from_home = network.shortest_paths([beds.size], minutes)
+  for at, bed in beds {
+    if from_home.cost(at) is none {
+      fail InvalidFarm { reason: "no roads lead from home to {bed.name}" }
+    }
+  }
+
+  List.filled_by(beds.size + 1, place => {
+    paths = network.shortest_paths([place], minutes)
+    List.filled_by(
+      beds.size,
+      bed => DriveMinutes(paths.cost(bed) else panic("all are joined to home")),
+    )
+  })
 }

@@ -2,8 +2,12 @@ const two_beds = """
   \{
     "stages": \{"white bud": 20, "bloom": 29.5},
     "beds": [
-      \{"name": "north", "stage": "bloom"},
-      \{"name": "east", "stage": "white bud"}
+      \{"name": "north", "stage": "bloom", "pump_minutes": 5},
+      \{"name": "east", "stage": "white bud", "pump_minutes": 8}
+    ],
+    "roads": [
+      \{"from": "home", "to": "north", "minutes": 10},
+      \{"from": "east", "to": "north", "minutes": 4}
     ]
   }
   """
@@ -31,7 +35,7 @@ test "a bed's name is one word, and no other bed has it" {
 }
 
 test "a farm has at least one bed" {
-  expect parse(`{"stages": {}, "beds": []}`) fails InvalidFarm {
+  expect parse(`{"stages": {}, "beds": [], "roads": []}`) fails InvalidFarm {
     reason: "there must be 1 to 200 beds",
   }
 }
@@ -46,4 +50,23 @@ test "a setting that's left out has its default, and one that's out of range is 
   expect bog.caution == Caution { stale_minutes: 5, min_fall_per_hour: 1 }
   expect refusal(`"beds"`, `"caution": {"stale_minutes": 61}, "beds"`).contains("must be 1 to 60")
   expect refusal(`"beds"`, `"caution": {"min_fall_per_hour": 0}, "beds"`).contains("must be 0.1")
+}
+
+test "a drive takes the quickest roads, in either direction and past other beds" {
+  expect parse(two_beds).drives == [[0, 4], [4, 0], [10, 14]]
+
+  shortcut = `"roads": [{"from": "home", "to": "east", "minutes": 3},`
+  expect parse(two_beds.replace(`"roads": [`, shortcut)).drives == [[0, 4], [4, 0], [7, 3]]
+}
+
+test "the roads reach every bed from home, and nothing else" {
+  expect refusal(`"from": "east"`, `"from": "home"`) == "no roads lead from home to east"
+  expect refusal(`"from": "east"`, `"from": "eats"`) == "a road leads to eats, which isn't a bed"
+  expect refusal("east", "Home") == "the name Home is taken"
+}
+
+test "a pump's time has to be given, and no time is negative" {
+  expect refusal(`, "pump_minutes": 5`, "").contains("pump_minutes")
+  expect refusal(`"pump_minutes": 5`, `"pump_minutes": 0`).contains("must be 1 to 600")
+  expect refusal(`"minutes": 4`, `"minutes": -4`).contains("must be 0 to 600")
 }

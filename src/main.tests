@@ -10,8 +10,12 @@ const farm_json = """
   \{
     "stages": \{"white bud": 20, "bloom": 29.5},
     "beds": [
-      \{"name": "north", "stage": "bloom"},
-      \{"name": "east", "stage": "white bud"}
+      \{"name": "north", "stage": "bloom", "pump_minutes": 5},
+      \{"name": "east", "stage": "white bud", "pump_minutes": 8}
+    ],
+    "roads": [
+      \{"from": "home", "to": "north", "minutes": 10},
+      \{"from": "east", "to": "north", "minutes": 4}
     ]
   }
   """
