@@ -30,13 +30,16 @@ pub type DriveMinutes = Int where 0 <= it <= max_beds * max_minutes
 pub data Bed { name: Name, limit: Limit, pump_minutes: PumpMinutes }
 
 pub type StaleMinutes = Int where 1 <= it <= 60
+pub type LookAheadMinutes = Int where 1 <= it <= 24 * 60
 pub type HourlyFall = Fahrenheit where 0.1 <= it <= 20
 
-// How far the grower trusts her loggers.
+// How far the grower trusts her loggers, and what's projected from them.
 pub data Caution {
   stale_minutes: StaleMinutes = 20,
   // A steady bed starts to cool again as soon as the wind drops or the sky clears.
   min_fall_per_hour: HourlyFall = 1,
+  // The longest wait that a reply gives. A bed is safe only if it can be left this long.
+  look_ahead_minutes: LookAheadMinutes = 8 * 60,
 }
 
 // A place is a bed's position in `beds`, or `home()`. `drives[place][bed]` is by the quickest

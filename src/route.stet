@@ -1,0 +1,126 @@
+// Puts the beds in a visiting order, and works out when each one's sprinklers would start.
+import ./farm { Farm, Limit }
+import ./forecast { Outlook }
+
+// `bed` is a position in the farm's list. `water_after` is the minutes from leaving home until its
+// sprinklers are running.
+pub data Stop { bed: Size, outlook: Outlook, water_after: Size }
+
+// How long the watcher could stay at home and still be in time here. It's negative if she's too
+// late already, and none if the bed can't be projected.
+pub fn Stop.spare_minutes(self) -> Int? {
+  :projected(projection) = @outlook else return none
+  projection.minutes_left - @water_after
+}
+
+pub fn Stop.is_late(self) -> Bool { @spare_minutes() is some(spare) and spare < 0 }
+
+// Each bed is a stop exactly once, with its own outlook.
+pub spec fn covers_every_bed(stops: [Stop], outlooks: [Outlook]) -> Bool {
+  stops.size == outlooks.size
+    and stops.all_distinct(stop => stop.bed)
+    and stops.all(stop => stop.bed < outlooks.size and stop.outlook == outlooks[stop.bed])
+}
+
+// Each stop waits for the one before it to be finished, and then for its own drive and its pump.
+pub spec fn allows_for_earlier_stops(stops: [Stop], bog: Farm) -> Bool {
+  stops.all(stop => stop.bed < bog.beds.size) and every at, stop in stops {
+    set_off = if at == 0 { 0 } else { stops[at - 1].water_after }
+    from = if at == 0 { bog.home() } else { stops[at - 1].bed }
+    stop.water_after == set_off + bog.drives[from][stop.bed] + bog.beds[stop.bed].pump_minutes
+  }
+}
+
+// The beds that can be projected come in the order that they reach their limits.
+pub spec fn is_most_urgent_first(stops: [Stop]) -> Bool {
+  every later in 0..stops.size {
+    every earlier in 0..later {
+      if stops[earlier].outlook is :projected(a) and stops[later].outlook is :projected(b) {
+        a.minutes_left <= b.minutes_left
+      }
+    }
+  }
+}
+
+// A bed that can't be projected may be freezing, so it goes first. But it gives way to any bed that
+// would be late behind it, since that one is known to be.
+pub fn plan(bog: Farm, outlooks: [Outlook]) -> List<Stop> {
+  require outlooks.size == bog.beds.size
+  claim covers_every_bed(result, outlooks)
+  claim allows_for_earlier_stops(result, bog)
+  claim is_most_urgent_first(result)
+
+  // No bed is lost for the sake of one that may be fine.
+  claim every later in 0..result.size {
+    every earlier in 0..later {
+      if result[earlier].outlook is :unknown(_) { not result[later].is_late() }
+    }
+  }
+
+  var unknown_after = -1
+  loop {
+    stops = timetable(bog, outlooks, visiting_order(bog, outlooks, unknown_after))
+    late = stops.last_where(stop => stop.is_late()) else return stops
+    late_rank = rank(late.outlook, unknown_after)
+    if late_rank <= unknown_after { return stops }
+    unknown_after = late_rank
+  }
+}
+
+fn rank(outlook: Outlook, unknown_after: Int) -> Int {
+  match outlook {
+    :projected(projection) => projection.minutes_left
+    :unknown(_) => unknown_after
+  }
+}
+
+// Of beds with the same rank, the one that's coldest for its stage goes first, and unknown ones
+// last.
+fn tie_break(outlook: Outlook, limit: Limit) -> Int {
+  match outlook {
+    :projected(projection) => projection.temperature.units - limit.units
+    :unknown(_) => Int.max_value()
+  }
+}
+
+// The unknown beds follow those that have `unknown_after` minutes left, or fewer.
+fn visiting_order(bog: Farm, outlooks: [Outlook], unknown_after: Int) -> List<Size> {
+  require outlooks.size == bog.beds.size
+  claim result.size == outlooks.size and result.all(bed => bed < outlooks.size)
+  claim result.all_distinct(bed => bed)
+  claim every later in 0..result.size {
+    every earlier in 0..later {
+      a = outlooks[result[earlier]]
+      b = outlooks[result[later]]
+      rank(a, unknown_after) <= rank(b, unknown_after)
+        and if a is :unknown(_) and b is :projected(_) { unknown_after < rank(b, unknown_after) }
+    }
+  }
+
+  List.filled_by(outlooks.size, bed => Size(bed)).sorted_by(bed => {
+    (rank(outlooks[bed], unknown_after), tie_break(outlooks[bed], bog.beds[bed].limit))
+  })
+}
+
+fn timetable(bog: Farm, outlooks: [Outlook], order: [Size]) -> List<Stop> {
+  require outlooks.size == bog.beds.size, order.all(bed => bed < outlooks.size)
+  claim result.size == order.size
+  claim every at, stop in result { stop.bed == order[at] and stop.outlook == outlooks[stop.bed] }
+  claim allows_for_earlier_stops(result, bog)
+
+  var stops = List<Stop>(), place = bog.home(), minutes = 0
+  for bed in order {
+    invariant allows_for_earlier_stops(stops, bog)
+    invariant if stops.last() is some(last) {
+      place == last.bed and minutes == last.water_after
+    } else {
+      place == bog.home() and minutes == 0
+    }
+
+    minutes += bog.drives[place][bed] + bog.beds[bed].pump_minutes
+    stops.push(Stop { bed, outlook: outlooks[bed], water_after: minutes })
+    place = bed
+  }
+
+  stops
+}
