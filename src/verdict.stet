@@ -1,0 +1,90 @@
+// Decides which beds are at risk and when to leave, by working backward from their limits.
+import ./farm { Farm }
+import ./forecast { Doubt, Outlook, Reading }
+import ./route { Stop }
+
+// What was found in one bed's logger files.
+pub type Findings = readings(List<Reading>) | failed(Doubt)
+
+// `route` is the beds at risk, in visiting order. The `safe` ones are timed as if she went on to
+// them afterward.
+pub data Verdict { route: List<Stop>, safe: List<Stop>, wait_minutes: Size, late_count: Size }
+
+// Whether the water is on by the bed's limit, if the watcher leaves in `wait` minutes.
+spec fn is_in_time(stop: Stop, wait: Int) -> Bool {
+  stop.outlook is :projected(projection) and wait + stop.water_after <= projection.minutes_left
+}
+
+// Whether the bed's last reading is fresh, and above its limit.
+spec fn looks_unharmed(findings: Findings, bed: Size, bog: Farm, now: Moment) -> Bool {
+  findings is :readings(readings)
+    and readings.last() is some(newest)
+    and forecast.is_fresh(newest, bog.caution, now)
+    and bed < bog.beds.size
+    and newest.temperature > bog.beds[bed].limit
+}
+
+// `findings` has an item for each of the farm's beds.
+pub fn judge(bog: Farm, findings: [Findings], now: Moment) -> Verdict {
+  require findings.size == bog.beds.size
+
+  // A bed that's stale, unreadable or freezing is never called safe, and nobody sleeps through it.
+  claim every stop in result.safe { looks_unharmed(findings[stop.bed], stop.bed, bog, now) }
+  claim if result.wait_minutes > 0 {
+    every bed in 0..bog.beds.size { looks_unharmed(findings[bed], bed, bog, now) }
+  }
+
+  outlooks = List.filled_by(findings.size, bed => match findings[bed] {
+    :readings(readings) => forecast.outlook(readings, bog.beds[bed].limit, bog.caution, now)
+    :failed(doubt) => :unknown(doubt)
+  })
+
+  decide(bog, outlooks)
+}
+
+fn decide(bog: Farm, outlooks: [Outlook]) -> Verdict {
+  require outlooks.size == bog.beds.size
+  spec look_ahead = bog.caution.look_ahead_minutes
+
+  claim route.covers_every_bed(result.route + result.safe, outlooks)
+  claim route.allows_for_earlier_stops(result.route + result.safe, bog)
+  claim route.is_most_urgent_first(result.route + result.safe)
+
+  // If she's told to wait, she's then in time for every bed. Another minute wouldn't be sure to do.
+  claim if result.wait_minutes > 0 {
+    every stop in result.route + result.safe { is_in_time(stop, result.wait_minutes) }
+  }
+
+  claim result.wait_minutes <= look_ahead
+  claim result.wait_minutes == look_ahead
+    or any stop in result.route { not is_in_time(stop, result.wait_minutes + 1) }
+
+  // The late beds are those that she'd miss by leaving when she's told to.
+  claim result.late_count == result.route.count(stop => {
+    stop.outlook is :projected(_) and not is_in_time(stop, result.wait_minutes)
+  })
+
+  // A safe bed can be left for the whole look-ahead, and the route ends at the last one that can't.
+  claim every stop in result.safe { is_in_time(stop, look_ahead) }
+  claim if result.route.last() is some(stop) { not is_in_time(stop, look_ahead) }
+
+  stops = route.plan(bog, outlooks)
+  var wait_minutes: Size = bog.caution.look_ahead_minutes, route_size = 0
+  for at, stop in stops {
+    wait = longest_wait(stop)
+    wait_minutes = min(wait_minutes, wait)
+    if wait < bog.caution.look_ahead_minutes { route_size = at + 1 }
+  }
+
+  Verdict {
+    route: stops[..route_size],
+    safe: stops[route_size..],
+    wait_minutes,
+    late_count: stops[..route_size].count(stop => stop.is_late()),
+  }
+}
+
+// There's no time to wait for a bed that's late, or that can't be projected.
+fn longest_wait(stop: Stop) -> Size {
+  if stop.spare_minutes() is some(spare) and spare > 0 { spare } else { 0 }
+}

@@ -1,0 +1,56 @@
+import ./samples { freezes_in, row_of_beds, stale }
+
+fn verdict_of(outlooks: [Outlook]) -> Verdict { decide(row_of_beds(outlooks.size), outlooks) }
+
+fn beds(stops: [Stop]) -> List<Size> { stops.map(stop => stop.bed) }
+
+test "a later stop can set the leaving time" {
+  // Alone, the first bed could wait 45 minutes and the second 40.
+  verdict = verdict_of([freezes_in(60), freezes_in(65), freezes_in(900)])
+  expect verdict.wait_minutes == 35 and verdict.late_count == 0
+  expect beds(verdict.route) == [0, 1] and beds(verdict.safe) == [2]
+}
+
+test "the beds that can't be reached in time are counted" {
+  // The water would be on after 15, 30, 45 and 60 minutes.
+  verdict = verdict_of([freezes_in(15), freezes_in(29), freezes_in(45), freezes_in(59)])
+  expect verdict.wait_minutes == 0 and verdict.late_count == 2
+}
+
+test "an unknown bed means leaving now, but isn't counted as late" {
+  verdict = verdict_of([freezes_in(900), stale])
+  expect verdict.wait_minutes == 0 and verdict.late_count == 0
+  expect beds(verdict.route) == [1] and beds(verdict.safe) == [0]
+}
+
+test "on a mild night, the wait is the whole look-ahead" {
+  verdict = verdict_of([freezes_in(495), freezes_in(510)])
+  expect verdict.wait_minutes == 480 and verdict.route.is_empty()
+}
+
+test "a bed whose limit is past the look-ahead is at risk if the drive would make it late" {
+  verdict = verdict_of([freezes_in(495), freezes_in(509)])
+  expect verdict.wait_minutes == 479 and beds(verdict.route) == [0, 1]
+}
+
+// Drives the route along the row, and returns how many beds have passed their limits by the time
+// that their water is on.
+fn losses(order: [Size], limits: [u8], wait: Int) -> Int {
+  var clock = wait, position = -1, lost = 0
+  for bed in order {
+    clock += 10 * (bed - position).abs() + 5
+    position = bed
+    if clock > limits[bed] { lost += 1 }
+  }
+
+  lost
+}
+
+test "driving the route loses as many beds as the verdict said" (first: u8, others: [u8]) {
+  limits: List<u8> = [first] + others.first_items(7)
+  verdict = verdict_of(limits.map(limit => freezes_in(limit)))
+  order = beds(verdict.route)
+  expect order.sorted() == List.filled_by(limits.size, bed => Size(bed))
+  expect losses(order, limits, verdict.wait_minutes) == verdict.late_count
+  expect losses(order, limits, verdict.wait_minutes + 1) > 0
+}
