@@ -8,10 +8,15 @@ import io
 import net
 import serving
 import tasks
-import ./farm
+import ./farm { Bed }
+import ./logger
 import ./protocol { Request }
+import ./verdict { Findings }
 
 const max_requests_at_once = 8
+
+// Files that haven't been read by then count as unreadable, so that the pager still gets a reply.
+const max_reading_time = 5s
 
 data Options is cli.Cli {
   listen: net.Address,  // where the pager sends its requests
@@ -20,13 +25,21 @@ data Options is cli.Cli {
 
 data Call { sender: net.Peer, request: Request }
 
+fn findings_for(bed: Bed, folder: Path) -> Findings {
+  :readings(logger.latest_readings(folder, bed.name) catch doubt { return :failed(doubt) })
+}
+
 fn reply_to(request: Request, folder: Path) -> Text {
   bog = farm.load(folder) catch problem {
     Log.line("{problem}")
     return protocol.error_reply(request.tag, Clock.now(), problem)
   }
 
-  protocol.verdict_reply(request.tag, Clock.now(), bog)
+  findings = bog.beds.map(bed => findings_for(bed, folder))
+
+  // The clock is read last, so that a slow disk can't make readings look fresher than they are.
+  now = Clock.now()
+  protocol.verdict_reply(request.tag, now, bog, verdict.judge(bog, findings, now))
 }
 
 // Anything but a request is ignored. Two servers that answered each other's errors would never
@@ -44,7 +57,7 @@ fn next_call(socket: net.Socket) -> tasks.Next<Call> {
 }
 
 fn answer(socket: net.Socket, call: Call, folder: Path) {
-  reply = reply_to(call.request, folder)
+  reply = tasks.limit_waits(max_reading_time, () => reply_to(call.request, folder))
   if Udp.reply(socket, call.sender, reply) is not :sent { Log.line("a reply couldn't be sent") }
 }
 

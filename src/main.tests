@@ -1,7 +1,8 @@
 // These tests run the real main on a simulated network, disk and clock. Each begins just after
 // 09:00 UTC on 2027-03-01.
+import time
 import server/scenarios {
-  checkpoint, run_command, send_sigterm, udp_connect_to, write_bytes, write_file,
+  checkpoint, move_clock, run_command, send_sigterm, udp_connect_to, write_bytes, write_file,
 }
 
 with scenarios
@@ -36,11 +37,99 @@ fn send(datagram: [u8]) -> Text { write_bytes("pager", datagram, 1s).bytes().utf
 
 fn check() -> Text { send("CHECK 17\n") }
 
-test "a reply repeats the tag, and names each bed with its limit" {
+// Gives a bed one reading from half an hour before the scene began, and one from its start.
+fn log(bed: Str, earlier: Str, newest: Str) {
+  write_file(
+    "bog/loggers/{bed}/2027-03-01.csv",
+    "time,temp_f\n2027-03-01T08:30:00Z,{earlier}\n2027-03-01T09:00:00Z,{newest}\n",
+  )
+}
+
+// Asks at exactly this many minutes past nine, and returns the reply after its first line.
+fn verdict_at(minute: Int) -> Text {
+  asked = (time.parse("2027-03-01T09:00:00Z") else panic("that's a time")) + 1m * minute
+  move_clock(asked - Moment.from_ms(checkpoint().at))
+  reply = check()
+  heading = "VERDICT 17 2027-03-01T09:{minute.zero_pad(2)}:00Z\n"
+  expect reply.starts_with(heading)
+  reply.trim_prefix(heading).trim_suffix("\n")
+}
+
+test "the reply names the beds at risk, their order and when to leave" {
   with_server(() => {
-    reply = check()
-    expect reply.starts_with("VERDICT 17 2027-03-01T09:00:")
-    expect reply.ends_with("LEAVE now\nSTOP north bears 29.50F\nSTOP east bears 20.00F\n")
+    log("north", "35.5", "33.5")
+    log("east", "28", "25.5")
+    expect verdict_at(5) == """
+      LEAVE in 34 min at 2027-03-01T09:39:00Z
+      FIRST north in 55 min
+      LATE 0
+      UNKNOWN 0
+      STOP 1 north in time, water in 49 min, limit 29.5F in 55 min, now 33.5F
+      STOP 2 east in time, water in 61 min, limit 20F in 61 min, now 25.5F
+      """
+  })
+}
+
+test "the reply says how many beds are late" {
+  with_server(() => {
+    log("north", "33.5", "31")
+    log("east", "24.5", "22")
+    expect verdict_at(1) == """
+      LEAVE now
+      FIRST north in 17 min
+      LATE 1
+      UNKNOWN 0
+      STOP 1 north in time, water in 15 min, limit 29.5F in 17 min, now 31F
+      STOP 2 east LATE, water in 27 min, limit 20F in 23 min, now 22F
+      """
+  })
+}
+
+test "warm beds are safe, until their loggers fall silent" {
+  with_server(() => {
+    log("north", "50", "50")
+    log("east", "50", "50")
+    expect verdict_at(20) == """
+      SLEEP 480 min until 2027-03-01T17:20:00Z
+      FIRST north in 1210 min
+      LATE 0
+      UNKNOWN 0
+      SAFE north east
+      """
+    expect verdict_at(21) == """
+      LEAVE now
+      LATE 0
+      UNKNOWN 2
+      STOP 1 north UNKNOWN, water in 15 min, stale readings
+      STOP 2 east UNKNOWN, water in 27 min, stale readings
+      """
+  })
+}
+
+test "one bed's missing or damaged files don't hide the others" {
+  with_server(() => {
+    log("north", "50", "50")
+    expect verdict_at(1) == """
+      LEAVE now
+      FIRST north in 1229 min
+      LATE 0
+      UNKNOWN 1
+      STOP 1 east UNKNOWN, water in 22 min, logger files unreadable
+      SAFE north
+      """
+
+    log("east", "50", "-999")
+    expect verdict_at(2).contains("\nSTOP 1 east UNKNOWN, water in 22 min, last reading is bad\n")
+  })
+}
+
+test "a new growth stage counts from the next request" {
+  with_server(() => {
+    log("north", "50", "50")
+    log("east", "29", "29")
+    expect verdict_at(1).starts_with("SLEEP")
+    write_file("bog/farm.json", farm_json.replace(`"stage": "white bud"`, `"stage": "bloom"`))
+    expect verdict_at(2).starts_with("LEAVE now\nFIRST east in 0 min\nLATE 1\n")
   })
 }
 
