@@ -1,4 +1,4 @@
-// frost --listen HOST:PORT --farm FOLDER
+// PAGER_KEYS=NAME:KEY frost --listen HOST:PORT --farm FOLDER
 //
 // A UDP server that tells a bedside pager which cranberry bed will reach its frost limit first, and
 // how long the watcher can safely wait. It keeps no state, and reads the files for each request.
@@ -8,6 +8,8 @@ import io
 import net
 import serving
 import tasks
+import server/auth
+import server/config
 import ./farm { Bed }
 import ./logger
 import ./protocol { Request }
@@ -42,13 +44,14 @@ fn reply_to(request: Request, folder: Path) -> Text {
   protocol.verdict_reply(request.tag, now, bog, verdict.judge(bog, findings, now))
 }
 
-// Anything but a request is ignored. Two servers that answered each other's errors would never
-// stop.
-fn next_call(socket: net.Socket) -> tasks.Next<Call> {
+// Only a request with a pager's key is answered. A sender's address can be forged, and a reply is
+// much larger than a request, so a stranger could otherwise have the server flood someone else.
+fn next_call(socket: net.Socket, keys: config.Tokens) -> tasks.Next<Call> {
   var datagram = List<u8>()
   match Udp.receive(socket, edit datagram, protocol.max_request_bytes) {
     :ok(_, sender) => {
       request = protocol.parse_request(datagram) else return :not_yet
+      if auth.verify_token_text(request.key, keys) is none { return :not_yet }
       :ok(Call { sender, request })
     }
     :refused | :timed_out => :not_yet
@@ -62,19 +65,20 @@ fn answer(socket: net.Socket, call: Call, folder: Path) {
 }
 
 // Returns true if it was canceled, and false if the socket failed.
-fn serve(socket: net.Socket, folder: Path) -> Bool {
+fn serve(socket: net.Socket, keys: config.Tokens, folder: Path) -> Bool {
   tasks.workers<Call>(
     max_tasks: max_requests_at_once,
     limits: tasks.request_limits,
-    () => next_call(socket),
+    () => next_call(socket, keys),
     call => answer(socket, call, folder),
   )
   tasks.is_canceled()
 }
 
-// The exit code is 2 for a bad option or farm file, and 1 for any other failure.
+// The exit code is 2 for a bad option, key or farm file, and 1 for any other failure.
 fn main() -> u8 {
   options = cli.read<Options>("frost") catch e { return cli.report(e) }
+  keys = config.tokens_from_env("PAGER_KEYS") catch e { return io.report(2, "frost: {e}") }
   folder = options.farm.path()
 
   // The grower should hear of a mistake now, and not in the night.
@@ -86,6 +90,7 @@ fn main() -> u8 {
   }
 
   Console.line("listening on {options.listen}")
-  was_stopped = tasks.cancel_when(() => serve(socket, folder), () => { _ = Signal.wait_for_term() })
+  was_stopped =
+    tasks.cancel_when(() => serve(socket, keys, folder), () => { _ = Signal.wait_for_term() })
   if was_stopped { 0 } else { io.report(1, "frost: the socket failed") }
 }

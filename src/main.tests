@@ -21,10 +21,12 @@ const farm_json = """
   }
   """
 
+const key = "5f1c9a7e03b84d62a1e7c4f09b3d8e25"
+
 fn with_server(scene: fn()) {
   scenarios.run(
     main,
-    settings: ["--listen", "127.0.0.1:8090", "--farm", "bog"],
+    settings: ["PAGER_KEYS=bedside:{key}", "--listen", "127.0.0.1:8090", "--farm", "bog"],
     files: [("bog/farm.json", farm_json)],
     () => {
       udp_connect_to("pager", 8090)
@@ -35,7 +37,7 @@ fn with_server(scene: fn()) {
 
 fn send(datagram: [u8]) -> Text { write_bytes("pager", datagram, 1s).bytes().utf8_lossy() }
 
-fn check() -> Text { send("CHECK 17\n") }
+fn check() -> Text { send("CHECK 17 {key}\n") }
 
 // Gives a bed one reading from half an hour before the scene began, and one from its start.
 fn log(bed: Str, earlier: Str, newest: Str) {
@@ -135,9 +137,27 @@ test "a new growth stage counts from the next request" {
 
 test "a datagram that isn't a request gets no reply" {
   with_server(() => {
-    for text in ["CHECK", "CHECK 1 2", "CHECK a/b", "HELLO 17", check()] { expect send(text) == "" }
+    for text in ["CHECK", "CHECK 1 {key} 2", "CHECK a/b {key}", "HELLO 17 {key}", check()] {
+      expect send(text) == ""
+    }
+
     expect send([0xff, 0]) == ""
     expect check().starts_with("VERDICT")
+  })
+}
+
+test "a request without a pager's key gets no reply" {
+  with_server(() => {
+    for wrong in ["", "bedside", key[1..], "{key}0"] { expect send("CHECK 17 {wrong}") == "" }
+    expect check().starts_with("VERDICT")
+  })
+}
+
+test "the server doesn't start without a key" {
+  scenarios.run(main, autostart: false, files: [("bog/farm.json", farm_json)], () => {
+    result = run_command("--listen 127.0.0.1:8090 --farm bog")
+    expect result.exit_code == 2
+    expect result.stderr.contains("PAGER_KEYS")
   })
 }
 
@@ -154,7 +174,7 @@ test "a farm file that breaks in the night wakes the watcher, until it's mended"
 }
 
 test "the server doesn't start without its farm file" {
-  scenarios.run(main, autostart: false, () => {
+  scenarios.run(main, autostart: false, settings: ["PAGER_KEYS=bedside:{key}"], () => {
     result = run_command("--listen 127.0.0.1:8090 --farm bog")
     expect result.exit_code == 2
     expect result.stderr.contains("farm.json: no such file")

@@ -7,11 +7,11 @@ import ./verdict { Verdict }
 pub const max_request_bytes = 512
 
 // The reply repeats the tag, so that the pager can't mistake a delayed reply for a new one.
-pub data Request { tag: Name }
+pub data Request { tag: Name, key: Text }
 
 pub fn parse_request(datagram: [u8]) -> Request? {
-  ["CHECK", tag] = (try datagram.utf8()).words().list() else return none
-  Request { tag: try Name.of(tag) }
+  ["CHECK", tag, key] = (try datagram.utf8()).words().list() else return none
+  Request { tag: try Name.of(tag), key }
 }
 
 pub fn verdict_reply(tag: Name, now: Moment, bog: Farm, decided: Verdict) -> Text {
