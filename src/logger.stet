@@ -14,21 +14,15 @@ const max_bytes_per_bed = 256 << 10
 type History { readings: List<Reading> = [], bytes_left: Size = max_bytes_per_bed }
 
 // Returns the last reading that was written and those of the hour before it, in written order.
-pub fn latest_readings(folder: Path, bed: Name) -> List<Reading> fails Doubt {
-  read_history("{folder}/loggers/{bed}").readings.reversed() catch io.Error(problem) {
-    Log.line("{problem}")
-    fail Doubt.unreadable
-  }
-}
-
-fn read_history(folder: Path) -> History {
+pub fn latest_readings(farm_folder: Path, bed: Name) -> List<Reading> {
+  folder: Path = "{farm_folder}/loggers/{bed}"
   var history = History {}
   for name in reverse io.list_names(folder) {
     if name.starts_with(".") or not name.lower_ascii().ends_with(".csv") { continue }
     if history.add_file(io.open("{folder}/{name}")) is :enough { break }
   }
 
-  history
+  history.readings.reversed()
 }
 
 type Progress = enough | needs_more

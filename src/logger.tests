@@ -54,18 +54,18 @@ test "a bad last line is a doubt, until a good one follows it" {
     "2027-05-12T03:05:00,31\n",
   )
   put("a.csv", line("03:00", "32") + bad)
-  expect temperatures() fails :bad_reading
+  expect temperatures() fails Doubt.bad_reading
 
   put("b.csv", line("03:10", "30"))
   expect temperatures() == [32, 30]
 }
 
-test "files that can't be read are a doubt" {
-  expect temperatures() fails :unreadable
+test "files that can't be read aren't passed over" {
+  expect temperatures() fails io.Error { reason: :missing, .. }
 
   put("a.csv", line("03:00", "32"))
   io.make_folders("bog/loggers/north/b.csv")
-  expect temperatures() fails :unreadable
+  expect temperatures() fails io.Error { reason: :is_folder, .. }
 }
 
 test "a logger whose clock has stuck is read only so far back" {
@@ -78,4 +78,13 @@ test "a logger whose clock has stuck is read only so far back" {
 test "whatever came before, the last whole line is the last reading" (before: [u8]) {
   put("a.csv", concat([before, "\n", line("03:00", "32")]))
   expect temperatures().last() == 32
+}
+
+test "a failing disk never makes an older file pass for the latest" {
+  put("a.csv", line("02:30", "40"))
+  put("b.csv", line("02:45", "30"))
+  simulate(() => {
+    found = temperatures() catch io.Error(_) { return }
+    expect found == [40, 30]
+  })
 }

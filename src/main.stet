@@ -4,18 +4,21 @@
 // how long the watcher can safely wait. It keeps no state, and reads the files for each request.
 
 import cli
+import cores
 import io
 import net
 import serving
 import tasks
 import server/auth
 import server/config
-import ./farm { Bed }
+import ./farm { Bed, Farm, InvalidFarm }
+import ./forecast { Doubt }
 import ./logger
 import ./protocol { Request }
 import ./verdict { Findings }
 
 const max_requests_at_once = 8
+const max_beds_at_once = 4
 
 // Files that haven't been read by then count as unreadable, so that the pager still gets a reply.
 const max_reading_time = 5s
@@ -27,17 +30,30 @@ data Options is cli.Cli {
 
 data Call { sender: net.Peer, request: Request }
 
+// The files may be on a network disk that has hung, so they're read by other threads.
+fn load_farm(folder: Path) -> Farm {
+  cores.without_blocking(() => farm.load(folder)) catch cores.Interrupted(_) {
+    fail InvalidFarm { reason: "it wasn't read in time" }
+  }
+}
+
 fn findings_for(bed: Bed, folder: Path) -> Findings {
-  :readings(logger.latest_readings(folder, bed.name) catch doubt { return :failed(doubt) })
+  readings = cores.without_blocking(() => logger.latest_readings(folder, bed.name)) catch e {
+    if e is Doubt(doubt) { return :failed(doubt) }
+    Log.line("can't read the logger files of {bed.name}: {e}")
+    return :failed(:unreadable)
+  }
+
+  :readings(readings)
 }
 
 fn reply_to(request: Request, folder: Path) -> Text {
-  bog = farm.load(folder) catch problem {
+  bog = load_farm(folder) catch problem {
     Log.line("{problem}")
     return protocol.error_reply(request.tag, Clock.now(), problem)
   }
 
-  findings = bog.beds.map(bed => findings_for(bed, folder))
+  findings = tasks.map(bog.beds, max_tasks: max_beds_at_once, bed => findings_for(bed, folder))
 
   // The clock is read last, so that a slow disk can't make readings look fresher than they are.
   now = Clock.now()

@@ -2,7 +2,8 @@
 // 09:00 UTC on 2027-03-01.
 import time
 import server/scenarios {
-  checkpoint, move_clock, run_command, send_sigterm, udp_connect_to, write_bytes, write_file,
+  checkpoint, move_clock, run_command, send_sigterm, set_disk_fault, udp_connect_to, write_bytes,
+  write_file,
 }
 
 with scenarios
@@ -35,7 +36,7 @@ fn with_server(scene: fn()) {
   )
 }
 
-fn send(datagram: [u8]) -> Text { write_bytes("pager", datagram, 1s).bytes().utf8_lossy() }
+fn send(datagram: [u8]) -> Text { write_bytes("pager", datagram, 10s).bytes().utf8_lossy() }
 
 fn check() -> Text { send("CHECK 17 {key}\n") }
 
@@ -132,6 +133,52 @@ test "a new growth stage counts from the next request" {
     expect verdict_at(1).starts_with("SLEEP")
     write_file("bog/farm.json", farm_json.replace(`"stage": "white bud"`, `"stage": "bloom"`))
     expect verdict_at(2).starts_with("LEAVE now\nFIRST east in 0 min\nLATE 1\n")
+  })
+}
+
+test "a disk that hangs wakes the watcher, and doesn't silence the server" {
+  with_server(() => {
+    log("north", "50", "50")
+    log("east", "50", "50")
+
+    set_disk_fault(:stalled("bog/loggers/north"))
+    expect check().ends_with("UNKNOWN, water in 15 min, logger files unreadable\nSAFE east\n")
+
+    set_disk_fault(:stalled("bog"))
+    expect check().ends_with("\nLEAVE now\nWHY farm.json: it wasn't read in time\n")
+
+    set_disk_fault(:ok)
+    expect check().ends_with("\nSAFE north east\n")
+  })
+}
+
+test "whatever fails, a freezing bed is never slept through" {
+  with_server(() => {
+    log("north", "31", "29")
+    log("east", "50", "50")
+    simulate(() => {
+      reply = check()
+      expect reply.is_empty() or reply.lines()[1] == "LEAVE now"
+      expect not reply.contains("SAFE north")
+    })
+
+    udp_connect_to("pager", 8090)
+    expect check().contains("\nLEAVE now\n")
+  })
+}
+
+test "pagers that ask at once each get their own reply" {
+  with_server(() => {
+    log("north", "50", "50")
+    log("east", "50", "50")
+    replies = simulate(only: [], () => tasks.map_index(max_requests_at_once + 2, tag => {
+      udp_connect_to("pager{tag}", 8090)
+      write_bytes("pager{tag}", "CHECK {tag} {key}", 10s).bytes().utf8_lossy()
+    }))
+
+    for tag, reply in replies {
+      expect reply.starts_with("VERDICT {tag} ") and reply.ends_with("\nSAFE north east\n")
+    }
   })
 }
 
