@@ -1,0 +1,84 @@
+// Asks the built server about the largest farm that it allows, over a real socket: 200 beds with
+// the longest names, a road between every two, and loggers that have written each second for 3
+// hours.
+//
+// It's run in an empty folder, with the program's path in PROGRAM and a free port in PORT.
+import exec
+import io
+import net
+import settings
+import tasks
+import time
+
+const bed_count = 200
+const key: Literal = "5f1c9a7e03b84d62a1e7c4f09b3d8e25"
+
+fn name(bed: Int) -> Text { "bed{bed.zero_pad(29)}" }
+
+fn road(from: Str, to: Str) -> Text { "\{\"from\": \"{from}\", \"to\": \"{to}\", \"minutes\": 2}" }
+
+fn write_farm() {
+  var beds = List<Text>(), roads = List<Text>()
+  for bed in 0..bed_count {
+    beds.push("\{\"name\": \"{name(bed)}\", \"stage\": \"bloom\", \"pump_minutes\": 8}")
+    roads.push(road("home", name(bed)))
+    for other in 0..bed { roads.push(road(name(other), name(bed))) }
+  }
+
+  io.make_folders("bog")
+  io.save(
+    "bog/farm.json",
+    """
+      \{"stages": \{"bloom": 29.5}, "beds": [{beds.join(",")}], "roads": [{roads.join(",")}]}
+      """,
+  )
+}
+
+// Each bed is steady, with 1,029 minutes left at the minimum fall of one degree an hour.
+fn write_logs() {
+  now = Clock.now()
+  var log: Text = "time,temp_f\n"
+  for age in reverse 0..3 * 3600 { log.add("{time.format(now - 1s * age)},46.65\n") }
+  for bed in 0..bed_count {
+    io.make_folders("bog/loggers/{name(bed)}")
+    io.save("bog/loggers/{name(bed)}/tonight.csv", log, durable: false)
+  }
+}
+
+fn ask(port: net.Port) -> Text {
+  :ok(socket) = Udp.connect("127.0.0.1", port) else panic("there's no socket")
+  if Udp.write(socket, "CHECK 1 {key}") is not :sent { panic("the request wasn't sent") }
+  var reply = List<u8>()
+  if tasks.limit_waits(20s, () => Udp.receive(socket, edit reply, 65_507)) is not :ok(_, _) {
+    panic("there was no reply")
+  }
+
+  reply.utf8_lossy()
+}
+
+fn main() {
+  program = Env.get("PROGRAM") else panic("PROGRAM isn't set")
+  port = settings.port("PORT") else panic("PORT isn't set")
+  write_farm()
+  write_logs()
+
+  command = exec.any_program(program, ["--listen", "127.0.0.1:{port}", "--farm", "bog"])
+  keys = exec.EnvVar { name: "PAGER_KEYS", value: "bedside:{key}" }
+  start = exec.Start { output: :pipe, error: :inherit, settings: [keys] }
+  :started(server) = exec.start(command, start) else panic("the server didn't start")
+  if Exec.stream(server, :output)?.next() is none { panic("the server didn't start") }
+
+  asked = Clock.monotonic()
+  reply = ask(port)
+  Console.print("{reply.size} bytes in {Clock.monotonic() - asked}")
+
+  // Each stop takes 10 minutes, so the first 102 are in time.
+  if not reply.contains("\nLATE 98\nUNKNOWN 0\n") { panic("the verdict is wrong: {reply}") }
+  for bed in 0..bed_count {
+    status = if bed < 102 { "in time" } else { "LATE" }
+    stop = "\nSTOP {bed + 1} {name(bed)} {status}, water in {10 * (bed + 1)} min"
+    if not reply.contains(stop) { panic("the reply lacks {stop}") }
+  }
+
+  if exec.stop(server, :term, 10s) is not :exited(0) { panic("the server didn't stop cleanly") }
+}
