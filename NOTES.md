@@ -18,3 +18,21 @@
 4. If the beds can't all be reached in time in that order, the reply says exactly how many are late.
 5. Every bed is in the reply, once.
 6. A file that's missing or damaged never lets me go back to sleep.
+
+## Other rules
+- A bed that can't be projected is visited first, unless a bed would be late behind it. Then it
+  follows that bed.
+- Of beds with the same minutes left, the coldest for its stage goes first, and then the first listed.
+- Water that comes on in the very minute of a bed's limit is in time. A bed that's at its limit
+  already is always late, and one fresh reading is enough to show it.
+- A bed above its limit is unknown unless it has a reading from 10 to 60 minutes before its newest.
+- A bed is unknown if its last line isn't a reading from -60 to 140 °F, is older than one before it,
+  or is dated over two minutes ahead. A bad line is skipped once a good one follows it.
+- A logger's line isn't read until it has its line ending. Temperatures are rounded to hundredths.
+- Only a bed's last 256 KiB of lines are read. Files that aren't read within 5 seconds of starting
+  on a request count as unreadable.
+- A stage's limit is from 5 to 50 °F, a road takes 0 to 600 minutes, and a pump 1 to 600.
+  `stale_minutes` is 1 to 60, `min_fall_per_hour` 0.1 to 20, and `look_ahead_minutes` 1 to 1,440.
+- No two beds' names differ only in case, and none is `home`. farm.json is at most 4 MiB, and an
+  unknown field in it is an error.
+- The server won't start, and exits with 2, without `PAGER_KEYS` or a usable farm.json.

@@ -1,4 +1,94 @@
 # Bog Frost Bedside Check
 
 A UDP server that tells a bedside pager which cranberry bed will reach its frost limit first, and
-how long the watcher can safely wait.
+how long the watcher can safely wait. For each request it reads the latest logger files, projects
+each bed's cooling, and works backward through the drives and the pumps' starting times.
+
+## Try it
+
+This builds the server, makes up some readings with GNU `date`, and asks for a verdict from bash.
+
+```sh
+stet build
+mkdir -p tmp/bog && cp example/farm.json tmp/bog/
+log() { mkdir -p tmp/bog/loggers/$1; echo "$(date -u -d "$2 min ago" +%FT%TZ),$3" >> tmp/bog/loggers/$1/tonight.csv; }
+log north 30 35.5; log north 0 33.5; log east 30 36; log east 0 33.9; log pond 30 36; log pond 0 36
+
+key=$(od -An -N16 -tx1 /dev/urandom | tr -d ' ')
+PAGER_KEYS=bedside:$key tmp/main --listen 127.0.0.1:7700 --farm tmp/bog &
+sleep 1
+exec 3<>/dev/udp/127.0.0.1/7700; echo "CHECK 17 $key" >&3; timeout 1 cat <&3
+kill $!
+```
+```
+VERDICT 17 2027-05-12T07:00:01Z
+LEAVE in 35 min at 2027-05-12T07:35:01Z
+FIRST north in 59 min
+LATE 0
+UNKNOWN 0
+STOP 1 north in time, water in 50 min, limit 29.5F in 59 min, now 33.5F
+STOP 2 east in time, water in 62 min, limit 29.5F in 62 min, now 33.9F
+SAFE pond
+```
+North alone could wait 44 minutes, but east has to wait for north's pump.
+
+## The protocol
+
+The pager sends `CHECK TAG KEY` in one datagram, and gets one back. TAG is its own choice of up to 32
+letters, digits, dashes or underscores, and should be new each time. KEY is one of those in
+`PAGER_KEYS`, which holds `NAME:KEY` pairs separated by commas. Anything else gets no reply. Nothing
+is encrypted, so use a network that you trust.
+
+**The pager should ask every few minutes, and sound if it gets no reply after a few tries.** A
+verdict only knows how the beds have cooled so far.
+
+| Line | Meaning |
+|-|-|
+| `VERDICT TAG TIME` | Every "in N min" counts from this time, which is in UTC. |
+| `LEAVE now`, `LEAVE in N min at TIME` or `SLEEP N min until TIME` | The latest leaving time. `SLEEP` means that every bed is safe. |
+| `FIRST BED in N min` | The first to reach its limit, of the beds that can be projected. It's left out if none can. |
+| `LATE N` | How many beds will pass their limits before their water is on. |
+| `UNKNOWN N` | How many can't be projected, as when their readings are stale. Any at all means `LEAVE now`. |
+| `STOP N BED …` | A bed at risk, in visiting order. It's `in time`, `LATE`, or `UNKNOWN` with the reason. |
+| `SAFE BED …` | The other beds, if there are any. |
+
+If farm.json can't be used, the reply is `ERROR TAG TIME`, `LEAVE now` and `WHY …`.
+
+## The files
+
+**FOLDER/farm.json** is like [example/farm.json](example/farm.json), and an edit counts from the next
+request. `stages` gives the temperature in °F that each growth stage can bear. The example's numbers
+are only examples, and the server adds no margin to yours. There can be 200 `beds`, whose names are
+spelled as tags are. `roads` run both ways, and have to join every bed to `home`. `caution` is
+optional, and the example shows its defaults:
+
+- `stale_minutes`: readings are stale once the newest is older than this.
+- `min_fall_per_hour`: every bed is taken to cool at least this fast, even if it's steady or warming.
+- `look_ahead_minutes`: a bed is safe if she could wait this long, drive the route, go on to it and
+  still be in time.
+
+**FOLDER/loggers/BED/\*.csv** hold a bed's readings, oldest first, in lines such as
+`2027-05-12T03:00:00-04:00,33.5`. That's an RFC 3339 time and a temperature in °F. A header that
+begins with `time` is skipped. The files' names have to sort from oldest to newest, as dates do.
+
+A bed is projected from its newest reading, at the steepest fall to it from any reading that's 10 to
+60 minutes older.
+
+## What's proved, and what's only tested
+
+These are proved for any farm, readings and time:
+
+- A bed whose last reading is stale, dated over two minutes ahead, or at its limit is never called
+  safe, and the wait is then zero. The same goes for a bed with no readings.
+- A projected bed is given the whole minutes that it has left at its steepest fall, or at the
+  minimum if that's faster, and no more.
+- Each bed is either on the route or safe, once. The projected ones come in the order that they
+  reach their limits, and no late bed comes after an unknown one.
+- Each stop's time includes every drive and pump up to it. If she's told to wait, she's still in time
+  for every bed. The wait is the longest that this order and the look-ahead allow.
+- The count of late beds is exact.
+
+Reading farm.json and the logger files, finding the quickest drives, checking keys, writing the
+reply's text, and coping with a disk that hangs or fails are only tested. So is the largest farm,
+which takes about a second. Indexes and sums are checked at run time, where a failure would lose that
+one reply.
