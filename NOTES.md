@@ -29,6 +29,7 @@
 - A bed is unknown if its last line isn't a reading from -60 to 140 °F, is older than one before it,
   or is dated over two minutes ahead. A bad line is skipped once a good one follows it.
 - A logger's line isn't read until it has its line ending. Temperatures are rounded to hundredths.
+- Requests are answered one at a time, in the order that they arrive.
 - Only a bed's last 256 KiB of lines are read. Files that aren't read within 5 seconds of starting
   on a request count as unreadable.
 - A stage's limit is from 5 to 50 °F, a road takes 0 to 600 minutes, and a pump 1 to 600.

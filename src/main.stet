@@ -17,7 +17,8 @@ import ./logger
 import ./protocol { Request }
 import ./verdict { Findings }
 
-const max_requests_at_once = 8
+// Requests share one core, so several at once would use up each other's time for reading.
+const max_requests_at_once = 1
 const max_beds_at_once = 4
 
 // Files that haven't been read by then count as unreadable, so that the pager still gets a reply.

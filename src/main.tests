@@ -171,7 +171,7 @@ test "pagers that ask at once each get their own reply" {
   with_server(() => {
     log("north", "50", "50")
     log("east", "50", "50")
-    replies = simulate(only: [], () => tasks.map_index(max_requests_at_once + 2, tag => {
+    replies = simulate(only: [], () => tasks.map_index(10, tag => {
       udp_connect_to("pager{tag}", 8090)
       write_bytes("pager{tag}", "CHECK {tag} {key}", 10s).bytes().utf8_lossy()
     }))

@@ -49,11 +49,21 @@ fn ask(port: net.Port) -> Text {
   :ok(socket) = Udp.connect("127.0.0.1", port) else panic("there's no socket")
   if Udp.write(socket, "CHECK 1 {key}") is not :sent { panic("the request wasn't sent") }
   var reply = List<u8>()
-  if tasks.limit_waits(20s, () => Udp.receive(socket, edit reply, 65_507)) is not :ok(_, _) {
+  if tasks.limit_waits(60s, () => Udp.receive(socket, edit reply, 65_507)) is not :ok(_, _) {
     panic("there was no reply")
   }
 
   reply.utf8_lossy()
+}
+
+// Each stop takes 10 minutes, so the first 102 are in time.
+fn check_verdict(reply: Str) {
+  if not reply.contains("\nLATE 98\nUNKNOWN 0\n") { panic("it's wrong: {reply.first_bytes(200)}") }
+  for bed in 0..bed_count {
+    status = if bed < 102 { "in time" } else { "LATE" }
+    stop = "\nSTOP {bed + 1} {name(bed)} {status}, water in {10 * (bed + 1)} min"
+    if not reply.contains(stop) { panic("the reply lacks {stop}") }
+  }
 }
 
 fn main() {
@@ -69,16 +79,11 @@ fn main() {
   if Exec.stream(server, :output)?.next() is none { panic("the server didn't start") }
 
   asked = Clock.monotonic()
-  reply = ask(port)
-  Console.print("{reply.size} bytes in {Clock.monotonic() - asked}")
+  check_verdict(ask(port))
+  Console.print("one request took {Clock.monotonic() - asked}")
 
-  // Each stop takes 10 minutes, so the first 102 are in time.
-  if not reply.contains("\nLATE 98\nUNKNOWN 0\n") { panic("the verdict is wrong: {reply}") }
-  for bed in 0..bed_count {
-    status = if bed < 102 { "in time" } else { "LATE" }
-    stop = "\nSTOP {bed + 1} {name(bed)} {status}, water in {10 * (bed + 1)} min"
-    if not reply.contains(stop) { panic("the reply lacks {stop}") }
-  }
+  // Requests that come together mustn't use up each other's time for reading.
+  for reply in tasks.map_index(8, _ => ask(port)) { check_verdict(reply) }
 
   if exec.stop(server, :term, 10s) is not :exited(0) { panic("the server didn't stop cleanly") }
 }
