@@ -42,6 +42,17 @@ pub spec fn is_most_urgent_first(stops: [Stop]) -> Bool {
   }
 }
 
+// No bed is late for the sake of one that may be fine.
+pub spec fn loses_none_to_a_doubt(stops: [Stop]) -> Bool {
+  every later in 0..stops.size {
+    every earlier in 0..later {
+      if stops[earlier].outlook is :unknown(_) and stops[later].outlook is :projected(projection) {
+        stops[later].water_after <= projection.minutes_left
+      }
+    }
+  }
+}
+
 // A bed that can't be projected may be freezing, so it goes first. But it gives way to any bed that
 // would be late behind it, since that one is known to be.
 pub fn plan(bog: Farm, outlooks: [Outlook]) -> List<Stop> {
@@ -49,13 +60,7 @@ pub fn plan(bog: Farm, outlooks: [Outlook]) -> List<Stop> {
   claim covers_every_bed(result, outlooks)
   claim allows_for_earlier_stops(result, bog)
   claim is_most_urgent_first(result)
-
-  // No bed is lost for the sake of one that may be fine.
-  claim every later in 0..result.size {
-    every earlier in 0..later {
-      if result[earlier].outlook is :unknown(_) { not result[later].is_late() }
-    }
-  }
+  claim loses_none_to_a_doubt(result)
 
   var unknown_after = -1
   loop {

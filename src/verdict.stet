@@ -28,6 +28,16 @@ spec fn looks_unharmed(findings: Findings, bed: Size, bog: Farm, now: Moment) ->
 pub fn judge(bog: Farm, findings: [Findings], now: Moment) -> Verdict {
   require findings.size == bog.beds.size
 
+  // Each bed is judged by its own readings, against its own limit.
+  claim every stop in result.route + result.safe {
+    stop.bed < findings.size and match findings[stop.bed] {
+      :readings(readings) => {
+        stop.outlook == forecast.outlook(readings, bog.beds[stop.bed].limit, bog.caution, now)
+      }
+      :failed(doubt) => stop.outlook == :unknown(doubt)
+    }
+  }
+
   // A bed that's stale, unreadable or freezing is never called safe, and nobody sleeps through it.
   claim every stop in result.safe { looks_unharmed(findings[stop.bed], stop.bed, bog, now) }
   claim if result.wait_minutes > 0 {
@@ -49,6 +59,7 @@ fn decide(bog: Farm, outlooks: [Outlook]) -> Verdict {
   claim route.covers_every_bed(result.route + result.safe, outlooks)
   claim route.allows_for_earlier_stops(result.route + result.safe, bog)
   claim route.is_most_urgent_first(result.route + result.safe)
+  claim route.loses_none_to_a_doubt(result.route + result.safe)
 
   // If she's told to wait, she's then in time for every bed. Another minute wouldn't be sure to do.
   claim if result.wait_minutes > 0 {
