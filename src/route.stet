@@ -19,6 +19,7 @@ pub fn Stop.is_late(self) -> Bool { @spare_minutes() is some(spare) and spare < 
 pub spec fn covers_every_bed(stops: [Stop], outlooks: [Outlook]) -> Bool {
   stops.size == outlooks.size
     and stops.all_distinct(stop => stop.bed)
+    and (every bed in 0..outlooks.size { stops.any(stop => stop.bed == bed) })
     and stops.all(stop => stop.bed < outlooks.size and stop.outlook == outlooks[stop.bed])
 }
 
@@ -92,7 +93,7 @@ fn tie_break(outlook: Outlook, limit: Limit) -> Int {
 fn visiting_order(bog: Farm, outlooks: [Outlook], unknown_after: Int) -> List<Size> {
   require outlooks.size == bog.beds.size
   claim result.size == outlooks.size and result.all(bed => bed < outlooks.size)
-  claim result.all_distinct(bed => bed)
+  claim result.all_distinct(bed => bed) and every bed in 0..outlooks.size { result.has(bed) }
   claim every later in 0..result.size {
     every earlier in 0..later {
       a = outlooks[result[earlier]]

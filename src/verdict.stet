@@ -82,6 +82,11 @@ fn decide(bog: Farm, outlooks: [Outlook]) -> Verdict {
   stops = route.plan(bog, outlooks)
   var wait_minutes: Size = bog.caution.look_ahead_minutes, route_size = 0
   for at, stop in stops {
+    // A wait that's been cut short was cut by a stop on the route.
+    invariant route_size <= at
+      and (wait_minutes == look_ahead
+        or any i in 0..route_size { longest_wait(stops[i]) == wait_minutes })
+
     wait = longest_wait(stop)
     wait_minutes = min(wait_minutes, wait)
     if wait < bog.caution.look_ahead_minutes { route_size = at + 1 }
