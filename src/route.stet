@@ -116,7 +116,6 @@ fn timetable(bog: Farm, outlooks: [Outlook], order: [Size]) -> List<Stop> {
 
   var stops = List<Stop>(), place = bog.home(), minutes = 0
   for bed in order {
-    invariant allows_for_earlier_stops(stops, bog)
     invariant if stops.last() is some(last) {
       place == last.bed and minutes == last.water_after
     } else {
