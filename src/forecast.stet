@@ -40,7 +40,7 @@ spec fn is_trend(earlier: Reading, newest: Reading) -> Bool {
 
 // Whether the bed won't have passed its limit `seconds` after its newest reading, whether it cools
 // at the grower's minimum rate or follows any one of its trends.
-spec fn lasts(
+pub spec fn lasts(
   seconds: Int,
   readings: [Reading],
   newest: Reading,

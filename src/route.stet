@@ -15,11 +15,15 @@ pub fn Stop.spare_minutes(self) -> Int? {
 
 pub fn Stop.is_late(self) -> Bool { @spare_minutes() is some(spare) and spare < 0 }
 
+pub spec fn has_each_bed_once(stops: [Stop], bed_count: Int) -> Bool {
+  stops.size == bed_count
+    and stops.all_distinct(stop => stop.bed)
+    and every bed in 0..bed_count { stops.any(stop => stop.bed == bed) }
+}
+
 // Each bed is a stop exactly once, with its own outlook.
 pub spec fn covers_every_bed(stops: [Stop], outlooks: [Outlook]) -> Bool {
-  stops.size == outlooks.size
-    and stops.all_distinct(stop => stop.bed)
-    and (every bed in 0..outlooks.size { stops.any(stop => stop.bed == bed) })
+  has_each_bed_once(stops, outlooks.size)
     and stops.all(stop => stop.bed < outlooks.size and stop.outlook == outlooks[stop.bed])
 }
 

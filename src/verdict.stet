@@ -1,5 +1,5 @@
 // Decides which beds are at risk and when to leave, by working backward from their limits.
-import ./farm { Farm }
+import ./farm { Farm, Limit }
 import ./forecast { Doubt, Outlook, Reading }
 import ./route { Stop }
 
@@ -24,9 +24,55 @@ spec fn looks_unharmed(findings: Findings, bed: Size, bog: Farm, now: Moment) ->
     and newest.temperature > bog.beds[bed].limit
 }
 
+// Whether the bed won't have passed its limit `minutes` from now, if it keeps cooling as it has
+// been.
+spec fn holds_out(minutes: Int, findings: Findings, limit: Limit, bog: Farm, now: Moment) -> Bool {
+  :readings(readings) = findings else return false
+  newest = readings.last() else return false
+  seconds = max(now.seconds() - newest.at.seconds(), 0) + 60 * minutes
+  forecast.lasts(seconds, readings, newest, limit, bog.caution)
+}
+
+// If she's told to wait, she's then in time for every bed. Another minute wouldn't be sure to do.
+spec fn gives_longest_wait(decided: Verdict, look_ahead: Int) -> Bool {
+  wait = decided.wait_minutes
+  wait <= look_ahead
+    and (wait == 0 or every stop in decided.route + decided.safe { is_in_time(stop, wait) })
+    and (wait == look_ahead or any stop in decided.route { not is_in_time(stop, wait + 1) })
+}
+
+// The late beds are those that she'd miss by leaving when she's told to.
+spec fn counts_late_beds(decided: Verdict) -> Bool {
+  decided.late_count == decided.route.count(stop => {
+    stop.outlook is :projected(_) and not is_in_time(stop, decided.wait_minutes)
+  })
+}
+
+// A safe bed can be left for the whole look-ahead, and the route ends at the last one that can't.
+spec fn sets_safe_beds_apart(decided: Verdict, look_ahead: Int) -> Bool {
+  (every stop in decided.safe { is_in_time(stop, look_ahead) })
+    and if decided.route.last() is some(stop) { not is_in_time(stop, look_ahead) }
+}
+
 // `findings` has an item for each of the farm's beds.
 pub fn judge(bog: Farm, findings: [Findings], now: Moment) -> Verdict {
   require findings.size == bog.beds.size
+
+  claim route.has_each_bed_once(result.route + result.safe, bog.beds.size)
+  claim route.allows_for_earlier_stops(result.route + result.safe, bog)
+  claim route.is_most_urgent_first(result.route + result.safe)
+  claim route.loses_none_to_a_doubt(result.route + result.safe)
+  claim gives_longest_wait(result, bog.caution.look_ahead_minutes)
+  claim counts_late_beds(result)
+  claim sets_safe_beds_apart(result, bog.caution.look_ahead_minutes)
+
+  // Waiting as she's told never lets a bed pass its limit before its water is on.
+  claim if result.wait_minutes > 0 {
+    every stop in result.route + result.safe {
+      water_in = result.wait_minutes + stop.water_after
+      holds_out(water_in, findings[stop.bed], bog.beds[stop.bed].limit, bog, now)
+    }
+  }
 
   // Each bed is judged by its own readings, against its own limit.
   claim every stop in result.route + result.safe {
@@ -60,24 +106,9 @@ fn decide(bog: Farm, outlooks: [Outlook]) -> Verdict {
   claim route.allows_for_earlier_stops(result.route + result.safe, bog)
   claim route.is_most_urgent_first(result.route + result.safe)
   claim route.loses_none_to_a_doubt(result.route + result.safe)
-
-  // If she's told to wait, she's then in time for every bed. Another minute wouldn't be sure to do.
-  claim if result.wait_minutes > 0 {
-    every stop in result.route + result.safe { is_in_time(stop, result.wait_minutes) }
-  }
-
-  claim result.wait_minutes <= look_ahead
-  claim result.wait_minutes == look_ahead
-    or any stop in result.route { not is_in_time(stop, result.wait_minutes + 1) }
-
-  // The late beds are those that she'd miss by leaving when she's told to.
-  claim result.late_count == result.route.count(stop => {
-    stop.outlook is :projected(_) and not is_in_time(stop, result.wait_minutes)
-  })
-
-  // A safe bed can be left for the whole look-ahead, and the route ends at the last one that can't.
-  claim every stop in result.safe { is_in_time(stop, look_ahead) }
-  claim if result.route.last() is some(stop) { not is_in_time(stop, look_ahead) }
+  claim gives_longest_wait(result, look_ahead)
+  claim counts_late_beds(result)
+  claim sets_safe_beds_apart(result, look_ahead)
 
   stops = route.plan(bog, outlooks)
   var wait_minutes: Size = bog.caution.look_ahead_minutes, route_size = 0
