@@ -1,11 +1,10 @@
 // Reads a bed's latest readings from its logger's files. Each line is a time and a temperature, and
 // the files' names sort from oldest to newest. They're read backward, so a season's worth costs no
 // more than a night's.
-import csv
 import io
-import time
-import ./farm { Fahrenheit, Name }
-import ./forecast { Doubt, Reading, Temperature }
+import ./farm { Name }
+import ./forecast { Doubt, Reading }
+import ./log_text
 
 // This holds two hours of readings that are a second apart.
 const max_bytes_per_bed = 256 << 10
@@ -44,9 +43,10 @@ fn History.add_lines(edit self, text: [u8]) -> Progress {
   // What follows the last line ending may be half written, as "3" is on its way to "31.5".
   end = text.find_last('\n') else return :needs_more
   for bytes in reverse text[..end].split('\n').list() {
-    line = bytes.trim().utf8_lossy()
-    if line.is_empty() or is_header(line) { continue }
-    reading = parse_reading(line) else {
+    reading = log_text.parse_reading(bytes) else {
+      line = bytes.trim().utf8_lossy()
+      if line.is_empty() or is_header(line) { continue }
+
       // A bad line is forgiven once a good one has followed it.
       if @readings.is_empty() { fail Doubt.bad_reading }
       continue
@@ -63,13 +63,4 @@ fn History.add_lines(edit self, text: [u8]) -> Progress {
 
 fn is_header(line: Str) -> Bool {
   line.trim_prefix("\u{feff}").trim_chars("\"").lower_ascii().starts_with("time")
-}
-
-fn parse_reading(line: Str) -> Reading? {
-  rows = csv.rows(line, ',') catch _ { return none }
-  [[at, degrees]] = rows else return none
-
-  // A logger that converts from Celsius may write 33.980000000000004.
-  rounded = try Fahrenheit.from_float(try degrees.trim().to_float(), :half_even)
-  Reading { at: try time.parse(at.trim()), temperature: try Temperature.of(rounded) }
 }

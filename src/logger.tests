@@ -1,4 +1,6 @@
 import system { FakeDisk }
+import time
+import ./forecast { Temperature }
 
 with Fs, Disk, FileInfo, FileControl = FakeDisk.new()
 
