@@ -10,6 +10,9 @@
   readings like any other. Each route starts from home.
 - **Do beds share pumps?** Each bed is taken to be a stop of its own, with its own starting time.
 - **Can a sensor stick?** A logger that keeps writing one temperature with fresh times is believed.
+- **How much damage can rule 6 cover?** A newest file that was deleted, emptied or cut short looks
+  like one that's still being written, so the readings before it count until they go stale. Damage
+  that leaves a well-formed reading is believed, and damage before the last good line is skipped.
 
 ## Rules that must always hold
 1. A bed with stale readings is never reported as safe.
@@ -28,7 +31,9 @@
 - A bed above its limit is unknown unless it has a reading from 10 to 60 minutes before its newest.
 - A bed is unknown if its last line isn't a reading from -60 to 140 °F, is older than one before it,
   or is dated over two minutes ahead. A bad line is skipped once a good one follows it.
-- A logger's line isn't read until it has its line ending. Temperatures are rounded to hundredths.
+- A logger's line isn't read until it has its line ending. Until then it has to look like the start
+  of a reading or of the header, in at most 200 bytes, or it's a bad line.
+- Blank lines are skipped, and temperatures are rounded to hundredths.
 - Requests are answered one at a time, in the order that they arrive.
 - Only a bed's last 256 KiB of lines are read. Files that aren't read within 5 seconds of starting
   on a request count as unreadable.

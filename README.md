@@ -68,8 +68,9 @@ optional, and the example shows its defaults:
   still be in time.
 
 **FOLDER/loggers/BED/\*.csv** hold a bed's readings, oldest first, in lines such as
-`2027-05-12T03:00:00-04:00,33.5`. That's an RFC 3339 time and a temperature in °F. A header that
-begins with `time` is skipped. The files' names have to sort from oldest to newest, as dates do.
+`2027-05-12T03:00:00-04:00,33.5`. That's an RFC 3339 time and a temperature in °F. A file's first
+line may be a header of two names, whose first word is `time` or `timestamp`. The files' names have
+to sort from oldest to newest, as dates do.
 
 A bed is projected from its newest reading, at the steepest fall to it from any reading that's 10 to
 60 minutes older.

@@ -70,3 +70,7 @@ test "a pump's time has to be given, and no time is negative" {
   expect refusal(`"pump_minutes": 5`, `"pump_minutes": 0`).contains("must be 1 to 600")
   expect refusal(`"minutes": 4`, `"minutes": -4`).contains("must be 0 to 600")
 }
+
+test "a farm file that's cut short anywhere is refused" {
+  for size in 0..two_beds.size { expect parse(two_beds[..size]) fails InvalidFarm { .. } }
+}

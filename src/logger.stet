@@ -40,18 +40,12 @@ fn History.add_file(edit self, file: io.File) -> Progress {
 }
 
 fn History.add_lines(edit self, text: [u8]) -> Progress {
-  // What follows the last line ending may be half written, as "3" is on its way to "31.5".
+  // Damage is forgiven once a good line has followed it.
+  if @readings.is_empty() and log_text.ending(text) is :damage { fail Doubt.bad_reading }
+
   end = text.find_last('\n') else return :needs_more
-  for bytes in reverse text[..end].split('\n').list() {
-    reading = log_text.parse_reading(bytes) else {
-      line = bytes.trim().utf8_lossy()
-      if line.is_empty() or is_header(line) { continue }
-
-      // A bad line is forgiven once a good one has followed it.
-      if @readings.is_empty() { fail Doubt.bad_reading }
-      continue
-    }
-
+  for line in reverse text[..end].split('\n').list() {
+    reading = log_text.parse_reading(line) else continue
     @readings.push(reading)
     if (@readings[0].at - reading.at).abs().seconds() > forecast.max_trend_seconds {
       return :enough
@@ -59,8 +53,4 @@ fn History.add_lines(edit self, text: [u8]) -> Progress {
   }
 
   :needs_more
-}
-
-fn is_header(line: Str) -> Bool {
-  line.trim_prefix("\u{feff}").trim_chars("\"").lower_ascii().starts_with("time")
 }

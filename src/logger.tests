@@ -90,3 +90,94 @@ test "a failing disk never makes an older file pass for the latest" {
     expect found == [40, 30]
   })
 }
+
+// The file before the newest has a warm reading, which mustn't pass for the latest.
+fn temperatures_with_newest(contents: [u8]) -> List<Temperature> {
+  put("a.csv", line("03:00", "50"))
+  put("b.csv", contents)
+  temperatures()
+}
+
+test "a line that begins as a header does is still a bad line" {
+  bad = each("timeout\n", "Timeout,no probe\n", "time sync lost\n", "time,temp_f\r03:05,28\n")
+  expect temperatures_with_newest(each("", line("03:01", "50").bytes) + bad) fails Doubt.bad_reading
+}
+
+test "damage doesn't need a line ending to be noticed" {
+  bad = each(
+    "\u{0}".repeat(4096),
+    "ERR",
+    "2027-05-12T03:05:00Z,2\u{0}\u{0}\u{0}",
+    "time,temp_f\r2027-05-12T03:05:00Z,28\r",
+    "2027-05-12T03:05:00Z,28\r2027-05-12T03:06:00Z,27\r",
+    "2027-05-12T03:05:00Z,28 2027-05-12T03:06:00Z,27",
+    "2027-05-12T03:05:00Z," + "8".repeat(1000),
+  )
+  expect temperatures_with_newest(each("", line("03:01", "50").bytes) + bad) fails Doubt.bad_reading
+}
+
+test "only a file's first line can be its header" {
+  expect temperatures_with_newest(line("03:01", "50") + "time,temp_f\n") fails Doubt.bad_reading
+}
+
+test "a file that's caught at any byte as it's written isn't damaged" {
+  header = each("", "time,temp_f\n", "\u{feff}\"Timestamp (UTC)\",\"Temp °F\"\r\n")
+  first = each("2027-05-12T03:05:00Z,-1.5\n", "\"2027-05-11 23:05:00.25-04:00\", -1.5\r\n")
+  file = concat([header, first])
+  for size in 0..file.size { expect temperatures_with_newest(file[..size]) == [50] }
+  expect temperatures_with_newest(file) == [50, -1.5]
+}
+
+// Random bytes seldom come near to a reading or a header, so they're mixed with parts of both.
+type Scrap = bytes(List<u8>) | moment | comma | number | title | quote | space | line_end
+
+fn joined(scraps: [Scrap]) -> List<u8> {
+  scraps.flat_map(scrap => match scrap {
+    :bytes(bytes) => bytes
+    :moment => concat(["2027-05-12T03:05:00Z"])
+    :comma => [',']
+    :number => concat(["28"])
+    :title => concat(["time"])
+    :quote => ['"']
+    :space => [' ']
+    :line_end => ['\n']
+  })
+}
+
+// A loose outline of a file that's waiting for its first reading: perhaps a header, and then
+// perhaps the start of a line.
+fn looks_new(contents: [u8]) -> Bool {
+  lines =
+    contents.utf8_lossy().replace("\u{feff}", "").replace("\"", "").lower_ascii().split('\n').list()
+  for at, whole in lines {
+    text = whole.trim()
+    is_unfinished = at == lines.size - 1
+    is_title = at == 0 and (text.starts_with("time") or is_unfinished and "time".starts_with(text))
+    is_start = is_unfinished and text.bytes.all(byte => "0123456789-+:.,tze \t".has(byte))
+    if text.count(",") > 1 or not (text.is_empty() or is_title or is_start) { return false }
+  }
+
+  true
+}
+
+test "whatever the newest file holds, it's passed over only if it looks new" (scraps: [Scrap]) {
+  contents = joined(scraps)
+  found = temperatures_with_newest(contents) catch Doubt(_) { return }
+  if found == [50] {
+    expect looks_new(contents) or "\u{feff}".bytes.starts_with(contents)
+  }
+}
+
+test "any byte that doesn't belong in the last line is noticed, wherever it is" {
+  good = line("03:05", "28.5").bytes
+  for byte in List.filled_by(256, n => u8(n)) {
+    if "0123456789-+:.,TtZzEe\" \t\r\n\u{c}".has(byte) { continue }
+    for at in 0..good.size {
+      damaged = concat([line("03:01", "50"), good[..at], [byte], good[at + 1..]])
+      expect temperatures_with_newest(damaged) fails Doubt.bad_reading
+      expect temperatures_with_newest(
+        damaged[..damaged.size - good.size + at + 1]
+      ) fails Doubt.bad_reading
+    }
+  }
+}

@@ -126,6 +126,16 @@ test "one bed's missing or damaged files don't hide the others" {
   })
 }
 
+test "a newest file that a power cut filled with zeros wakes the watcher" {
+  with_server(() => {
+    log("north", "50", "50")
+    log("east", "50", "50")
+    write_file("bog/loggers/east/2027-03-01b.csv", "\u{0}".repeat(512))
+    expect verdict_at(1).starts_with("LEAVE now\n")
+    expect verdict_at(2).contains("\nSTOP 1 east UNKNOWN, water in 22 min, last reading is bad\n")
+  })
+}
+
 test "a new growth stage counts from the next request" {
   with_server(() => {
     log("north", "50", "50")
