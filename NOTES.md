@@ -30,7 +30,10 @@
   already is always late, and one fresh reading is enough to show it.
 - A bed above its limit is unknown unless it has a reading from 10 to 60 minutes before its newest.
 - A bed is unknown if its last line isn't a reading from -60 to 140 °F, is older than one before it,
-  or is dated over two minutes ahead. A bad line is skipped once a good one follows it.
+  or is dated over two minutes ahead. A bad line is skipped once a good one follows it, and a line
+  from the future is forgotten once a reading that followed it is an hour old.
+- A bed's files are read from the newest back to the first whose readings are all over an hour
+  older than the newest reading. If any of those can't be read, the bed is unknown.
 - A logger's line isn't read until it has its line ending. Until then it has to look like the start
   of a reading or of the header, in at most 200 bytes, or it's a bad line.
 - Blank lines are skipped, and temperatures are rounded to hundredths.

@@ -3,7 +3,7 @@ import ./farm { Caution, Fahrenheit, Limit }
 
 // A trend runs from an earlier reading to the newest. A shorter one would be mostly noise.
 const min_trend_seconds = 600
-pub const max_trend_seconds = 3600
+const max_trend_seconds = 3600
 
 // A logger's clock may be this far ahead of the server's.
 const max_skew_seconds = 120
@@ -34,6 +34,10 @@ pub spec fn is_fresh(reading: Reading, caution: Caution, now: Moment) -> Bool {
   -120 <= now.seconds() - reading.at.seconds() <= 60 * caution.stale_minutes
 }
 
+pub spec fn is_in_last_hour(reading: Reading, newest: Reading) -> Bool {
+  0 <= newest.at.seconds() - reading.at.seconds() <= 60 * 60
+}
+
 spec fn is_trend(earlier: Reading, newest: Reading) -> Bool {
   10 * 60 <= newest.at.seconds() - earlier.at.seconds() <= 60 * 60
 }
@@ -54,6 +58,41 @@ pub spec fn lasts(
       fall * seconds <= margin * (newest.at.seconds() - earlier.at.seconds())
     }
   }
+}
+
+// Whether a reading was taken too long before the newest to begin a trend.
+pub fn is_too_old(reading: Reading, newest: Reading) -> Bool {
+  newest.at.seconds() - reading.at.seconds() > max_trend_seconds
+}
+
+// Drops what was written before the last hour's first reading, so that a clock that was ahead long
+// ago is forgiven. The reading just before that one stays, since it shows if the clock was put
+// back.
+pub fn last_hour(readings: [Reading]) -> List<Reading> {
+  claim result.size <= readings.size and result == readings[readings.size - result.size..]
+  claim result.last() == readings.last()
+  claim if readings.last() is some(newest) {
+    every reading in readings { result.has(reading) or not is_in_last_hour(reading, newest) }
+  }
+
+  // What's dropped never gives a bed more time.
+  claim if readings.last() is some(newest) {
+    every seconds: Size {
+      every limit: Limit {
+        every caution: Caution {
+          if lasts(seconds, result, newest, limit, caution) {
+            lasts(seconds, readings, newest, limit, caution)
+          }
+        }
+      }
+    }
+  }
+
+  newest = readings.last() else return []
+  first = readings.find_where(
+    reading => 0 <= newest.at.seconds() - reading.at.seconds() <= max_trend_seconds
+  ) else panic("the newest is in its own hour")
+  readings[max(first - 1, 0)..]
 }
 
 // `readings` are in the order that the logger wrote them.

@@ -21,6 +21,11 @@ pub spec fn whole_lines(text: [u8]) -> [List<u8>] {
   parts[..parts.size - 1]
 }
 
+// The readings on those lines, in written order.
+pub spec fn written_in(text: [u8]) -> [Reading] {
+  whole_lines(text).filter_map(line => parse_reading(line))
+}
+
 // Whether this reading is on the last whole line that isn't blank.
 pub spec fn ends_with(text: [u8], reading: Reading) -> Bool {
   lines = whole_lines(text)
@@ -35,9 +40,16 @@ pub spec fn is_yet_to_begin(text: [u8]) -> Bool {
   every at, line in whole_lines(text) { is_blank(line) or (at == 0 and is_header(line)) }
 }
 
+pub fn readings_in(text: [u8]) -> List<Reading> {
+  claim result == written_in(text)
+
+  parts = text.split('\n').list()
+  parts[..parts.size - 1].filter_map(line => parse_reading(line))
+}
+
 pub fn ending(text: [u8]) -> Ending {
-  claim if result is :reading(last) { ends_with(text, last) }
-  claim if result is :nothing_yet { is_yet_to_begin(text) }
+  claim if result is :reading(last) { ends_with(text, last) and written_in(text).last() == last }
+  claim if result is :nothing_yet { is_yet_to_begin(text) and written_in(text).is_empty() }
 
   // A sound file raises no alarm.
   claim if result is :damage and text.parts('\n').last() == [] {
@@ -51,6 +63,14 @@ pub fn ending(text: [u8]) -> Ending {
     return :damage
   }
 
+  prove lines == whole_lines(text)
+  proof last_reading_of(lines)
+  prove every line in lines {
+    if is_blank(line) { parse_reading(line) is none }
+  } by {
+    blank_is_no_reading(line)
+  }
+
   at = lines.find_last_where(line => not is_blank(line)) else return :nothing_yet
   if parse_reading(lines[at]) is some(reading) { return :reading(reading) }
   if at == 0 and is_header(lines[at]) { :nothing_yet } else { :damage }
@@ -60,10 +80,12 @@ pub fn ending(text: [u8]) -> Ending {
 pub fn parse_reading(line: [u8]) -> Reading? {
   (first, second) = without_mark(line.trim()).cut(',')
   at = try time.parse(unquoted(first))
+  Reading { at, temperature: try Temperature.of(try parse_degrees(unquoted(try second))) }
+}
 
-  // A logger that converts from Celsius may write 33.980000000000004.
-  rounded = try Fahrenheit.from_float(try unquoted(try second).to_float(), :half_even)
-  Reading { at, temperature: try Temperature.of(rounded) }
+// A logger that converts from Celsius may write 33.980000000000004, which takes the slower way.
+fn parse_degrees(cell: [u8]) -> Fahrenheit? {
+  Fahrenheit.read(try cell.utf8()) else Fahrenheit.from_float(try cell.to_float(), :half_even)
 }
 
 fn is_blank(line: [u8]) -> Bool { line.trim().is_empty() }
@@ -112,4 +134,18 @@ fn without_mark(line: [u8]) -> [u8] { line.strip_prefix(byte_order_mark) else li
 fn unquoted(cell: [u8]) -> [u8] {
   is_quoted = cell.size >= 2 and cell[0] == '"' and cell[cell.size - 1] == '"'
   if is_quoted { cell[1..cell.size - 1].trim() } else { cell.trim() }
+}
+
+proof fn blank_is_no_reading(line: [u8]) {
+  claim if is_blank(line) { parse_reading(line) is none }
+}
+
+// The last of the readings is on the last line that has one.
+proof fn last_reading_of(lines: [List<u8>]) {
+  claim every at in 0..lines.size {
+    if parse_reading(lines[at]) is some(reading)
+        and every later in at + 1..lines.size { parse_reading(lines[later]) is none } {
+      lines.filter_map(line => parse_reading(line)).last() == reading
+    }
+  }
 }

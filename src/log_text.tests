@@ -32,3 +32,17 @@ test "a line is read as the CSV library reads it" {
     }
   }
 }
+
+test "a temperature is the same whichever way it's read" (hundredths: i16) {
+  degrees = each(
+    "{Fahrenheit.units(hundredths)}",
+    "{hundredths}e-2",
+    "+{hundredths}",
+    "0{hundredths}",
+    ".{hundredths}",
+    "{hundredths}.",
+    "3_{hundredths}",
+  )
+  line = "2027-05-12T03:00:00Z,{degrees}"
+  expect parse_reading(line) == reading_by_csv(line)
+}

@@ -1,6 +1,5 @@
-// Reads a bed's latest readings from its logger's files. Each line is a time and a temperature, and
-// the files' names sort from oldest to newest. They're read backward, so a season's worth costs no
-// more than a night's.
+// Reads a bed's latest readings from its logger's files, whose names sort from oldest to newest.
+// They're read backward, so a season's worth costs no more than a night's.
 import io
 import ./farm { Name }
 import ./forecast { Doubt, Reading }
@@ -9,48 +8,93 @@ import ./log_text
 // This holds two hours of readings that are a second apart.
 const max_bytes_per_bed = 256 << 10
 
-// The readings that have been found so far, from the last one written backward.
-type History { readings: List<Reading> = [], bytes_left: Size = max_bytes_per_bed }
+// The end of a file, from the start of a line.
+type Tail { text: List<u8>, is_whole_file: Bool }
 
 // Returns the last reading that was written and those of the hour before it, in written order.
 pub fn latest_readings(farm_folder: Path, bed: Name) -> List<Reading> {
-  folder: Path = "{farm_folder}/loggers/{bed}"
-  var history = History {}
-  for name in reverse io.list_names(folder) {
-    if name.starts_with(".") or not name.lower_ascii().ends_with(".csv") { continue }
-    if history.add_file(io.open("{folder}/{name}")) is :enough { break }
+  claim never uses files except [files.read]
+
+  // No reading of the last hour is left out, whatever other lines were read with it.
+  claim if succeeds {
+    every read_tail(_, _) returned tail {
+      every reading in log_text.written_in(tail.text) {
+        result.last() is some(newest)
+          and (result.has(reading) or not forecast.is_in_last_hour(reading, newest))
+      }
+    }
   }
 
-  history.readings.reversed()
+  // A file that's missing, unreadable or damaged at its end isn't passed over.
+  claim if succeeds {
+    io.list_names never failed
+      and io.open never failed
+      and read_tail never failed
+      and prepend_readings never failed
+  }
+
+  folder: Path = "{farm_folder}/loggers/{bed}"
+  var readings = List<Reading>(), bytes_left: Size = max_bytes_per_bed
+  for name in reverse io.list_names(folder) {
+    invariant every read_tail(_, _) returned tail {
+      every reading in log_text.written_in(tail.text) { readings.has(reading) }
+    }
+
+    if name.starts_with(".") or not name.lower_ascii().ends_with(".csv") { continue }
+    tail = read_tail(io.open("{folder}/{name}"), bytes_left)
+    if prepend_readings(edit readings, tail.text) is :enough or not tail.is_whole_file { break }
+    bytes_left -= tail.text.size
+  }
+
+  forecast.last_hour(readings)
+}
+
+fn read_tail(file: io.File, max_bytes: Size) -> Tail {
+  claim never uses files except [files.read]
+  claim every contents: List<u8> {
+    if succeeds and io.holds(file.name, contents) {
+      result.is_whole_file == (contents.size <= max_bytes)
+        and result.text
+          == if result.is_whole_file {
+            contents
+          } else {
+            contents[contents.size - max_bytes..].cut('\n').1 else []
+          }
+    }
+  }
+
+  size = file.size()
+  var text = List.filled(min(size, max_bytes), u8(0))
+  start = size - text.size
+  if file.read_at(start, edit text) < text.size { fail file.error(:changed) }
+  if start == 0 { return Tail { text, is_whole_file: true } }
+
+  // The text may begin partway through a line.
+  Tail { text: text.cut('\n').1 else [], is_whole_file: false }
 }
 
 type Progress = enough | needs_more
 
-fn History.add_file(edit self, file: io.File) -> Progress {
-  size = file.size()
-  var tail = List.filled(min(size, @bytes_left), u8(0))
-  start = size - tail.size
-  if file.read_at(start, edit tail) < tail.size { fail file.error(:changed) }
-  @bytes_left -= tail.size
-  if start == 0 { return @add_lines(tail) }
+// `readings` are those of the files that were written after this text.
+fn prepend_readings(edit readings: List<Reading>, text: [u8]) -> Progress {
+  claim if succeeds { readings == log_text.written_in(text) + old readings }
 
-  // The tail may begin partway through a line.
-  if tail.cut('\n').1 is some(whole_lines) { _ = @add_lines(whole_lines) }
-  :enough
-}
-
-fn History.add_lines(edit self, text: [u8]) -> Progress {
-  // Damage is forgiven once a good line has followed it.
-  if @readings.is_empty() and log_text.ending(text) is :damage { fail Doubt.bad_reading }
-
-  end = text.find_last('\n') else return :needs_more
-  for line in reverse text[..end].split('\n').list() {
-    reading = log_text.parse_reading(line) else continue
-    @readings.push(reading)
-    if (@readings[0].at - reading.at).abs().seconds() > forecast.max_trend_seconds {
-      return :enough
+  // The newest reading is the last thing that was written. Damage is forgiven only before it.
+  claim if succeeds and (old readings).is_empty() {
+    if readings.last() is some(newest) {
+      log_text.ends_with(text, newest)
+    } else {
+      log_text.is_yet_to_begin(text)
     }
   }
 
-  :needs_more
+  if readings.is_empty() and log_text.ending(text) is :damage { fail Doubt.bad_reading }
+  found = log_text.readings_in(text)
+  readings = found + readings
+  newest = readings.last() else return :needs_more
+
+  // A clock can be wrong for a while, so some old readings don't show that the hour has been
+  // passed. A whole file of them does.
+  is_old = not found.is_empty() and found.all(reading => forecast.is_too_old(reading, newest))
+  if is_old { :enough } else { :needs_more }
 }

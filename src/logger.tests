@@ -29,6 +29,7 @@ test "a temperature is rounded to a hundredth" {
 
 test "the latest hour is gathered from as many files as it takes, and no more" {
   io.make_folders("bog/loggers/north/0-unreadable.csv")
+  put("0z.csv", line("00:30", "40"))
   put("1.csv", line("01:00", "39") + line("01:59", "38") + line("02:00", "37"))
   put("2.csv", "time,temp_f\n" + line("02:30", "36"))
   put("3.csv", line("03:00", "35"))
@@ -180,4 +181,54 @@ test "any byte that doesn't belong in the last line is noticed, wherever it is" 
       ) fails Doubt.bad_reading
     }
   }
+}
+
+test "lines from a clock that was wrong for a while don't hide the readings before them" {
+  stray = each("1970-01-01T00:00:00Z,41\n", line("01:30", "41")).repeat(each(1, 500))
+  put("a.csv", line("01:00", "46") + line("02:10", "45") + each(stray, ""))
+  put("b.csv", each(stray.bytes, "") + line("02:45", "40") + line("03:00", "39"))
+  expect temperatures().filter(degrees => degrees != 41) == [46, 45, 40, 39]
+}
+
+test "a line from the future is forgotten once it's an hour behind" {
+  put(
+    "a.csv",
+    line("09:00", "41") + line("01:55", "40") + line("02:30", "39") + line("03:00", "38"),
+  )
+  expect temperatures() == [40, 39, 38]
+}
+
+type MinutesOld = Int where -30 <= it <= 120
+type Entry = reading(MinutesOld) | from_1970 | junk(List<u8>) | header | new_file
+
+test "the last hour's readings are all found, whatever lies among them" (entries: [Entry]) {
+  newest = time.parse("2027-05-12T03:00:00Z") else panic("that's a time")
+  var file = 100, text = List<u8>(), expected = List<Moment>(), ages = List<Int>()
+  for entry in entries + [:reading(0)] {
+    match entry {
+      :reading(age) => {
+        text.extend("{time.format(newest - 1m * age)},40\n")
+        ages.push(age)
+        if 0 <= age <= 60 { expected.push(newest - 1m * age) }
+      }
+      :from_1970 => {
+        text.extend("1970-01-01T00:00:00Z,40\n")
+        ages.push(Int.max_value())
+      }
+      :junk(bytes) => text.extend(concat(["#", bytes.filter(byte => byte != '\n'), "\n"]))
+      :header => text.extend("time,temp_f\n")
+      :new_file => {
+        // The names sort from oldest to newest, so the hour can't go back past a file of old
+        // readings.
+        if ages.min() is some(age) and age > 60 { expected.clear() }
+        put("{file}.csv", text)
+        (file, text, ages) = (file + 1, [], [])
+      }
+    }
+  }
+
+  put("{file}.csv", text)
+  found = latest_readings("bog", "north").map(reading => reading.at)
+  expect found.last() == newest
+  expect found.filter(at => newest - 60m <= at <= newest) == expected
 }
