@@ -38,8 +38,9 @@
   of a reading or of the header, in at most 200 bytes, or it's a bad line.
 - Blank lines are skipped, and temperatures are rounded to hundredths.
 - Requests are answered one at a time, in the order that they arrive.
-- Only a bed's last 256 KiB of lines are read. Files that aren't read within 5 seconds of starting
-  on a request count as unreadable.
+- Only a bed's last 256 KiB of lines are read. If reading stops there, a bed above its limit is
+  unknown unless over 100 readings were found before the last hour's first.
+- Files that aren't read within 5 seconds of starting on a request count as unreadable.
 - A stage's limit is from 5 to 50 °F, a road takes 0 to 600 minutes, and a pump 1 to 600.
   `stale_minutes` is 1 to 60, `min_fall_per_hour` 0.1 to 20, and `look_ahead_minutes` 1 to 1,440.
 - No two beds' names differ only in case, and none is `home`. farm.json is at most 4 MiB, and an

@@ -18,6 +18,7 @@ pub table Doubt | words: Str {
   no_readings   | "no readings"
   stale         | "stale readings"
   too_few       | "too few readings"
+  too_long      | "too much logged in the last hour"
   clock_ahead   | "logger clock ahead"
   out_of_order  | "readings out of order"
   bad_reading   | "last reading is bad"
@@ -132,6 +133,25 @@ pub fn outlook(readings: [Reading], limit: Limit, caution: Caution, now: Moment)
 
   seconds = seconds_to_limit(readings, newest, limit, caution) else return :unknown(:too_few)
   :projected(Projection { temperature, minutes_left: max(seconds - max(age, 0), 0) / 60 })
+}
+
+// For readings that may lack the start of the hour, where the steepest fall could be. They can only
+// show that a bed is at its limit.
+pub fn partial_outlook(
+  readings: [Reading],
+  limit: Limit,
+  caution: Caution,
+  now: Moment,
+) -> Outlook {
+  claim (result is :projected(_))
+    == (outlook(readings, limit, caution, now) is :projected(seen) and seen.temperature <= limit)
+  claim if result is :projected(projection) { projection.minutes_left == 0 }
+
+  match outlook(readings, limit, caution, now) {
+    :projected(projection) if projection.temperature <= limit => :projected(projection)
+    :projected(_) | :unknown(:too_few) => :unknown(:too_long)
+    :unknown(doubt) => :unknown(doubt)
+  }
 }
 
 // Counts from the newest reading, at the steepest of the bed's trends. An average over the hour

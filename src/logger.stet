@@ -8,19 +8,26 @@ import ./log_text
 // This holds two hours of readings that are a second apart.
 const max_bytes_per_bed = 256 << 10
 
+// If reading stops at that limit, it takes this many earlier readings to show that the whole hour
+// was reached. A logger that crashes may write a flood of rubbish, and then a few wrong dates.
+const min_earlier_readings = 100
+
+// The last reading that was written and those of the hour before it, in written order. If they're
+// cut short, more of that hour's may lie beyond the limit.
+pub data History { readings: List<Reading>, is_cut_short: Bool }
+
 // The end of a file, from the start of a line.
 type Tail { text: List<u8>, is_whole_file: Bool }
 
-// Returns the last reading that was written and those of the hour before it, in written order.
-pub fn latest_readings(farm_folder: Path, bed: Name) -> List<Reading> {
+pub fn history(farm_folder: Path, bed: Name) -> History {
   claim never uses files except [files.read]
 
   // No reading of the last hour is left out, whatever other lines were read with it.
   claim if succeeds {
     every read_tail(_, _) returned tail {
       every reading in log_text.written_in(tail.text) {
-        result.last() is some(newest)
-          and (result.has(reading) or not forecast.is_in_last_hour(reading, newest))
+        result.readings.last() is some(newest)
+          and (result.readings.has(reading) or not forecast.is_in_last_hour(reading, newest))
       }
     }
   }
@@ -34,7 +41,7 @@ pub fn latest_readings(farm_folder: Path, bed: Name) -> List<Reading> {
   }
 
   folder: Path = "{farm_folder}/loggers/{bed}"
-  var readings = List<Reading>(), bytes_left: Size = max_bytes_per_bed
+  var readings = List<Reading>(), bytes_left: Size = max_bytes_per_bed, is_at_limit = false
   for name in reverse io.list_names(folder) {
     invariant every read_tail(_, _) returned tail {
       every reading in log_text.written_in(tail.text) { readings.has(reading) }
@@ -42,11 +49,16 @@ pub fn latest_readings(farm_folder: Path, bed: Name) -> List<Reading> {
 
     if name.starts_with(".") or not name.lower_ascii().ends_with(".csv") { continue }
     tail = read_tail(io.open("{folder}/{name}"), bytes_left)
-    if prepend_readings(edit readings, tail.text) is :enough or not tail.is_whole_file { break }
+    is_at_limit = not tail.is_whole_file
+    if prepend_readings(edit readings, tail.text) is :enough or is_at_limit { break }
     bytes_left -= tail.text.size
   }
 
-  forecast.last_hour(readings)
+  hour = forecast.last_hour(readings)
+  History {
+    readings: hour,
+    is_cut_short: is_at_limit and readings.size - hour.size < min_earlier_readings,
+  }
 }
 
 fn read_tail(file: io.File, max_bytes: Size) -> Tail {

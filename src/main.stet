@@ -39,13 +39,13 @@ fn load_farm(folder: Path) -> Farm {
 }
 
 fn findings_for(bed: Bed, folder: Path) -> Findings {
-  readings = cores.without_blocking(() => logger.latest_readings(folder, bed.name)) catch e {
+  history = cores.without_blocking(() => logger.history(folder, bed.name)) catch e {
     if e is Doubt(doubt) { return :failed(doubt) }
     Log.line("can't read the logger files of {bed.name}: {e}")
     return :failed(:unreadable)
   }
 
-  :readings(readings)
+  if history.is_cut_short { :cut_short(history.readings) } else { :readings(history.readings) }
 }
 
 fn reply_to(request: Request, folder: Path) -> Text {

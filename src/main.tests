@@ -136,6 +136,27 @@ test "a newest file that a power cut filled with zeros wakes the watcher" {
   })
 }
 
+test "a bed whose hour can't all be read is unknown, unless it's at its limit" {
+  with_server(() => {
+    for (bed, degrees) in [("north", 29), ("east", 50)] {
+      write_file(
+        "bog/loggers/{bed}/2027-02-28.csv",
+        "2027-03-01T08:10:00Z,70\n" + "#".repeat(300_000) + "\n",
+      )
+      log(bed, "{degrees}", "{degrees}")
+    }
+
+    expect verdict_at(1) == """
+      LEAVE now
+      FIRST north in 0 min
+      LATE 1
+      UNKNOWN 1
+      STOP 1 north LATE, water in 15 min, limit 29.5F in 0 min, now 29F
+      STOP 2 east UNKNOWN, water in 27 min, too much logged in the last hour
+      """
+  })
+}
+
 test "a new growth stage counts from the next request" {
   with_server(() => {
     log("north", "50", "50")

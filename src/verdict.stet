@@ -4,7 +4,7 @@ import ./forecast { Doubt, Outlook, Reading }
 import ./route { Stop }
 
 // What was found in one bed's logger files.
-pub type Findings = readings(List<Reading>) | failed(Doubt)
+pub type Findings = readings(List<Reading>) | cut_short(List<Reading>) | failed(Doubt)
 
 // `route` is the beds at risk, in visiting order. The `safe` ones are timed as if she went on to
 // them afterward.
@@ -80,6 +80,10 @@ pub fn judge(bog: Farm, findings: [Findings], now: Moment) -> Verdict {
       :readings(readings) => {
         stop.outlook == forecast.outlook(readings, bog.beds[stop.bed].limit, bog.caution, now)
       }
+      :cut_short(readings) => {
+        stop.outlook
+          == forecast.partial_outlook(readings, bog.beds[stop.bed].limit, bog.caution, now)
+      }
       :failed(doubt) => stop.outlook == :unknown(doubt)
     }
   }
@@ -92,6 +96,8 @@ pub fn judge(bog: Farm, findings: [Findings], now: Moment) -> Verdict {
 
   outlooks = List.filled_by(findings.size, bed => match findings[bed] {
     :readings(readings) => forecast.outlook(readings, bog.beds[bed].limit, bog.caution, now)
+    :cut_short(readings) =>
+      forecast.partial_outlook(readings, bog.beds[bed].limit, bog.caution, now)
     :failed(doubt) => :unknown(doubt)
   })
 
