@@ -14,24 +14,105 @@ pub fn parse_request(datagram: [u8]) -> Request? {
   Request { tag: try Name.of(tag), key }
 }
 
+spec fn gives_advice(line: Str, decided: Verdict, now: Moment) -> Bool {
+  wait = decided.wait_minutes
+  if wait == 0 { return line == "LEAVE now" }
+  end = timestamp(now + 1m * wait)
+  if decided.route.is_empty() {
+    line == "SLEEP {wait} min until {end}"
+  } else {
+    line == "LEAVE in {wait} min at {end}"
+  }
+}
+
+// Whether the line names a bed that no other reaches its limit before.
+spec fn names_first(line: Str, stops: [Stop], bog: Farm) -> Bool {
+  any first in stops {
+    first.outlook is :projected(soonest)
+      and first.bed < bog.beds.size
+      and line == "FIRST {bog.beds[first.bed].name} in {soonest.minutes_left} min"
+      and every other in stops {
+        if other.outlook is :projected(later) { soonest.minutes_left <= later.minutes_left }
+      }
+  }
+}
+
+// A stop is called late exactly when the line's own two times say so.
+spec fn describes_stop(line: Str, number: Int, stop: Stop, bog: Farm, wait: Int) -> Bool {
+  opaque
+  bed = bog.beds.get(stop.bed) else return false
+  water = wait + stop.water_after
+  match stop.outlook {
+    :unknown(doubt) =>
+      line == "STOP {number} {bed.name} UNKNOWN, water in {water} min, {doubt.words}"
+    :projected(projection) => {
+      left = projection.minutes_left
+      status = if water <= left { "in time" } else { "LATE" }
+      times = "water in {water} min, limit {degrees(bed.limit)} in {left} min"
+      line == "STOP {number} {bed.name} {status}, {times}, now {degrees(projection.temperature)}"
+    }
+  }
+}
+
 pub fn verdict_reply(tag: Name, now: Moment, bog: Farm, decided: Verdict) -> Text {
+  proved require route.is_most_urgent_first(decided.route + decided.safe)
+  proved require verdict.gives_longest_wait(decided, bog.caution.look_ahead_minutes)
+  claim result == verdict_lines(tag, now, bog, decided).join("\n") + "\n"
+
+  verdict_lines(tag, now, bog, decided).join("\n") + "\n"
+}
+
+fn verdict_lines(tag: Name, now: Moment, bog: Farm, decided: Verdict) -> List<Text> {
+  proved require route.is_most_urgent_first(decided.route + decided.safe)
+  proved require verdict.gives_longest_wait(decided, bog.caution.look_ahead_minutes)
+  spec stops = decided.route + decided.safe
+  spec has_first = stops.any(stop => stop.outlook is :projected(_))
+  spec late_at = if has_first { 3 } else { 2 }
+
+  claim result.size == late_at + 2 + decided.route.size + min(decided.safe.size, 1)
+  claim result[0] == "VERDICT {tag} {timestamp(now)}" and gives_advice(result[1], decided, now)
+  claim if has_first { names_first(result[2], stops, bog) }
+  claim result[late_at] == "LATE {decided.late_count}"
+  claim result[late_at + 1] == "UNKNOWN {decided.route.count(stop => stop.outlook is :unknown(_))}"
+  claim every at, stop in decided.route {
+    describes_stop(result[late_at + 2 + at], at + 1, stop, bog, decided.wait_minutes)
+  }
+
+  claim if not decided.safe.is_empty() {
+    result[result.size - 1] == "SAFE {decided.safe.map(stop => bog.beds[stop.bed].name).join(" ")}"
+  }
+
   var lines: List<Text> = ["VERDICT {tag} {timestamp(now)}", advice(decided, now)]
   if first_to_limit(bog, decided) is some(line) { lines.push(line) }
   lines.push("LATE {decided.late_count}")
   lines.push("UNKNOWN {decided.route.count(stop => stop.outlook is :unknown(_))}")
+  spec heading = lines
   for at, stop in decided.route {
-    lines.push("STOP {at + 1} {describe(stop, bog, decided.wait_minutes)}")
+    invariant lines.size == heading.size + at and lines[..heading.size] == heading
+    invariant every done in 0..at {
+      describes_stop(
+        lines[heading.size + done],
+        done + 1,
+        decided.route[done],
+        bog,
+        decided.wait_minutes,
+      )
+    }
+
+    lines.push(stop_line(at + 1, stop, bog, decided.wait_minutes))
   }
 
   if not decided.safe.is_empty() {
     lines.push("SAFE {decided.safe.map(stop => bog.beds[stop.bed].name).join(" ")}")
   }
 
-  lines.join("\n") + "\n"
+  lines
 }
 
 // With no verdict to go by, the watcher has to look for herself.
 pub fn error_reply(tag: Name, now: Moment, problem: InvalidFarm) -> Text {
+  claim result.starts_with("ERROR {tag} {timestamp(now)}\nLEAVE now\n")
+
   "ERROR {tag} {timestamp(now)}\nLEAVE now\nWHY {problem}\n"
 }
 
@@ -57,15 +138,19 @@ fn first_to_limit(bog: Farm, decided: Verdict) -> Text? {
 }
 
 // Both times count from now, so that they can be compared.
-fn describe(stop: Stop, bog: Farm, wait_minutes: Size) -> Text {
+fn stop_line(number: Int, stop: Stop, bog: Farm, wait_minutes: Size) -> Text {
+  claim if wait_minutes == 0 or verdict.is_in_time(stop, wait_minutes) {
+    describes_stop(result, number, stop, bog, wait_minutes)
+  }
+
   bed = bog.beds[stop.bed]
   water = "water in {wait_minutes + stop.water_after} min"
   match stop.outlook {
-    :unknown(doubt) => "{bed.name} UNKNOWN, {water}, {doubt.words}"
+    :unknown(doubt) => "STOP {number} {bed.name} UNKNOWN, {water}, {doubt.words}"
     :projected(projection) => {
       status = if stop.is_late() { "LATE" } else { "in time" }
       limit = "limit {degrees(bed.limit)} in {projection.minutes_left} min"
-      "{bed.name} {status}, {water}, {limit}, now {degrees(projection.temperature)}"
+      "STOP {number} {bed.name} {status}, {water}, {limit}, now {degrees(projection.temperature)}"
     }
   }
 }

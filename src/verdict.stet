@@ -11,7 +11,7 @@ pub type Findings = readings(List<Reading>) | cut_short(List<Reading>) | failed(
 pub data Verdict { route: List<Stop>, safe: List<Stop>, wait_minutes: Size, late_count: Size }
 
 // Whether the water is on by the bed's limit, if the watcher leaves in `wait` minutes.
-spec fn is_in_time(stop: Stop, wait: Int) -> Bool {
+pub spec fn is_in_time(stop: Stop, wait: Int) -> Bool {
   stop.outlook is :projected(projection) and wait + stop.water_after <= projection.minutes_left
 }
 
@@ -34,7 +34,7 @@ spec fn holds_out(minutes: Int, findings: Findings, limit: Limit, bog: Farm, now
 }
 
 // If she's told to wait, she's then in time for every bed. Another minute wouldn't be sure to do.
-spec fn gives_longest_wait(decided: Verdict, look_ahead: Int) -> Bool {
+pub spec fn gives_longest_wait(decided: Verdict, look_ahead: Int) -> Bool {
   wait = decided.wait_minutes
   wait <= look_ahead
     and (wait == 0 or every stop in decided.route + decided.safe { is_in_time(stop, wait) })
