@@ -39,6 +39,14 @@ fn load_farm(folder: Path) -> Farm {
 }
 
 fn findings_for(bed: Bed, folder: Path) -> Findings {
+  // A bed is given readings only if its own files were read without fault, and went back far
+  // enough.
+  claim if result is :readings(readings) {
+    any logger.history(from, name) returned found {
+      from == folder and name == bed.name and found.readings == readings and not found.is_cut_short
+    }
+  }
+
   history = cores.without_blocking(() => logger.history(folder, bed.name)) catch e {
     if e is Doubt(doubt) { return :failed(doubt) }
     Log.line("can't read the logger files of {bed.name}: {e}")
@@ -49,6 +57,16 @@ fn findings_for(bed: Bed, folder: Path) -> Findings {
 }
 
 fn reply_to(request: Request, folder: Path) -> Text {
+  // The reply is the text of what `judge` decided, at the time that it was judged, or it's an
+  // alarm.
+  claim (any protocol.verdict_reply(_, _, _, _) returned text { text == result })
+    or any protocol.error_reply(_, _, _) returned text { text == result }
+  claim before protocol.verdict_reply(tag, at, told_of, told) {
+    tag == request.tag and any verdict.judge(judged, _, judged_at) returned decided {
+      judged == told_of and judged_at == at and decided == told
+    }
+  }
+
   bog = load_farm(folder) catch problem {
     Log.line("{problem}")
     return protocol.error_reply(request.tag, Clock.now(), problem)
@@ -77,6 +95,10 @@ fn next_call(socket: net.Socket, keys: config.Tokens) -> tasks.Next<Call> {
 }
 
 fn answer(socket: net.Socket, call: Call, folder: Path) {
+  claim before Udp.reply(_, _, sent) {
+    any reply_to(request, _) returned text { request == call.request and text.bytes == sent }
+  }
+
   reply = tasks.limit_waits(max_reading_time, () => reply_to(call.request, folder))
   if Udp.reply(socket, call.sender, reply) is not :sent { Log.line("a reply couldn't be sent") }
 }
