@@ -74,3 +74,66 @@ test "a pump's time has to be given, and no time is negative" {
 test "a farm file that's cut short anywhere is refused" {
   for size in 0..two_beds.size { expect parse(two_beds[..size]) fails InvalidFarm { .. } }
 }
+
+// Place 0 is home. Roads may repeat, loop back to their own start, or take no time.
+type Place = Int where 0 <= it <= 4
+type Trip = (Place, Place, RoadMinutes)
+
+fn name_of(place: Int) -> Text {
+  if place == 0 { "home" } else { "bed{place}" }
+}
+
+fn farm_with(bed_count: Int, roads: [Trip]) -> Text {
+  json.encode(FarmFile {
+    stages: Map.of_pairs([("bloom", Limit(29.5))]),
+    beds: List.filled_by(bed_count, bed => BedEntry {
+      name: Name(name_of(bed + 1)),
+      stage: "bloom",
+      pump_minutes: 5,
+    }),
+    roads: roads.map(((from, to, minutes)) => Road {
+      from: Name(name_of(from)),
+      to: Name(name_of(to)),
+      minutes,
+    }),
+  })
+}
+
+// Tries every way that doesn't come back to a place that it has `seen`.
+fn quickest_by_trying(from: Int, to: Int, roads: [Trip], seen: [Int] = []) -> Int? {
+  if from == to { return 0 }
+  var ways = List<Int>()
+  for next in 0..=4 {
+    if next == from or seen.has(next) { continue }
+    joining = roads.filter(((a, b, _)) => (a, b) == (from, next) or (a, b) == (next, from))
+    first = joining.map(road => road.2).min() else continue
+    if quickest_by_trying(next, to, roads, seen + [from]) is some(rest) { ways.push(first + rest) }
+  }
+
+  ways.min()
+}
+
+test "every drive is the quickest of all the ways to go" (roads: [Trip]) {
+  if [1, 2, 3, 4].any(bed => quickest_by_trying(0, bed, roads) is none) {
+    expect parse(farm_with(4, roads)) fails InvalidFarm { .. }
+    return
+  }
+
+  bog = parse(farm_with(4, roads))
+  for from in 0..=4 {
+    row = bog.drives[if from == 0 { bog.home() } else { from - 1 }]
+    for bed, minutes in row {
+      expect quickest_by_trying(from, bed + 1, roads) == Int(minutes)
+    }
+  }
+}
+
+test "the longest drive passes every bed on the slowest roads" {
+  var roads = List<Road>(), beds = List<Bed>()
+  for bed in 0..max_beds {
+    beds.push(Bed { name: Name(name_of(bed + 1)), limit: 29.5, pump_minutes: 5 })
+    roads.push(Road { from: Name(name_of(bed)), to: Name(name_of(bed + 1)), minutes: 600 })
+  }
+
+  expect quickest_drives(beds, roads)[max_beds][max_beds - 1] == 120_000
+}
