@@ -118,10 +118,55 @@ fn quickest_drives(beds: [Bed], roads: [Road]) -> List<List<DriveMinutes>> {
   }
 
   List.filled_by(beds.size + 1, place => {
-    paths = network.shortest_paths([place], minutes)
-    List.filled_by(
-      beds.size,
-      bed => DriveMinutes(paths.cost(bed) else panic("all are joined to home")),
-    )
+    times_from(place, network, ends, minutes)[..beds.size].map(time => DriveMinutes(time))
   })
+}
+
+// Whether `network` has these roads, each in both directions, and no others.
+spec fn has_roads(network: graph.Network, ends: [(Int, Int)]) -> Bool {
+  network.edge_count == ends.size
+    and network.has_only_edges(ends, true)
+    and every road, (a, b) in ends {
+      network.has_numbered_edge(a, b, road) and network.has_numbered_edge(b, a, road)
+    }
+}
+
+// The minutes from `start` to each place. All of them have to be joined to it.
+fn times_from(
+  start: Size,
+  network: graph.Network,
+  ends: [(Int, Int)],
+  minutes: [u32],
+) -> List<Int> {
+  proved require has_roads(network, ends)
+  claim result.size == network.graph.node_count and result[start] == 0
+
+  // No road is a shortcut, in either direction.
+  claim every road, (a, b) in ends {
+    result[b] <= result[a] + minutes[road] and result[a] <= result[b] + minutes[road]
+  }
+
+  // No time is made up: each is that of a place one road away, plus that road's.
+  claim every place, time in result {
+    place == start or any road, (a, b) in ends {
+      (b == place and time == result[a] + minutes[road])
+        or (a == place and time == result[b] + minutes[road])
+    }
+  }
+
+  paths = network.shortest_paths([start], minutes)
+  times = List.filled_by(network.graph.node_count, place => {
+    paths.cost(place) else panic("all are joined to home")
+  })
+
+  prove every place in 0..times.size {
+    paths.has_path(place) and times[place] == paths.cost_spec(place)
+  }
+
+  prove every place in 0..times.size { network.out_edges_are_relaxed(paths, place, minutes) }
+  prove every place in 0..times.size {
+    place == start or network.has_valid_last_edge(paths, place, minutes)
+  }
+
+  times
 }
