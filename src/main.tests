@@ -5,6 +5,7 @@ import server/scenarios {
   checkpoint, move_clock, run_command, send_sigterm, set_disk_fault, udp_connect_to, write_bytes,
   write_file,
 }
+import ./nights { BedNight }
 
 with scenarios
 
@@ -70,6 +71,21 @@ test "the reply names the beds at risk, their order and when to leave" {
       STOP 1 north in time, water in 49 min, limit 29.5F in 55 min, now 33.5F
       STOP 2 east in time, water in 61 min, limit 20F in 61 min, now 25.5F
       """
+  })
+}
+
+test "on any night, every number in the reply is the model's" (
+  first: BedNight,
+  others: [BedNight],
+) {
+  beds = [first] + others.first_items(3)
+  with_server(() => {
+    write_file("bog/farm.json", nights.farm_file(beds))
+    for at, bed in beds {
+      write_file("bog/loggers/bed{at}/tonight.csv", bed.log_file())
+    }
+
+    nights.check_reply(beds, verdict_at(5).lines())
   })
 }
 

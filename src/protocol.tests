@@ -43,3 +43,16 @@ test "a request's line ending is optional" {
   expect parse_request("CHECK a-1 secret" + each("", "\n", "\r\n"))
     == Request { tag: "a-1", key: "secret" }
 }
+
+// Rounding a time up would give her part of a second that the beds don't have.
+test "the leaving time reads back as the reply's time plus the wait" (ms: u32, minutes: u8) {
+  asked = now + 1ms * ms
+  second = Moment.from_seconds(asked.seconds())
+  wait = Int(minutes) + 1
+  stop = Stop { bed: 0, outlook: samples.freezes_in(wait + 15), water_after: 15 }
+  var decided = Verdict { route: [], safe: [], wait_minutes: wait, late_count: 0 }
+  if each(false, true) { decided.safe.push(stop) } else { decided.route.push(stop) }
+  words = advice(decided, asked).words().list()
+  expect time.parse(timestamp(asked)) == second
+  expect time.parse(words[words.size - 1]) == second + 60s * wait
+}

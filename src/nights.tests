@@ -1,0 +1,124 @@
+// Generated nights, and a plain model of what the pager should be told about them. The model is
+// written from README.md, and calls none of the server's code.
+
+type Minutes = Int where 1 <= it <= 40
+type Age = Int where 0 <= it <= 22
+type Span = Int where 10 <= it <= 60
+type Tenths = Int where -10 <= it <= 150
+type Degrees = Int where 20 <= it <= 30
+
+// The beds lie along one road. A bed's newest reading is `margin` tenths of a degree above its
+// limit, having fallen by `fall` in `span` minutes.
+pub data BedNight {
+  road: Minutes,
+  pump: Minutes,
+  limit: Degrees,
+  margin: Tenths,
+  fall: Tenths,
+  span: Span,
+  age: Age,
+  has_stray_line: Bool,
+}
+
+pub fn farm_file(beds: [BedNight]) -> Text {
+  var stages = List<Text>(), entries = List<Text>(), roads = List<Text>()
+  for at, bed in beds {
+    from: Text = if at == 0 { "home" } else { "bed{at - 1}" }
+    stages.push("\"stage{at}\": {bed.limit}")
+    entries.push("\{\"name\": \"bed{at}\", \"stage\": \"stage{at}\", \"pump_minutes\": {bed.pump}}")
+    roads.push("\{\"from\": \"{from}\", \"to\": \"bed{at}\", \"minutes\": {bed.road}}")
+  }
+
+  """
+    \{"stages": \{{stages.join(",")}}, "beds": [{entries.join(",")}], "roads": [{roads.join(",")}]}
+    """
+}
+
+// The pager asks at 09:05, and this is the time that many minutes later.
+fn clock(minutes: Int) -> Text {
+  of_day = 9 * 60 + 5 + minutes
+  "2027-03-01T{(of_day / 60).zero_pad(2)}:{(of_day % 60).zero_pad(2)}:00Z"
+}
+
+fn BedNight.degrees(self, tenths_above_limit: Int) -> Text {
+  tenths = 10 * @limit + tenths_above_limit
+  "{tenths / 10}.{tenths % 10}".trim_suffix(".0")
+}
+
+pub fn BedNight.log_file(self) -> Text {
+  stray = if @has_stray_line { "1970-01-01T00:00:00Z,70\n" } else { "" }
+  "{clock(-@age - @span)},{@degrees(@margin + @fall)}\n{stray}{clock(-@age)},{@degrees(@margin)}\n"
+}
+
+// Lets the bed cool a minute at a time, by at least a degree an hour. It's none if it's stale.
+fn BedNight.minutes_left(self) -> Int? {
+  if @age > 20 { return none }
+  var left = 0
+  loop {
+    cooling = @age + left + 1
+    if @fall * cooling > @margin * @span or 10 * cooling > @margin * 60 { return left }
+    left += 1
+  }
+}
+
+// Drives to the beds in this order, and returns the minutes until each one's water is on.
+fn drive(beds: [BedNight], order: [Int]) -> List<Int> {
+  var minutes = 0, position = 0, waters = List<Int>()
+  for at in order {
+    destination = beds[..at + 1].sum(bed => Int(bed.road))
+    minutes += (destination - position).abs() + beds[at].pump
+    position = destination
+    waters.push(minutes)
+  }
+
+  waters
+}
+
+fn bed_number(name: Str) -> Int {
+  name.trim_prefix("bed").to_int() else panic("{name} isn't a bed")
+}
+
+// Checks each line after the first. The order of the beds is taken from the reply.
+pub fn check_reply(beds: [BedNight], lines: [Str]) {
+  stops = lines.filter(line => line.starts_with("STOP "))
+  route = stops.map(line => bed_number(line.words().list()[2]))
+  safe_words =
+    lines.filter(line => line.starts_with("SAFE ")).flat_map(line => line.words().list()[1..])
+  order = route + safe_words.map(word => bed_number(word))
+  expect order.sorted() == List.filled_by(beds.size, at => at)
+
+  lefts = order.map(at => beds[at].minutes_left())
+  expect lefts.filter_map(left => left).is_sorted()
+
+  waters = drive(beds, order)
+  spares = List.filled_by(order.size, stop => (lefts[stop] else 0) - waters[stop])
+  wait = (spares.min() else panic("there's a bed")).clamp(0, 480)
+  expect route.size == (spares.find_last_where(spare => spare < 480) else -1) + 1
+
+  var expected = List<Text>()
+  expected.push(match wait {
+    0 => "LEAVE now"
+    480 => "SLEEP 480 min until {clock(480)}"
+    else => "LEAVE in {wait} min at {clock(wait)}"
+  })
+
+  if lefts.find_where(left => left is not none) is some(stop) and lefts[stop] is some(left) {
+    expected.push("FIRST bed{order[stop]} in {left} min")
+  }
+
+  unknown = lefts.count(left => left is none)
+  expected.push("LATE {spares.count(spare => spare < 0) - unknown}")
+  expected.push("UNKNOWN {unknown}")
+  for stop, at in route {
+    expected.push("STOP {stop + 1} bed{at} {beds[at].status(wait + waters[stop])}")
+  }
+
+  if not safe_words.is_empty() { expected.push("SAFE {safe_words.join(" ")}") }
+  expect lines.join("\n") == expected.join("\n")
+}
+
+fn BedNight.status(self, water: Int) -> Text {
+  left = @minutes_left() else return "UNKNOWN, water in {water} min, stale readings"
+  word = if water > left { "LATE" } else { "in time" }
+  "{word}, water in {water} min, limit {@limit}F in {left} min, now {@degrees(@margin)}F"
+}
