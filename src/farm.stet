@@ -138,6 +138,7 @@ fn times_from(
   ends: [(Int, Int)],
   minutes: [u32],
 ) -> List<Int> {
+  require start < network.graph.node_count
   proved require has_roads(network, ends)
   claim result.size == network.graph.node_count and result[start] == 0
 

@@ -62,3 +62,14 @@ test "a logger whose clock was put back isn't believed" {
 test "of two readings with one time, the one written later counts" {
   expect minutes_left([(30m, 35.5), (0m, 35), (0m, 33.5)]) == 60
 }
+
+fn partial_outlook_of(ago: Duration, temperature: Temperature) -> Outlook {
+  partial_outlook([Reading { at: now - ago, temperature }], 29.5, Caution {}, now)
+}
+
+test "part of an hour can only show that a bed is at its limit, and only while it's fresh" {
+  expect partial_outlook_of(0m, 29.5)
+    == :projected(Projection { temperature: 29.5, minutes_left: 0 })
+  expect partial_outlook_of(0m, 29.51) == :unknown(:too_long)
+  expect partial_outlook_of(21m, 29.5) == :unknown(:stale)
+}

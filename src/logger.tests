@@ -255,3 +255,8 @@ test "files that fill the limit exactly are whole" {
   put("a.csv", line("02:10", "45"))
   expect history("bog", "north").is_cut_short
 }
+
+test "a bed whose logger has written nothing yet has no readings" {
+  put("a.csv", each("", "time,temp_f\n"))
+  expect temperatures() == []
+}

@@ -69,6 +69,8 @@ pub fn plan(bog: Farm, outlooks: [Outlook]) -> List<Stop> {
 
   var unknown_after = -1
   loop {
+    decreases Int.max_value() - unknown_after
+
     stops = timetable(bog, outlooks, visiting_order(bog, outlooks, unknown_after))
     late = stops.last_where(stop => stop.is_late()) else return stops
     late_rank = rank(late.outlook, unknown_after)

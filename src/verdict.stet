@@ -58,6 +58,7 @@ spec fn sets_safe_beds_apart(decided: Verdict, look_ahead: Int) -> Bool {
 pub fn judge(bog: Farm, findings: [Findings], now: Moment) -> Verdict {
   require findings.size == bog.beds.size
 
+  claim terminates
   claim route.has_each_bed_once(result.route + result.safe, bog.beds.size)
   claim route.allows_for_earlier_stops(result.route + result.safe, bog)
   claim route.is_most_urgent_first(result.route + result.safe)
