@@ -32,6 +32,11 @@ pub fn history(farm_folder: Path, bed: Name) -> History {
     }
   }
 
+  // The newest reading is the last thing that was written in one of the files.
+  claim if succeeds and result.readings.last() is some(newest) {
+    any read_tail(_, _) returned tail { log_text.ends_with(tail.text, newest) }
+  }
+
   // A file that's missing, unreadable or damaged at its end isn't passed over.
   claim if succeeds {
     io.list_names never failed
@@ -40,11 +45,17 @@ pub fn history(farm_folder: Path, bed: Name) -> History {
       and prepend_readings never failed
   }
 
+  claim after read_tail(_, _) returned tail { prepend_readings(text: tail.text) called }
+
   folder: Path = "{farm_folder}/loggers/{bed}"
   var readings = List<Reading>(), bytes_left: Size = max_bytes_per_bed, is_at_limit = false
   for name in reverse io.list_names(folder) {
     invariant every read_tail(_, _) returned tail {
       every reading in log_text.written_in(tail.text) { readings.has(reading) }
+    }
+
+    invariant if readings.last() is some(newest) {
+      any read_tail(_, _) returned tail { log_text.ends_with(tail.text, newest) }
     }
 
     if name.starts_with(".") or not name.lower_ascii().ends_with(".csv") { continue }

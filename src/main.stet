@@ -17,6 +17,8 @@ import ./logger
 import ./protocol { Request }
 import ./verdict { Findings }
 
+claim never uses Udp.reply except [answer]
+
 // Requests share one core, so several at once would use up each other's time for reading.
 const max_requests_at_once = 1
 const max_beds_at_once = 4
