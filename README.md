@@ -77,19 +77,47 @@ A bed is projected from its newest reading, at the steepest fall to it from any 
 
 ## What's proved, and what's only tested
 
-These are proved for any farm, readings and time:
+These are proved for any farm, files and time.
+
+**From the files to the readings**
+
+- Every reading of the last hour in the text that's read is used, whatever other lines lie among
+  them. That text is a file's contents, or as many whole lines from its end as the limit allows.
+- A bed is never called safe if a file that's opened can't be read. Nor is it if the last whole line
+  that isn't blank is neither a reading nor a header at the top of its file.
+
+These proofs stop in three places, which are only tested: which files are read, and when the limit
+has cut the hour short; what counts as a reading or a header; and whether an unfinished line looks
+like the start of one. Readings behind a whole file of older ones aren't looked for. Nor are those
+behind 256 KiB of other lines, which goes unnoticed only if over 100 wrongly dated readings follow.
+
+**From the readings to the verdict**
 
 - A bed whose last reading is stale, dated over two minutes ahead, or at its limit is never called
-  safe, and the wait is then zero. The same goes for a bed with no readings.
+  safe, and the wait is then zero. The same goes for a bed with no readings, or whose hour is found to
+  be cut short.
 - A projected bed is given the whole minutes that it has left at its steepest fall, or at the
-  minimum if that's faster, and no more.
+  minimum if that's faster, and no more. Times count in whole seconds.
 - Each bed is either on the route or safe, once. The projected ones come in the order that they
   reach their limits, and no late bed comes after an unknown one.
-- Each stop's time includes every drive and pump up to it. If she's told to wait, she's still in time
-  for every bed. The wait is the longest that this order and the look-ahead allow.
-- The count of late beds is exact.
+- Each stop's time includes every drive and pump up to it. If she's told to wait, no bed that keeps
+  cooling as it has been passes its limit before its water is on. The wait is the longest that this
+  order and the look-ahead allow.
+- The count of late beds is exact, and working out the verdict always ends.
+- No road is quicker than the times that are found between places, and each time is that of a place
+  one road away, plus that road's. That makes them the quickest drives, provided that no road takes
+  0 minutes. Such roads are only tested, and so is getting from farm.json to the table of drives.
 
-Reading farm.json and the logger files, finding the quickest drives, checking keys, writing the
-reply's text, and coping with a disk that hangs or fails are only tested. So is the largest farm,
-which takes about a second. Indexes and sums are checked at run time, where a failure would lose that
-one reply.
+**From the verdict to the pager**
+
+- A reply is the text of that verdict, or else an `ERROR` that says `LEAVE now`.
+- The lines come in the order above, with the verdict's own beds, minutes and counts. The time in
+  `LEAVE` or `SLEEP` is the reply's time plus the wait. `FIRST` names a bed that no other projected
+  one beats to its limit, and a `STOP` is `LATE` exactly when its own two times say so.
+
+The spelling of times and temperatures is only tested, and so is matching each bed with its own
+files. For those, the whole server is compared with a plain model on generated nights.
+
+Reading farm.json, checking keys, and coping with a disk that hangs or fails are only tested too. So
+is the largest farm, which takes under a second. Indexes and sums are checked at run time, where a
+failure would lose that one reply.
