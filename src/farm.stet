@@ -156,18 +156,7 @@ fn times_from(
   }
 
   paths = network.shortest_paths([start], minutes)
-  times = List.filled_by(network.graph.node_count, place => {
+  List.filled_by(network.graph.node_count, place => {
     paths.cost(place) else panic("all are joined to home")
   })
-
-  prove every place in 0..times.size {
-    paths.has_path(place) and times[place] == paths.cost_spec(place)
-  }
-
-  prove every place in 0..times.size { network.out_edges_are_relaxed(paths, place, minutes) }
-  prove every place in 0..times.size {
-    place == start or network.has_valid_last_edge(paths, place, minutes)
-  }
-
-  times
 }

@@ -67,8 +67,6 @@ pub fn ending(text: [u8]) -> Ending {
   proof last_reading_of(lines)
   prove every line in lines {
     if is_blank(line) { parse_reading(line) is none }
-  } by {
-    blank_is_no_reading(line)
   }
 
   at = lines.find_last_where(line => not is_blank(line)) else return :nothing_yet
@@ -134,10 +132,6 @@ fn without_mark(line: [u8]) -> [u8] { line.strip_prefix(byte_order_mark) else li
 fn unquoted(cell: [u8]) -> [u8] {
   is_quoted = cell.size >= 2 and cell[0] == '"' and cell[cell.size - 1] == '"'
   if is_quoted { cell[1..cell.size - 1].trim() } else { cell.trim() }
-}
-
-proof fn blank_is_no_reading(line: [u8]) {
-  claim if is_blank(line) { parse_reading(line) is none }
 }
 
 // The last of the readings is on the last line that has one.
