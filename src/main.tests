@@ -173,6 +173,19 @@ test "a bed whose hour can't all be read is unknown, unless it's at its limit" {
   })
 }
 
+test "a second probe's file doesn't hide a freezing bed" {
+  with_server(() => {
+    log("north", "50", "50")
+    log("east", "19", "18")
+    write_file(
+      "bog/loggers/east/2027-03-01_mast.csv",
+      "2027-03-01T08:30:00Z,45\n2027-03-01T09:00:00Z,45\n",
+    )
+    expect verdict_at(1).starts_with("LEAVE now\n")
+    expect verdict_at(2).contains("\nSTOP 1 east UNKNOWN, water in 22 min, readings out of order\n")
+  })
+}
+
 test "a new growth stage counts from the next request" {
   with_server(() => {
     log("north", "50", "50")
