@@ -43,6 +43,24 @@ spec fn is_trend(earlier: Reading, newest: Reading) -> Bool {
   10 * 60 <= newest.at.seconds() - earlier.at.seconds() <= 60 * 60
 }
 
+// Whether the readings go back over time that a fresh one had already covered, and tell it
+// differently. A clock's small correction doesn't count, and nor does a repeated reading.
+pub spec fn has_two_accounts(
+  readings: [Reading],
+  newest: Reading,
+  caution: Caution,
+  now: Moment,
+) -> Bool {
+  any later in 0..readings.size {
+    is_in_last_hour(readings[later], newest)
+      and not readings[..later].has(readings[later])
+      and any earlier in readings[..later] {
+        is_fresh(earlier, caution, now)
+          and earlier.at.seconds() - readings[later].at.seconds() > 120
+      }
+  }
+}
+
 // Whether the bed won't have passed its limit `seconds` after its newest reading, whether it cools
 // at the grower's minimum rate or follows any one of its trends.
 pub spec fn lasts(
@@ -98,13 +116,15 @@ pub fn last_hour(readings: [Reading]) -> List<Reading> {
 
 // `readings` are in the order that the logger wrote them.
 pub fn outlook(readings: [Reading], limit: Limit, caution: Caution, now: Moment) -> Outlook {
-  // A bed is projected exactly when its last reading is its newest, is fresh, and either ends a
-  // trend or is at the limit already.
+  // A bed is projected exactly when its last reading is its newest, is fresh, and either is at
+  // the limit already or ends a trend in the hour's only account.
   claim (result is :projected(_))
     == (readings.last() is some(newest)
       and is_fresh(newest, caution, now)
       and readings.all(reading => reading.at <= newest.at)
-      and (newest.temperature <= limit or readings.any(earlier => is_trend(earlier, newest))))
+      and (newest.temperature <= limit
+        or (readings.any(earlier => is_trend(earlier, newest))
+          and not has_two_accounts(readings, newest, caution, now))))
 
   // The bed lasts for as long as it's said to, and not for a minute longer.
   claim if result is :projected(projection) and readings.last() is some(newest) {

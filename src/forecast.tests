@@ -73,3 +73,35 @@ test "part of an hour can only show that a bed is at its limit, and only while i
   expect partial_outlook_of(0m, 29.51) == :unknown(:too_long)
   expect partial_outlook_of(21m, 29.5) == :unknown(:stale)
 }
+
+// A probe writes every `step` minutes, and cools by `fall` tenths of a degree each time.
+type Age = Int where 0 <= it <= 20
+type Step = Int where 1 <= it <= 20
+type Count = Int where 1 <= it <= 12
+type Tenths = Int where 250 <= it <= 500
+type Fall = Int where -10 <= it <= 10
+data Probe { age: Age, step: Step, count: Count, newest: Tenths, fall: Fall }
+
+fn Probe.log(self) -> List<(Duration, Temperature)> {
+  List
+    .filled_by(@count, back => {
+      (1m * (@age + @step * back), Temperature(Fahrenheit.units(10 * (@newest + @fall * back))))
+    })
+    .reversed()
+}
+
+test "a second probe that ran alongside the first never buys a bed time" (a: Probe, b: Probe) {
+  // If it only began as the first ended, or only began by repeating it, it's the same log going on.
+  if not b.log()
+      .any(line => 1m * a.age + 2m < line.0 <= 1m * b.age + 1h and not a.log().has(line)) {
+    return
+  }
+
+  both = minutes_left(a.log() + b.log()) else return
+  expect both <= (minutes_left(a.log()) else 0)
+}
+
+test "a copy of a log, whole or from partway through the night, changes nothing" (probe: Probe) {
+  log = probe.log()
+  for size in 0..=log.size { expect outlook_of(log[..size] + log) == outlook_of(log) }
+}
