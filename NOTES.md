@@ -32,6 +32,9 @@
 - A bed is unknown if its last line isn't a reading from -60 to 140 °F, is older than one before it,
   or is dated over two minutes ahead. A bad line is skipped once a good one follows it, and a line
   from the future is forgotten once a reading that followed it is an hour old.
+- A bed above its limit is unknown while a reading that isn't stale is followed by one of the last
+  hour that's dated over two minutes before it, as when two probes log into one folder. An exact
+  repeat of an earlier reading doesn't count.
 - A bed's files are read from the newest back to the first whose readings are all over an hour
   older than the newest reading. If any of those can't be read, the bed is unknown.
 - A logger's line isn't read until it has its line ending. Until then it has to look like the start

@@ -151,6 +151,8 @@ pub fn outlook(readings: [Reading], limit: Limit, caution: Caution, now: Moment)
     return :projected(Projection { temperature, minutes_left: 0 })
   }
 
+  if goes_back(readings, newest, caution, now) { return :unknown(:out_of_order) }
+
   seconds = seconds_to_limit(readings, newest, limit, caution) else return :unknown(:too_few)
   :projected(Projection { temperature, minutes_left: max(seconds - max(age, 0), 0) / 60 })
 }
@@ -172,6 +174,29 @@ pub fn partial_outlook(
     :projected(_) | :unknown(:too_few) => :unknown(:too_long)
     :unknown(doubt) => :unknown(doubt)
   }
+}
+
+// Two probes that log into one folder look like this, and the last to be read may be the warmer.
+fn goes_back(readings: [Reading], newest: Reading, caution: Caution, now: Moment) -> Bool {
+  proved require readings.all(reading => reading.at <= newest.at), is_fresh(newest, caution, now)
+  claim result == has_two_accounts(readings, newest, caution, now)
+
+  fresh_from = now.seconds() - 60 * caution.stale_minutes
+  var seen = Set<Reading>(), latest = Int.min_value()
+  for at, reading in readings {
+    invariant every other: Reading { seen.has(other) == readings[..at].has(other) }
+    invariant readings[..at].all(earlier => earlier.at.seconds() <= latest)
+    invariant latest == Int.min_value()
+      or readings[..at].any(earlier => earlier.at.seconds() == latest)
+    invariant not has_two_accounts(readings[..at], newest, caution, now)
+
+    is_new = seen.add(reading)
+    is_behind = latest >= fresh_from and latest - reading.at.seconds() > max_skew_seconds
+    if is_new and is_behind and not is_too_old(reading, newest) { return true }
+    latest = max(latest, reading.at.seconds())
+  }
+
+  false
 }
 
 // Counts from the newest reading, at the steepest of the bed's trends. An average over the hour

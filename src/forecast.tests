@@ -59,6 +59,17 @@ test "a logger whose clock was put back isn't believed" {
   expect outlook_of([(30m, 40), (5m, 40), (15m, 30)]) == :unknown(:out_of_order)
 }
 
+test "a clock may be corrected by two minutes, and a larger step is doubted until it's stale" {
+  expect minutes_left([(30m, 35.5), (5m, 34), (7m, 33.9), (0m, 33.5)]) == 60
+  expect outlook_of([(30m, 35.5), (20m, 34), (22m + 1s, 33.9), (0m, 33.5)])
+    == :unknown(:out_of_order)
+  expect minutes_left([(30m, 35.5), (20m + 1s, 34), (25m, 33.9), (0m, 33.5)]) == 60
+}
+
+test "a bed is at its limit if the last probe says so, whatever the other does" {
+  expect minutes_left([(30m, 45), (0m, 45), (30m, 29), (0m, 29)]) == 0
+}
+
 test "of two readings with one time, the one written later counts" {
   expect minutes_left([(30m, 35.5), (0m, 35), (0m, 33.5)]) == 60
 }
