@@ -186,6 +186,17 @@ test "a second probe's file doesn't hide a freezing bed" {
   })
 }
 
+test "a backlog that's written after a freezing reading doesn't hide it" {
+  with_server(() => {
+    log("north", "50", "50")
+    log("east", "50", "50")
+    lines = ["09:01:00Z,18", "07:30:00Z,45", "08:30:00Z,45", "08:50:00Z,45"]
+    write_file("bog/loggers/east/2027-03-01.csv", lines.map(line => "2027-03-01T{line}\n").join(""))
+    expect verdict_at(1).starts_with("LEAVE now\n")
+    expect verdict_at(2).contains("\nSTOP 1 east UNKNOWN, water in 22 min, readings out of order\n")
+  })
+}
+
 test "a new growth stage counts from the next request" {
   with_server(() => {
     log("north", "50", "50")
