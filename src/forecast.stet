@@ -39,6 +39,15 @@ pub spec fn is_in_last_hour(reading: Reading, newest: Reading) -> Bool {
   0 <= newest.at.seconds() - reading.at.seconds() <= 60 * 60
 }
 
+// Whether a reading is later than the last line, and there's a time when both would be believed.
+pub spec fn could_supersede(reading: Reading, newest: Reading) -> Bool {
+  reading.at > newest.at and any now: Moment {
+    any caution: Caution {
+      is_fresh(reading, caution, now) and is_fresh(newest, caution, now)
+    }
+  }
+}
+
 spec fn is_trend(earlier: Reading, newest: Reading) -> Bool {
   10 * 60 <= newest.at.seconds() - earlier.at.seconds() <= 60 * 60
 }
@@ -91,7 +100,11 @@ pub fn last_hour(readings: [Reading]) -> List<Reading> {
   claim result.size <= readings.size and result == readings[readings.size - result.size..]
   claim result.last() == readings.last()
   claim if readings.last() is some(newest) {
-    every reading in readings { result.has(reading) or not is_in_last_hour(reading, newest) }
+    every reading in readings {
+      if is_in_last_hour(reading, newest) or could_supersede(reading, newest) {
+        result.has(reading)
+      }
+    }
   }
 
   // What's dropped never gives a bed more time.

@@ -32,6 +32,15 @@ pub fn history(farm_folder: Path, bed: Name) -> History {
     }
   }
 
+  // Nor is a later one, if the two could be fresh at the same time.
+  claim if succeeds and result.readings.last() is some(newest) {
+    every read_tail(_, _) returned tail {
+      every reading in log_text.written_in(tail.text) {
+        result.readings.has(reading) or not forecast.could_supersede(reading, newest)
+      }
+    }
+  }
+
   // The newest reading is the last thing that was written in one of the files.
   claim if succeeds and result.readings.last() is some(newest) {
     any read_tail(_, _) returned tail { log_text.ends_with(tail.text, newest) }
