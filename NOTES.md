@@ -30,8 +30,9 @@
   already is always late, and one fresh reading is enough to show it.
 - A bed above its limit is unknown unless it has a reading from 10 to 60 minutes before its newest.
 - A bed is unknown if its last line isn't a reading from -60 to 140 °F, is older than one before it,
-  or is dated over two minutes ahead. A bad line is skipped once a good one follows it, and a line
-  from the future is forgotten once a reading that followed it is an hour old.
+  or is dated over two minutes ahead. A bad line is skipped once a good one follows it.
+- A line from the future is forgotten once a reading that followed it is an hour old. It counts
+  again when the newest reading is within 62 minutes of its date, since it then looks like a real one.
 - A bed above its limit is unknown while a reading that isn't stale is followed by one of the last
   hour that's dated over two minutes before it, as when two probes log into one folder. An exact
   repeat of an earlier reading doesn't count.

@@ -29,7 +29,8 @@ pub type DriveMinutes = Int where 0 <= it <= max_beds * max_minutes
 // `pump_minutes` is the time from arriving at the bed until its sprinklers are running.
 pub data Bed { name: Name, limit: Limit, pump_minutes: PumpMinutes }
 
-pub type StaleMinutes = Int where 1 <= it <= 60
+pub const max_stale_minutes = 60
+pub type StaleMinutes = Int where 1 <= it <= max_stale_minutes
 pub type LookAheadMinutes = Int where 1 <= it <= 24 * 60
 pub type HourlyFall = Fahrenheit where 0.1 <= it <= 20
 

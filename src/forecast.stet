@@ -8,6 +8,9 @@ const max_trend_seconds = 3600
 // A logger's clock may be this far ahead of the server's.
 const max_skew_seconds = 120
 
+// Two readings that are further apart than this are never both fresh.
+const max_fresh_span_seconds = 60 * farm.max_stale_minutes + max_skew_seconds
+
 // The range refuses the -999 and the like that loggers write for a broken probe.
 pub type Temperature = Fahrenheit where -60 <= it <= 140
 
@@ -93,9 +96,9 @@ pub fn is_too_old(reading: Reading, newest: Reading) -> Bool {
   newest.at.seconds() - reading.at.seconds() > max_trend_seconds
 }
 
-// Drops what was written before the last hour's first reading, so that a clock that was ahead long
-// ago is forgiven. The reading just before that one stays, since it shows if the clock was put
-// back.
+// Drops what was written before the first reading that's from the last hour or soon after it, so
+// that a clock that was far ahead long ago is forgiven. The reading just before that one stays,
+// since it shows if the clock was put back.
 pub fn last_hour(readings: [Reading]) -> List<Reading> {
   claim result.size <= readings.size and result == readings[readings.size - result.size..]
   claim result.last() == readings.last()
@@ -121,9 +124,10 @@ pub fn last_hour(readings: [Reading]) -> List<Reading> {
   }
 
   newest = readings.last() else return []
-  first = readings.find_where(
-    reading => 0 <= newest.at.seconds() - reading.at.seconds() <= max_trend_seconds
-  ) else panic("the newest is in its own hour")
+  first = readings.find_where(reading => {
+    -max_fresh_span_seconds <= newest.at.seconds() - reading.at.seconds() <= max_trend_seconds
+  }) else panic("the newest is in its own hour")
+
   readings[max(first - 1, 0)..]
 }
 

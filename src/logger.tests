@@ -199,6 +199,15 @@ test "a line from the future is forgotten once it's an hour behind" {
   expect temperatures() == [40, 39, 38]
 }
 
+test "a later reading is kept if it could be as fresh as the last line" {
+  older = line("01:55", "40") + line("02:30", "39") + line("03:00", "38")
+  put("a.csv", line("04:02", "28") + older)
+  expect temperatures() == [28, 40, 39, 38]
+
+  put("a.csv", line("04:03", "28") + older)
+  expect temperatures() == [40, 39, 38]
+}
+
 type MinutesOld = Int where -30 <= it <= 120
 type Entry = reading(MinutesOld) | from_1970 | junk(List<u8>) | header | new_file
 
