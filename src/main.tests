@@ -1,5 +1,6 @@
 // These tests run the real main on a simulated network, disk and clock. Each begins just after
 // 09:00 UTC on 2027-03-01.
+import file_details
 import time
 import server/scenarios {
   checkpoint, move_clock, run_command, send_sigterm, set_disk_fault, udp_connect_to, write_bytes,
@@ -220,6 +221,41 @@ test "a disk that hangs wakes the watcher, and doesn't silence the server" {
 
     set_disk_fault(:ok)
     expect check().ends_with("\nSAFE north east\n")
+  })
+}
+
+const freezing = BedNight {
+  road: 5,
+  pump: 5,
+  limit: 29,
+  margin: 0,
+  fall: 0,
+  span: 30,
+  age: 5,
+  has_stray_line: false,
+}
+
+// Every bed is freezing, but those that are marked log to a mount that has hung.
+fn check_with_hung(is_hung: [Bool]) -> Text {
+  write_file("bog/farm.json", nights.farm_file(List.filled(is_hung.size, freezing)))
+  write_file("bog/loggers/mount/tonight.csv", freezing.log_file())
+  for at, hangs in is_hung {
+    folder: Path = "bog/loggers/bed{at}"
+    if hangs {
+      scenarios.main_host().run_function(() => file_details.make_symlink("mount", folder))
+    } else {
+      write_file("{folder}/tonight.csv", freezing.log_file())
+    }
+  }
+
+  set_disk_fault(:stalled("bog/loggers/mount"))
+  check()
+}
+
+test "four beds on a disk that hangs don't hide a freezing one" {
+  with_server(() => {
+    reply = check_with_hung([true, true, true, true, false])
+    expect reply.contains("\nFIRST bed4 in 0 min\nLATE 1\nUNKNOWN 4\nSTOP 1 bed4 LATE,")
   })
 }
 
