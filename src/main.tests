@@ -259,6 +259,23 @@ test "four beds on a disk that hangs don't hide a freezing one" {
   })
 }
 
+fn expect_only_hung_beds_unknown(is_hung: [Bool]) {
+  with_server(() => {
+    reply = check_with_hung(is_hung)
+    for at, hangs in is_hung {
+      expect reply.contains(if hangs { " bed{at} UNKNOWN," } else { " bed{at} LATE," })
+    }
+  })
+}
+
+test "whichever beds' files hang, the others are judged by their own" (is_hung: [Bool]) {
+  expect_only_hung_beds_unknown([true] + is_hung.first_items(15))
+}
+
+test "the largest farm's last bed is judged, though all the others hang" {
+  expect_only_hung_beds_unknown(List.filled(farm.max_beds - 1, true) + [false])
+}
+
 test "whatever fails, a freezing bed is never slept through" {
   with_server(() => {
     log("north", "31", "29")
