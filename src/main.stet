@@ -21,7 +21,6 @@ claim never uses Udp.reply except [answer]
 
 // Requests share one core, so several at once would use up each other's time for reading.
 const max_requests_at_once = 1
-const max_beds_at_once = 4
 
 // Files that haven't been read by then count as unreadable, so that the pager still gets a reply.
 const max_reading_time = 5s
@@ -74,7 +73,9 @@ fn reply_to(request: Request, folder: Path) -> Text {
     return protocol.error_reply(request.tag, Clock.now(), problem)
   }
 
-  findings = tasks.map(bog.beds, max_tasks: max_beds_at_once, bed => findings_for(bed, folder))
+  // All the beds are read at once, since any that waited its turn could be held up by ones that
+  // hang.
+  findings = tasks.map(bog.beds, bed => findings_for(bed, folder))
 
   // The clock is read last, so that a slow disk can't make readings look fresher than they are.
   now = Clock.now()
