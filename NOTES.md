@@ -1,18 +1,29 @@
 # Notes
 
 ## Open questions about the spec
+- **Should a bed need most of an hour's readings before she may sleep?** Ten minutes' worth is
+  enough now, so rules 2 and 6 fail when the hour's start is lost. A bed that fell from 50 to 39 °F
+  and then paused has 43 minutes left, but gets `SLEEP 480` if the 50 is damaged, is on a line with
+  no ending, lies behind a whole file of older or wrongly dated readings, or lies behind 256 KiB of
+  rubbish and over 100 wrong dates. Asking for more would wake her whenever a logger has just started.
+- **Can a bed have two probes?** It's taken to have one. Two are noticed only if the readings go
+  back in time. If they take turns in one file, or one's files all sort before the other's old ones,
+  a probe at 27 °F is hidden all night by one at 45. Judging by the colder needs a way to name them.
+- **How much damage can rule 6 cover?** A newest file that was deleted, emptied or cut short looks
+  like one that's still being written, so the readings before it count until they go stale. That
+  includes a last line of 28 °F that lacks only its line ending. Doubting such a line would keep
+  waking her if a logger writes in blocks.
+- **Can a sensor stick or jump?** A logger that keeps writing one temperature with fresh times is
+  believed. So is any well-formed last reading, even 60 °F five minutes after 29.
 - **Should the route be the one that saves the most beds?** The spec only asks for "a visiting
   order". Beds are visited in the order that they reach their limits, which a tired driver can
-  follow. Another order could sometimes have fewer late beds, or a later leaving time.
+  follow. But a far bed that's freezing already goes first, even if that makes near ones late.
 - **What does a bed with stale readings call for?** It may be freezing already, so the reply says
-  to leave now. It has no time to miss, so it's counted as unknown, and not as late.
+  to leave now. It has no time to miss, so it's counted as unknown, and not as late. Unknown beds
+  go in their listed order, so one last seen at 25 °F may follow one last seen at 60.
 - **How is a bed known to be sprinkling already?** The spec gives no way, so it's judged by its
   readings like any other. Each route starts from home.
 - **Do beds share pumps?** Each bed is taken to be a stop of its own, with its own starting time.
-- **Can a sensor stick?** A logger that keeps writing one temperature with fresh times is believed.
-- **How much damage can rule 6 cover?** A newest file that was deleted, emptied or cut short looks
-  like one that's still being written, so the readings before it count until they go stale. Damage
-  that leaves a well-formed reading is believed, and damage before the last good line is skipped.
 
 ## Rules that must always hold
 1. A bed with stale readings is never reported as safe.
@@ -32,7 +43,7 @@
 - A bed is unknown if its last line isn't a reading from -60 to 140 °F, is older than one before it,
   or is dated over two minutes ahead. A bad line is skipped once a good one follows it.
 - A line from the future is forgotten once a reading that followed it is an hour old. It counts
-  again when the newest reading is within 62 minutes of its date, since it then looks like a real one.
+  again once the newest reading is within 62 minutes of its date, since it then looks real.
 - A bed above its limit is unknown while a reading that isn't stale is followed by one of the last
   hour that's dated over two minutes before it, as when two probes log into one folder. An exact
   repeat of an earlier reading doesn't count.
@@ -40,11 +51,14 @@
   older than the newest reading. If any of those can't be read, the bed is unknown.
 - A logger's line isn't read until it has its line ending. Until then it has to look like the start
   of a reading or of the header, in at most 200 bytes, or it's a bad line.
-- Blank lines are skipped, and temperatures are rounded to hundredths.
+- Blank lines are skipped, and temperatures are rounded to hundredths. Of two readings with the
+  same time, the one written later is the newer.
 - Requests are answered one at a time, in the order that they arrive.
 - Only a bed's last 256 KiB of lines are read. If reading stops there, a bed above its limit is
   unknown unless over 100 readings were found before the last hour's first.
-- Files that aren't read within 5 seconds of starting on a request count as unreadable.
+- Files that aren't read within 5 seconds of starting on a request count as unreadable. One bed's
+  files never hold up another's.
+- A link that leads out of the farm's folder is unreadable.
 - A stage's limit is from 5 to 50 °F, a road takes 0 to 600 minutes, and a pump 1 to 600.
   `stale_minutes` is 1 to 60, `min_fall_per_hour` 0.1 to 20, and `look_ahead_minutes` 1 to 1,440.
 - No two beds' names differ only in case, and none is `home`. farm.json is at most 4 MiB, and an

@@ -70,7 +70,8 @@ optional, and the example shows its defaults:
 **FOLDER/loggers/BED/\*.csv** hold a bed's readings, oldest first, in lines such as
 `2027-05-12T03:00:00-04:00,33.5`. That's an RFC 3339 time and a temperature in °F. A file's first
 line may be a header of two names, whose first word is `time` or `timestamp`. The files' names have
-to sort from oldest to newest, as dates do.
+to sort from oldest to newest, as dates do and `log9`, `log10` don't. **Keep just one probe's
+readings in a bed's folder, and no other .csv files,** since a second probe isn't always noticed.
 
 A bed is projected from its newest reading, at the steepest fall to it from any reading that's 10 to
 60 minutes older.
@@ -81,29 +82,32 @@ These are proved for any farm, files and time.
 
 **From the files to the readings**
 
-- Every reading of the last hour in the text that's read is used, whatever other lines lie among
-  them. That text is a file's contents, or as many whole lines from its end as the limit allows.
+- Every reading from the hour up to a bed's last reading is kept, if it's in the text that's read,
+  whatever other lines lie among them. So is any later-dated one that could be fresh too. That text
+  is a file's contents, or the whole lines at its end that fit in the limit.
 - A bed is never called safe if a file that's opened can't be read. Nor is it if the last whole line
   that isn't blank is neither a reading nor a header at the top of its file.
 
-These proofs stop in three places, which are only tested: which files are read, and when the limit
-has cut the hour short; what counts as a reading or a header; and whether an unfinished line looks
-like the start of one. Readings behind a whole file of older ones aren't looked for. Nor are those
-behind 256 KiB of other lines, which goes unnoticed only if over 100 wrongly dated readings follow.
+These proofs stop in three places, which are only tested: which files are read, in what order, and
+when the limit has cut the hour short; what counts as a reading or a header; and whether an
+unfinished line looks like the start of one. Readings that are damaged or never read can hide a
+fall, and the open questions in [NOTES.md](NOTES.md) say when that goes unnoticed.
 
 **From the readings to the verdict**
 
 - A bed whose last reading is stale, dated over two minutes ahead, or at its limit is never called
-  safe, and the wait is then zero. The same goes for a bed with no readings, or whose hour is found to
-  be cut short.
+  safe, and the wait is then zero. The same goes for a bed with no readings, or whose hour is found
+  to be cut short, or whose fresh readings are followed by a different account of the same hour.
 - A projected bed is given the whole minutes that it has left at its steepest fall, or at the
-  minimum if that's faster, and no more. Times count in whole seconds.
+  minimum if that's faster, and no more. Falls are measured over 10 to 60 minutes, so one that began
+  less than 10 minutes ago is understated. Times count in whole seconds.
 - Each bed is either on the route or safe, once. The projected ones come in the order that they
   reach their limits, and no late bed comes after an unknown one.
 - Each stop's time includes every drive and pump up to it. If she's told to wait, no bed that keeps
   cooling as it has been passes its limit before its water is on. The wait is the longest that this
   order and the look-ahead allow.
-- The count of late beds is exact, and working out the verdict always ends.
+- The count of late beds is exact, leaving aside the unknown ones, and working out the verdict
+  always ends.
 - No road is quicker than the times that are found between places, and each time is that of a place
   one road away, plus that road's. That makes them the quickest drives, provided that no road takes
   0 minutes. Such roads are only tested, and so is getting from farm.json to the table of drives.
@@ -115,8 +119,9 @@ behind 256 KiB of other lines, which goes unnoticed only if over 100 wrongly dat
   `LEAVE` or `SLEEP` is the reply's time plus the wait. `FIRST` names a bed that no other projected
   one beats to its limit, and a `STOP` is `LATE` exactly when its own two times say so.
 
-The spelling of times and temperatures is only tested, and so is matching each bed with its own
-files. For those, the whole server is compared with a plain model on generated nights.
+The spelling of times and temperatures is only tested. So are reading the clock, and handing each
+bed's own readings on to the verdict. For those, the whole server is compared with a plain model on
+generated nights.
 
 Reading farm.json, checking keys, and coping with a disk that hangs or fails are only tested too. So
 is the largest farm, which takes under a second. Indexes and sums are checked at run time, where a
