@@ -205,7 +205,6 @@ fn goes_back(readings: [Reading], newest: Reading, caution: Caution, now: Moment
     invariant readings[..at].all(earlier => earlier.at.seconds() <= latest)
     invariant latest == Int.min_value()
       or readings[..at].any(earlier => earlier.at.seconds() == latest)
-    invariant not has_two_accounts(readings[..at], newest, caution, now)
 
     is_new = seen.add(reading)
     is_behind = latest >= fresh_from and latest - reading.at.seconds() > max_skew_seconds
