@@ -97,7 +97,8 @@ fall, and the open questions in [NOTES.md](NOTES.md) say when that goes unnotice
 
 - A bed whose last reading is stale, dated over two minutes ahead, or at its limit is never called
   safe, and the wait is then zero. The same goes for a bed with no readings, or whose hour is found
-  to be cut short, or whose fresh readings are followed by a different account of the same hour.
+  to be cut short, or whose log goes back by over two minutes from a fresh reading to another of
+  the last hour that isn't a repeat.
 - A projected bed is given the whole minutes that it has left at its steepest fall, or at the
   minimum if that's faster, and no more. Falls are measured over 10 to 60 minutes, so one that began
   less than 10 minutes ago is understated. Times count in whole seconds.
