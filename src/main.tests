@@ -198,6 +198,125 @@ test "a backlog that's written after a freezing reading doesn't hide it" {
   })
 }
 
+// These beds have a limit of 29.5, a 5-minute pump, and their own 5-minute road from home.
+fn with_beds(names: [Str], scene: fn()) {
+  beds = names.map(name => "\{\"name\": \"{name}\", \"stage\": \"bloom\", \"pump_minutes\": 5}")
+  roads = names.map(name => "\{\"from\": \"home\", \"to\": \"{name}\", \"minutes\": 5}")
+  with_server(() => {
+    write_file(
+      "bog/farm.json",
+      """
+        \{"stages": \{"bloom": 29.5}, "beds": [{beds.join(",")}], "roads": [{roads.join(",")}]}
+        """,
+    )
+    scene()
+  })
+}
+
+// A line that was logged this long before `verdict_at(5)` asks.
+fn line(ago: Duration, degrees: Str) -> Text {
+  asked = time.parse("2027-03-01T09:05:00Z") else panic("that's a time")
+  "{time.format(asked - ago)},{degrees}\n"
+}
+
+// An hour of lines, in which the probes take turns every five minutes.
+fn hour_of(probes: [Str]) -> Text {
+  var text: Text = ""
+  for step in reverse 0..=12 {
+    for degrees in probes { text.add(line(5m * step, degrees)) }
+  }
+
+  text
+}
+
+// Gives the only bed, x, these files from oldest to newest, and checks the reply.
+fn expect_verdict(files: [Text], expected: Str) {
+  with_beds(["x"], () => {
+    for at, text in files { write_file("bog/loggers/x/{at}.csv", text) }
+    expect verdict_at(5) == expected
+  })
+}
+
+test "a warm probe doesn't hide a freezing one, in one file or in two" {
+  files: List<Text> = if each(true, false) {
+    [hour_of(["27", "45"])]
+  } else {
+    [hour_of(["27"]), hour_of(["45"])]
+  }
+
+  expect_verdict(files, """
+    LEAVE now
+    FIRST x in 0 min
+    LATE 1
+    UNKNOWN 0
+    STOP 1 x LATE, water in 10 min, limit 29.5F in 0 min, now 45F, low 27F
+    """)
+}
+
+test "of two probes that take turns, the colder sets the time" {
+  expect_verdict([hour_of(["31", "45"])], """
+    LEAVE in 80 min at 2027-03-01T10:25:00Z
+    FIRST x in 90 min
+    LATE 0
+    UNKNOWN 0
+    STOP 1 x in time, water in 90 min, limit 29.5F in 90 min, now 45F, low 31F
+    """)
+}
+
+test "two probes' files leave a bed unknown if both are above its limit" {
+  expect_verdict([hour_of(["31"]), hour_of(["45"])], """
+    LEAVE now
+    LATE 0
+    UNKNOWN 1
+    STOP 1 x UNKNOWN, water in 10 min, readings out of order
+    """)
+}
+
+test "a jump doesn't hide a freezing reading that's still fresh" {
+  expect_verdict([line(40m, "31") + line(20m, "29") + line(0m, "60")], """
+    LEAVE now
+    FIRST x in 0 min
+    LATE 1
+    UNKNOWN 0
+    STOP 1 x LATE, water in 10 min, limit 29.5F in 0 min, now 60F, low 29F
+    """)
+}
+
+test "a jump is believed once the colder readings are stale" {
+  expect_verdict([line(40m, "31") + line(20m + 1s, "29") + line(0m, "60")], """
+    SLEEP 480 min until 2027-03-01T17:05:00Z
+    FIRST x in 1830 min
+    LATE 0
+    UNKNOWN 0
+    SAFE x
+    """)
+}
+
+test "the degrees left count from the low, and the fall is measured to the newest reading" {
+  expect_verdict([line(30m, "40") + line(5m, "35.5") + line(0m, "36")], """
+    LEAVE in 35 min at 2027-03-01T09:40:00Z
+    FIRST x in 45 min
+    LATE 0
+    UNKNOWN 0
+    STOP 1 x in time, water in 45 min, limit 29.5F in 45 min, now 36F, low 35.5F
+    """)
+}
+
+test "of two freezing beds, the one with the colder low goes first" {
+  with_beds(["x", "y"], () => {
+    write_file("bog/loggers/x/tonight.csv", line(0m, "29"))
+    write_file("bog/loggers/y/tonight.csv", line(5m, "28") + line(0m, "33"))
+    expect verdict_at(5) == """
+      LEAVE now
+      FIRST y in 0 min
+      LATE 2
+      UNKNOWN 0
+      STOP 1 y LATE, water in 10 min, limit 29.5F in 0 min, now 33F, low 28F
+      STOP 2 x LATE, water in 25 min, limit 29.5F in 0 min, now 29F
+      """
+  })
+}
+
 test "a new growth stage counts from the next request" {
   with_server(() => {
     log("north", "50", "50")
