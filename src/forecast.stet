@@ -73,16 +73,17 @@ pub spec fn has_two_accounts(
   }
 }
 
-// Whether the bed won't have passed its limit `seconds` after its newest reading, whether it cools
-// at the grower's minimum rate or follows any one of its trends.
+// Whether a bed that was at `start` at the time of its newest reading won't have passed its limit
+// `seconds` later, whether it cools at the grower's minimum rate or follows any one of its trends.
 pub spec fn lasts(
   seconds: Int,
+  start: Temperature,
   readings: [Reading],
   newest: Reading,
   limit: Limit,
   caution: Caution,
 ) -> Bool {
-  margin = newest.temperature.units - limit.units
+  margin = start.units - limit.units
   caution.min_fall_per_hour.units * seconds <= margin * 3600 and every earlier in readings {
     if is_trend(earlier, newest) {
       fall = earlier.temperature.units - newest.temperature.units
@@ -115,8 +116,10 @@ pub fn last_hour(readings: [Reading]) -> List<Reading> {
     every seconds: Size {
       every limit: Limit {
         every caution: Caution {
-          if lasts(seconds, result, newest, limit, caution) {
-            lasts(seconds, readings, newest, limit, caution)
+          every start: Temperature {
+            if lasts(seconds, start, result, newest, limit, caution) {
+              lasts(seconds, start, readings, newest, limit, caution)
+            }
           }
         }
       }
@@ -147,8 +150,9 @@ pub fn outlook(readings: [Reading], limit: Limit, caution: Caution, now: Moment)
   claim if result is :projected(projection) and readings.last() is some(newest) {
     promised = max(now.seconds() - newest.at.seconds(), 0) + 60 * projection.minutes_left
     projection.temperature == newest.temperature
-      and (projection.minutes_left == 0 or lasts(promised, readings, newest, limit, caution))
-      and not lasts(promised + 60, readings, newest, limit, caution)
+      and (projection.minutes_left == 0
+        or lasts(promised, newest.temperature, readings, newest, limit, caution))
+      and not lasts(promised + 60, newest.temperature, readings, newest, limit, caution)
   }
 
   // A bed that's freezing is never given time to spare, however fast it's warming.
@@ -222,7 +226,7 @@ fn seconds_to_limit(readings: [Reading], newest: Reading, limit: Limit, caution:
   claim (result is not none) == readings.any(earlier => is_trend(earlier, newest))
   claim if result is some(longest) {
     0 <= longest <= 1 << 32 and every seconds: Size {
-      lasts(seconds, readings, newest, limit, caution) == (seconds <= longest)
+      lasts(seconds, newest.temperature, readings, newest, limit, caution) == (seconds <= longest)
     }
   }
 
@@ -230,7 +234,8 @@ fn seconds_to_limit(readings: [Reading], newest: Reading, limit: Limit, caution:
   var soonest = margin * 3600 / caution.min_fall_per_hour.units, has_trend = false
   for at, earlier in readings {
     invariant every seconds: Size {
-      lasts(seconds, readings[..at], newest, limit, caution) == (seconds <= soonest)
+      lasts(seconds, newest.temperature, readings[..at], newest, limit, caution)
+        == (seconds <= soonest)
     }
 
     span = newest.at.seconds() - earlier.at.seconds()

@@ -24,13 +24,27 @@ spec fn looks_unharmed(findings: Findings, bed: Size, bog: Farm, now: Moment) ->
     and newest.temperature > bog.beds[bed].limit
 }
 
+// Whether any of the bed's fresh readings is at or below its limit.
+spec fn shows_frost(findings: Findings, limit: Limit, bog: Farm, now: Moment) -> Bool {
+  match findings {
+    :readings(readings) | :cut_short(readings) => any reading in readings {
+      forecast.is_fresh(reading, bog.caution, now) and reading.temperature <= limit
+    }
+    :failed(_) => false
+  }
+}
+
 // Whether the bed won't have passed its limit `minutes` from now, if it keeps cooling as it has
-// been.
+// been, whichever of its fresh readings is the true one.
 spec fn holds_out(minutes: Int, findings: Findings, limit: Limit, bog: Farm, now: Moment) -> Bool {
   :readings(readings) = findings else return false
   newest = readings.last() else return false
   seconds = max(now.seconds() - newest.at.seconds(), 0) + 60 * minutes
-  forecast.lasts(seconds, readings, newest, limit, bog.caution)
+  forecast.is_fresh(newest, bog.caution, now) and every reading in readings {
+    if forecast.is_fresh(reading, bog.caution, now) {
+      forecast.lasts(seconds, reading.temperature, readings, newest, limit, bog.caution)
+    }
+  }
 }
 
 // If she's told to wait, she's then in time for every bed. Another minute wouldn't be sure to do.
@@ -93,6 +107,13 @@ pub fn judge(bog: Farm, findings: [Findings], now: Moment) -> Verdict {
   claim every stop in result.safe { looks_unharmed(findings[stop.bed], stop.bed, bog, now) }
   claim if result.wait_minutes > 0 {
     every bed in 0..bog.beds.size { looks_unharmed(findings[bed], bed, bog, now) }
+  }
+
+  // No other line can make up for a fresh one that shows a frost. Even leaving now isn't in time.
+  claim every stop in result.route + result.safe {
+    if shows_frost(findings[stop.bed], bog.beds[stop.bed].limit, bog, now) {
+      not is_in_time(stop, 0) and not result.safe.has(stop) and result.wait_minutes == 0
+    }
   }
 
   outlooks = List.filled_by(findings.size, bed => match findings[bed] {
