@@ -32,16 +32,22 @@
 4. If the beds can't all be reached in time in that order, the reply says exactly how many are late.
 5. Every bed is in the reply, once.
 6. A file that's missing or damaged never lets me go back to sleep.
+7. A bed with a fresh reading at or below its limit, among those that are read, is never called safe
+   or in time.
+8. A bed never gets more minutes than its newest reading would give it, at its steepest fall.
 
 ## Other rules
 - A bed that can't be projected is visited first, unless a bed would be late behind it. Then it
   follows that bed.
-- Of beds with the same minutes left, the coldest for its stage goes first, and then the first listed.
-- Water that comes on in the very minute of a bed's limit is in time. A bed that's at its limit
-  already is always late, and one fresh reading is enough to show it.
+- Of beds with the same minutes left, the one whose low is coldest for its stage goes first, and
+  then the first listed.
+- Water that comes on in the very minute of a bed's limit is in time. A bed whose low is at or
+  below its limit has 0 minutes and is late, even with too few readings, an hour that's cut short,
+  or two accounts of its hour. A bed that's "above its limit" here is one whose low is.
 - A bed above its limit is unknown unless it has a reading from 10 to 60 minutes before its newest.
 - A bed is unknown if its last line isn't a reading from -60 to 140 °F, is older than one before it,
-  or is dated over two minutes ahead. A bad line is skipped once a good one follows it.
+  or is dated over two minutes ahead, however cold its low. A bad line is skipped once a good one
+  follows it.
 - A line from the future is forgotten once a reading that followed it is an hour old. It counts
   again once the newest reading is within 62 minutes of its date, since it then looks real.
 - A bed above its limit is unknown while a reading that isn't stale is followed by one of the last

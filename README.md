@@ -49,7 +49,7 @@ verdict only knows how the beds have cooled so far.
 | `FIRST BED in N min` | The first to reach its limit, of the beds that can be projected. It's left out if none can. |
 | `LATE N` | How many beds will pass their limits before their water is on. |
 | `UNKNOWN N` | How many can't be projected, as when their readings are stale. Any at all means `LEAVE now`. |
-| `STOP N BED …` | A bed at risk, in visiting order. It's `in time`, `LATE`, or `UNKNOWN` with the reason. |
+| `STOP N BED …` | A bed at risk, in visiting order. It's `in time`, `LATE`, or `UNKNOWN` with the reason. `now` is its newest reading, and a colder low follows that, as in `now 45F, low 27F`. |
 | `SAFE BED …` | The other beds, if there are any. |
 
 If farm.json can't be used, the reply is `ERROR TAG TIME`, `LEAVE now` and `WHY …`.
@@ -62,7 +62,7 @@ are only examples, and the server adds no margin to yours. There can be 200 `bed
 spelled as tags are. `roads` run both ways, and have to join every bed to `home`. `caution` is
 optional, and the example shows its defaults:
 
-- `stale_minutes`: readings are stale once the newest is older than this.
+- `stale_minutes`: a reading is stale once it's older than this. If the newest is, the bed is unknown.
 - `min_fall_per_hour`: every bed is taken to cool at least this fast, even if it's steady or warming.
 - `look_ahead_minutes`: a bed is safe if she could wait this long, drive the route, go on to it and
   still be in time.
@@ -73,8 +73,9 @@ line may be a header of two names, whose first word is `time` or `timestamp`. Th
 to sort from oldest to newest, as dates do and `log9`, `log10` don't. **Keep just one probe's
 readings in a bed's folder, and no other .csv files,** since a second probe isn't always noticed.
 
-A bed is projected from its newest reading, at the steepest fall to it from any reading that's 10 to
-60 minutes older.
+A bed's *low* is the coldest of its readings that aren't stale at the reply's time. The bed is taken
+to have been at its low when its newest reading was taken, and to cool at the steepest fall to that
+newest reading from any that's 10 to 60 minutes older.
 
 ## What's proved, and what's only tested
 

@@ -28,14 +28,23 @@ pub table Doubt | words: Str {
   unreadable    | "logger files unreadable"
 }
 
-// `minutes_left` counts from now, is rounded down, and is 0 for a bed that's at its limit already.
-pub data Projection { temperature: Temperature, minutes_left: Size }
+// `temperature` is the newest reading's, and `low` is the coldest fresh one's. `minutes_left`
+// counts from now, is rounded down, and is 0 for a bed whose low is at its limit already.
+pub data Projection { temperature: Temperature, low: Temperature, minutes_left: Size }
 
 pub type Outlook = projected(Projection) | unknown(Doubt)
 
 // Whether a reading is recent enough to go by, and isn't dated in the future.
 pub spec fn is_fresh(reading: Reading, caution: Caution, now: Moment) -> Bool {
   -120 <= now.seconds() - reading.at.seconds() <= 60 * caution.stale_minutes
+}
+
+// Whether a fresh reading has this temperature, and none is colder.
+spec fn is_low(low: Temperature, readings: [Reading], caution: Caution, now: Moment) -> Bool {
+  readings.any(reading => is_fresh(reading, caution, now) and reading.temperature == low)
+    and every reading in readings {
+      if is_fresh(reading, caution, now) { low <= reading.temperature }
+    }
 }
 
 pub spec fn is_in_last_hour(reading: Reading, newest: Reading) -> Bool {
@@ -136,13 +145,13 @@ pub fn last_hour(readings: [Reading]) -> List<Reading> {
 
 // `readings` are in the order that the logger wrote them.
 pub fn outlook(readings: [Reading], limit: Limit, caution: Caution, now: Moment) -> Outlook {
-  // A bed is projected exactly when its last reading is its newest, is fresh, and either is at
-  // the limit already or ends a trend in the hour's only account.
+  // A bed is projected exactly when its last reading is its newest and is fresh, and either a
+  // fresh one is at the limit already or the newest ends a trend in the hour's only account.
   claim (result is :projected(_))
     == (readings.last() is some(newest)
       and is_fresh(newest, caution, now)
       and readings.all(reading => reading.at <= newest.at)
-      and (newest.temperature <= limit
+      and (readings.any(reading => is_fresh(reading, caution, now) and reading.temperature <= limit)
         or (readings.any(earlier => is_trend(earlier, newest))
           and not has_two_accounts(readings, newest, caution, now))))
 
@@ -150,13 +159,21 @@ pub fn outlook(readings: [Reading], limit: Limit, caution: Caution, now: Moment)
   claim if result is :projected(projection) and readings.last() is some(newest) {
     promised = max(now.seconds() - newest.at.seconds(), 0) + 60 * projection.minutes_left
     projection.temperature == newest.temperature
+      and is_low(projection.low, readings, caution, now)
       and (projection.minutes_left == 0
-        or lasts(promised, newest.temperature, readings, newest, limit, caution))
-      and not lasts(promised + 60, newest.temperature, readings, newest, limit, caution)
+        or lasts(promised, projection.low, readings, newest, limit, caution))
+      and not lasts(promised + 60, projection.low, readings, newest, limit, caution)
+  }
+
+  // The low never gives it more time than its newest reading alone would.
+  claim if result is :projected(projection) and readings.last() is some(newest) {
+    promised = max(now.seconds() - newest.at.seconds(), 0) + 60 * projection.minutes_left
+    projection.minutes_left == 0
+      or lasts(promised, newest.temperature, readings, newest, limit, caution)
   }
 
   // A bed that's freezing is never given time to spare, however fast it's warming.
-  claim if result is :projected(projection) and projection.temperature <= limit {
+  claim if result is :projected(projection) and projection.low <= limit {
     projection.minutes_left == 0
   }
 
@@ -165,17 +182,18 @@ pub fn outlook(readings: [Reading], limit: Limit, caution: Caution, now: Moment)
 
   age = now.seconds() - newest.at.seconds()
   if age < -max_skew_seconds { return :unknown(:clock_ahead) }
-  if age > 60 * caution.stale_minutes { return :unknown(:stale) }
+  if is_stale(newest, caution, now) { return :unknown(:stale) }
 
   temperature = newest.temperature
-  if temperature <= limit {
-    return :projected(Projection { temperature, minutes_left: 0 })
+  low = low_of(readings, caution, now)
+  if low <= limit {
+    return :projected(Projection { temperature, low, minutes_left: 0 })
   }
 
   if goes_back(readings, newest, caution, now) { return :unknown(:out_of_order) }
 
-  seconds = seconds_to_limit(readings, newest, limit, caution) else return :unknown(:too_few)
-  :projected(Projection { temperature, minutes_left: max(seconds - max(age, 0), 0) / 60 })
+  seconds = seconds_to_limit(low, readings, newest, limit, caution) else return :unknown(:too_few)
+  :projected(Projection { temperature, low, minutes_left: max(seconds - max(age, 0), 0) / 60 })
 }
 
 // For readings that may lack the start of the hour, where the steepest fall could be. They can only
@@ -187,14 +205,30 @@ pub fn partial_outlook(
   now: Moment,
 ) -> Outlook {
   claim (result is :projected(_))
-    == (outlook(readings, limit, caution, now) is :projected(seen) and seen.temperature <= limit)
+    == (outlook(readings, limit, caution, now) is :projected(seen) and seen.low <= limit)
   claim if result is :projected(projection) { projection.minutes_left == 0 }
 
   match outlook(readings, limit, caution, now) {
-    :projected(projection) if projection.temperature <= limit => :projected(projection)
+    :projected(projection) if projection.low <= limit => :projected(projection)
     :projected(_) | :unknown(:too_few) => :unknown(:too_long)
     :unknown(doubt) => :unknown(doubt)
   }
+}
+
+// The files can't say which of two fresh readings is true, so a bed is judged by the colder.
+fn low_of(readings: [Reading], caution: Caution, now: Moment) -> Temperature {
+  proved require readings.last() is some(newest)
+    and is_fresh(newest, caution, now)
+    and readings.all(reading => reading.at <= newest.at)
+  claim is_low(result, readings, caution, now)
+
+  fresh = readings.filter(reading => not is_stale(reading, caution, now))
+  coldest = fresh.min_by(reading => reading.temperature) else panic("the newest is fresh")
+  coldest.temperature
+}
+
+fn is_stale(reading: Reading, caution: Caution, now: Moment) -> Bool {
+  now.seconds() - reading.at.seconds() > 60 * caution.stale_minutes
 }
 
 // Two probes that log into one folder look like this, and the last to be read may be the warmer.
@@ -219,23 +253,29 @@ fn goes_back(readings: [Reading], newest: Reading, caution: Caution, now: Moment
   false
 }
 
-// Counts from the newest reading, at the steepest of the bed's trends. An average over the hour
-// would hide a fall that has only just begun. Returns none if there's no trend.
-fn seconds_to_limit(readings: [Reading], newest: Reading, limit: Limit, caution: Caution) -> Int? {
-  require newest.temperature > limit
+// Counts from the newest reading's time, with the bed falling from its low at the steepest of its
+// trends. An average over the hour would hide a fall that has only just begun. Returns none if
+// there's no trend.
+fn seconds_to_limit(
+  low: Temperature,
+  readings: [Reading],
+  newest: Reading,
+  limit: Limit,
+  caution: Caution,
+) -> Int? {
+  require low > limit
   claim (result is not none) == readings.any(earlier => is_trend(earlier, newest))
   claim if result is some(longest) {
     0 <= longest <= 1 << 32 and every seconds: Size {
-      lasts(seconds, newest.temperature, readings, newest, limit, caution) == (seconds <= longest)
+      lasts(seconds, low, readings, newest, limit, caution) == (seconds <= longest)
     }
   }
 
-  margin = newest.temperature.units - limit.units
+  margin = low.units - limit.units
   var soonest = margin * 3600 / caution.min_fall_per_hour.units, has_trend = false
   for at, earlier in readings {
     invariant every seconds: Size {
-      lasts(seconds, newest.temperature, readings[..at], newest, limit, caution)
-        == (seconds <= soonest)
+      lasts(seconds, low, readings[..at], newest, limit, caution) == (seconds <= soonest)
     }
 
     span = newest.at.seconds() - earlier.at.seconds()

@@ -66,12 +66,29 @@ test "a clock may be corrected by two minutes, and a larger step is doubted unti
   expect minutes_left([(30m, 35.5), (20m + 1s, 34), (25m, 33.9), (0m, 33.5)]) == 60
 }
 
-test "a bed is at its limit if the last probe says so, whatever the other does" {
+test "a bed is at its limit if either probe says so, whatever the other does" {
   expect minutes_left([(30m, 45), (0m, 45), (30m, 29), (0m, 29)]) == 0
+  expect minutes_left([(30m, 29), (0m, 29), (30m, 45), (0m, 45)]) == 0
 }
 
-test "of two readings with one time, the one written later counts" {
+test "a reading counts toward the low until it's stale by the clock" {
+  expect minutes_left([(45m, 40), (20m, 29.5), (15m, 40)]) == 0
+  expect minutes_left([(45m, 40), (20m + 1s, 29.5), (15m, 40)]) == 615
+  expect minutes_left([(45m, 29.5), (0m, 40)], Caution { stale_minutes: 45 }) == 0
+}
+
+test "time counts from the newest reading, and not from the low" {
+  expect minutes_left([(45m, 32), (15m, 31.5), (5m, 32)]) == 115
+}
+
+test "a freezing low doesn't lift the doubt about a last line" {
+  expect outlook_of([(5m, 27), (-121s, 45)]) == :unknown(:clock_ahead)
+  expect outlook_of([(5m, 27), (each(6m, 21m), 45)]) == :unknown(:out_of_order)
+}
+
+test "of two readings with one time, the fall is measured to the one written later" {
   expect minutes_left([(30m, 35.5), (0m, 35), (0m, 33.5)]) == 60
+  expect minutes_left([(30m, 35.5), (0m, 33.5), (0m, 34.5)]) == 120
 }
 
 fn partial_outlook_of(ago: Duration, temperature: Temperature) -> Outlook {
@@ -80,9 +97,15 @@ fn partial_outlook_of(ago: Duration, temperature: Temperature) -> Outlook {
 
 test "part of an hour can only show that a bed is at its limit, and only while it's fresh" {
   expect partial_outlook_of(0m, 29.5)
-    == :projected(Projection { temperature: 29.5, minutes_left: 0 })
+    == :projected(Projection { temperature: 29.5, low: 29.5, minutes_left: 0 })
   expect partial_outlook_of(0m, 29.51) == :unknown(:too_long)
   expect partial_outlook_of(21m, 29.5) == :unknown(:stale)
+}
+
+test "part of an hour is enough if its low is at the limit" {
+  readings = [Reading { at: now - 5m, temperature: 29.5 }, Reading { at: now, temperature: 45 }]
+  expect partial_outlook(readings, 29.5, Caution {}, now)
+    == :projected(Projection { temperature: 45, low: 29.5, minutes_left: 0 })
 }
 
 // A probe writes every `step` minutes, and cools by `fall` tenths of a degree each time.

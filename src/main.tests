@@ -183,7 +183,8 @@ test "a second probe's file doesn't hide a freezing bed" {
       "2027-03-01T08:30:00Z,45\n2027-03-01T09:00:00Z,45\n",
     )
     expect verdict_at(1).starts_with("LEAVE now\n")
-    expect verdict_at(2).contains("\nSTOP 1 east UNKNOWN, water in 22 min, readings out of order\n")
+    expect verdict_at(2)
+      .contains("\nSTOP 1 east LATE, water in 22 min, limit 20F in 0 min, now 45F, low 18F\n")
   })
 }
 
@@ -350,6 +351,8 @@ const freezing = BedNight {
   margin: 0,
   fall: 0,
   span: 30,
+  gap: 0,
+  dip: 0,
   age: 5,
   has_stray_line: false,
 }

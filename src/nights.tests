@@ -4,11 +4,14 @@
 type Minutes = Int where 1 <= it <= 40
 type Age = Int where 0 <= it <= 22
 type Span = Int where 10 <= it <= 60
+type Gap = Int where 0 <= it <= 60
+type Dip = Int where -30 <= it <= 30
 type Tenths = Int where -10 <= it <= 150
 type Degrees = Int where 20 <= it <= 30
 
 // The beds lie along one road. A bed's newest reading is `margin` tenths of a degree above its
-// limit, having fallen by `fall` in `span` minutes.
+// limit, having fallen by `fall` in `span` minutes. Another came `gap` minutes before the newest,
+// and was colder than it by `dip`.
 pub data BedNight {
   road: Minutes,
   pump: Minutes,
@@ -16,6 +19,8 @@ pub data BedNight {
   margin: Tenths,
   fall: Tenths,
   span: Span,
+  gap: Gap,
+  dip: Dip,
   age: Age,
   has_stray_line: Bool,
 }
@@ -45,9 +50,25 @@ fn BedNight.degrees(self, tenths_above_limit: Int) -> Text {
   "{tenths / 10}.{tenths % 10}".trim_suffix(".0")
 }
 
+// How many minutes before the newest each earlier reading came, and its tenths above the limit.
+fn BedNight.earlier(self) -> List<(Int, Int)> {
+  readings: List<(Int, Int)> = [(@span, @margin + @fall), (@gap, @margin - @dip)]
+  readings.sorted_by(((before, _)) => -before)
+}
+
 pub fn BedNight.log_file(self) -> Text {
+  lines = @earlier().map(((before, tenths)) => "{clock(-@age - before)},{@degrees(tenths)}\n")
   stray = if @has_stray_line { "1970-01-01T00:00:00Z,70\n" } else { "" }
-  "{clock(-@age - @span)},{@degrees(@margin + @fall)}\n{stray}{clock(-@age)},{@degrees(@margin)}\n"
+  "{lines.join("")}{stray}{clock(-@age)},{@degrees(@margin)}\n"
+}
+
+fn BedNight.low(self) -> Int {
+  var low = Int(@margin)
+  for (before, tenths) in @earlier() {
+    if @age + before <= 20 { low = min(low, tenths) }
+  }
+
+  low
 }
 
 // Lets the bed cool a minute at a time, by at least a degree an hour. It's none if it's stale.
@@ -56,7 +77,11 @@ fn BedNight.minutes_left(self) -> Int? {
   var left = 0
   loop {
     cooling = @age + left + 1
-    if @fall * cooling > @margin * @span or 10 * cooling > @margin * 60 { return left }
+    if 10 * cooling > @low() * 60 { return left }
+    for (before, tenths) in @earlier() {
+      if before >= 10 and (tenths - @margin) * cooling > @low() * before { return left }
+    }
+
     left += 1
   }
 }
@@ -88,7 +113,7 @@ pub fn check_reply(beds: [BedNight], lines: [Str]) {
   expect order.sorted() == List.filled_by(beds.size, at => at)
 
   lefts = order.map(at => beds[at].minutes_left())
-  expect lefts.filter_map(left => left).is_sorted()
+  expect order.filter_map(at => (try beds[at].minutes_left(), beds[at].low(), at)).is_sorted()
 
   waters = drive(beds, order)
   spares = List.filled_by(order.size, stop => (lefts[stop] else 0) - waters[stop])
@@ -120,5 +145,6 @@ pub fn check_reply(beds: [BedNight], lines: [Str]) {
 fn BedNight.status(self, water: Int) -> Text {
   left = @minutes_left() else return "UNKNOWN, water in {water} min, stale readings"
   word = if water > left { "LATE" } else { "in time" }
-  "{word}, water in {water} min, limit {@limit}F in {left} min, now {@degrees(@margin)}F"
+  low: Text = if @low() < @margin { ", low {@degrees(@low())}F" } else { "" }
+  "{word}, water in {water} min, limit {@limit}F in {left} min, now {@degrees(@margin)}F{low}"
 }

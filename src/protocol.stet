@@ -1,6 +1,7 @@
 // The text of the pager's requests and the server's replies, which README.md describes.
 import time
 import ./farm { Fahrenheit, Farm, InvalidFarm, Name }
+import ./forecast { Projection }
 import ./route { Stop }
 import ./verdict { Verdict }
 
@@ -49,7 +50,12 @@ spec fn describes_stop(line: Str, number: Int, stop: Stop, bog: Farm, wait: Int)
       left = projection.minutes_left
       status = if water <= left { "in time" } else { "LATE" }
       times = "water in {water} min, limit {degrees(bed.limit)} in {left} min"
-      line == "STOP {number} {bed.name} {status}, {times}, now {degrees(projection.temperature)}"
+      usual = "STOP {number} {bed.name} {status}, {times}, now {degrees(projection.temperature)}"
+      if projection.low < projection.temperature {
+        line == "{usual}, low {degrees(projection.low)}"
+      } else {
+        line == usual
+      }
     }
   }
 }
@@ -150,9 +156,14 @@ fn stop_line(number: Int, stop: Stop, bog: Farm, wait_minutes: Size) -> Text {
     :projected(projection) => {
       status = if stop.is_late() { "LATE" } else { "in time" }
       limit = "limit {degrees(bed.limit)} in {projection.minutes_left} min"
-      "STOP {number} {bed.name} {status}, {water}, {limit}, now {degrees(projection.temperature)}"
+      "STOP {number} {bed.name} {status}, {water}, {limit}, {temperatures(projection)}"
     }
   }
+}
+
+fn temperatures(projection: Projection) -> Text {
+  now = "now {degrees(projection.temperature)}"
+  if projection.low < projection.temperature { "{now}, low {degrees(projection.low)}" } else { now }
 }
 
 fn degrees(temperature: Fahrenheit) -> Text { "{temperature.text().without_trailing_zeros()}F" }

@@ -86,11 +86,11 @@ fn rank(outlook: Outlook, unknown_after: Int) -> Int {
   }
 }
 
-// Of beds with the same rank, the one that's coldest for its stage goes first, and unknown ones
-// last.
+// Of beds with the same rank, the one whose low is coldest for its stage goes first, and unknown
+// ones last.
 fn tie_break(outlook: Outlook, limit: Limit) -> Int {
   match outlook {
-    :projected(projection) => projection.temperature.units - limit.units
+    :projected(projection) => projection.low.units - limit.units
     :unknown(_) => Int.max_value()
   }
 }

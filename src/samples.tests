@@ -15,7 +15,7 @@ pub fn row_of_beds(count: Size) -> Farm {
 }
 
 pub fn freezes_in(minutes_left: Size, temperature: Temperature = 33) -> Outlook {
-  :projected(Projection { temperature, minutes_left })
+  :projected(Projection { temperature, low: temperature, minutes_left })
 }
 
 pub const stale: Outlook = :unknown(:stale)

@@ -34,11 +34,13 @@ fn write_farm() {
   )
 }
 
-// Each bed is steady, with 1,029 minutes left at the minimum fall of one degree an hour.
+// Each bed is steady until a warm last line. Its low has 1,029 minutes left at the minimum fall of
+// one degree an hour.
 fn write_logs() {
   now = Clock.now()
   var log: Text = "time,temp_f\n"
   for age in reverse 0..3 * 3600 { log.add("{time.format(now - 1s * age)},46.65\n") }
+  log.add("{time.format(now)},100.25\n")
   for bed in 0..bed_count {
     io.make_folders("bog/loggers/{name(bed)}")
     io.save("bog/loggers/{name(bed)}/tonight.csv", log, durable: false)
@@ -59,6 +61,7 @@ fn ask(port: net.Port) -> Text {
 // Each stop takes 10 minutes, so the first 102 are in time.
 fn check_verdict(reply: Str) {
   if not reply.contains("\nLATE 98\nUNKNOWN 0\n") { panic("it's wrong: {reply.first_bytes(200)}") }
+  if reply.count(", now 100.25F, low 46.65F\n") != bed_count { panic("a stop lacks its low") }
   for bed in 0..bed_count {
     status = if bed < 102 { "in time" } else { "LATE" }
     stop = "\nSTOP {bed + 1} {name(bed)} {status}, water in {10 * (bed + 1)} min"
