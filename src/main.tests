@@ -303,6 +303,28 @@ test "the degrees left count from the low, and the fall is measured to the newes
     """)
 }
 
+test "a fresh reading counts though a fast clock puts it over an hour before the newest" {
+  with_server(() => {
+    write_file(
+      "bog/farm.json",
+      farm_json.replace(`"roads"`, `"caution": {"stale_minutes": 60}, "roads"`),
+    )
+    log("east", "50", "50")
+    write_file(
+      "bog/loggers/north/tonight.csv",
+      line(60m, "29") + line(59m, "45") + line(30m, "45") + line(-2m, "45"),
+    )
+    expect verdict_at(5) == """
+      LEAVE now
+      FIRST north in 0 min
+      LATE 1
+      UNKNOWN 0
+      STOP 1 north LATE, water in 15 min, limit 29.5F in 0 min, now 45F, low 29F
+      SAFE east
+      """
+  })
+}
+
 test "of two freezing beds, the one with the colder low goes first" {
   with_beds(["x", "y"], () => {
     write_file("bog/loggers/x/tonight.csv", line(0m, "29"))
