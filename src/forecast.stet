@@ -51,13 +51,17 @@ pub spec fn is_in_last_hour(reading: Reading, newest: Reading) -> Bool {
   0 <= newest.at.seconds() - reading.at.seconds() <= 60 * 60
 }
 
-// Whether a reading is later than the last line, and there's a time when both would be believed.
-pub spec fn could_supersede(reading: Reading, newest: Reading) -> Bool {
-  reading.at > newest.at and any now: Moment {
+// Whether there's a time when both would be believed.
+pub spec fn could_both_be_fresh(reading: Reading, newest: Reading) -> Bool {
+  any now: Moment {
     any caution: Caution {
       is_fresh(reading, caution, now) and is_fresh(newest, caution, now)
     }
   }
+}
+
+spec fn could_supersede(reading: Reading, newest: Reading) -> Bool {
+  reading.at > newest.at and could_both_be_fresh(reading, newest)
 }
 
 spec fn is_trend(earlier: Reading, newest: Reading) -> Bool {

@@ -32,11 +32,11 @@ pub fn history(farm_folder: Path, bed: Name) -> History {
     }
   }
 
-  // Nor is a later one, if the two could be fresh at the same time.
+  // Nor is any other, earlier or later, if it could be fresh at the same time as the newest.
   claim if succeeds and result.readings.last() is some(newest) {
     every read_tail(_, _) returned tail {
       every reading in log_text.written_in(tail.text) {
-        result.readings.has(reading) or not forecast.could_supersede(reading, newest)
+        result.readings.has(reading) or not forecast.could_both_be_fresh(reading, newest)
       }
     }
   }
