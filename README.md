@@ -84,7 +84,7 @@ These are proved for any farm, files and time.
 **From the files to the readings**
 
 - Every reading from the hour up to a bed's last reading is kept, if it's in the text that's read,
-  whatever other lines lie among them. So is any later-dated one that could be fresh too. That text
+  whatever other lines lie among them. So is any other that could be fresh along with it. That text
   is a file's contents, or the whole lines at its end that fit in the limit.
 - A bed is never called safe if a file that's opened can't be read. Nor is it if the last whole line
   that isn't blank is neither a reading nor a header at the top of its file.

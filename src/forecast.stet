@@ -110,6 +110,12 @@ pub fn is_too_old(reading: Reading, newest: Reading) -> Bool {
   newest.at.seconds() - reading.at.seconds() > max_trend_seconds
 }
 
+// Whether a reading could count toward the low. If the logger's clock is ahead, one that's too old
+// to begin a trend can still be fresh.
+pub fn is_near(reading: Reading, newest: Reading) -> Bool {
+  (newest.at.seconds() - reading.at.seconds()).abs() <= max_fresh_span_seconds
+}
+
 // Drops what was written before the first reading that's from the last hour or soon after it, so
 // that a clock that was far ahead long ago is forgiven. The reading just before that one stays,
 // since it shows if the clock was put back.

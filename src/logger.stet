@@ -12,8 +12,8 @@ const max_bytes_per_bed = 256 << 10
 // was reached. A logger that crashes may write a flood of rubbish, and then a few wrong dates.
 const min_earlier_readings = 100
 
-// The last reading that was written and those of the hour before it, in written order. If they're
-// cut short, more of that hour's may lie beyond the limit.
+// The last reading that was written, those of the hour before it and any others that could be
+// fresh, in written order. If they're cut short, more of that hour's may lie beyond the limit.
 pub data History { readings: List<Reading>, is_cut_short: Bool }
 
 // The end of a file, from the start of a line.
@@ -74,10 +74,12 @@ pub fn history(farm_folder: Path, bed: Name) -> History {
     bytes_left -= tail.text.size
   }
 
+  newest = readings.last() else return History { readings: [], is_cut_short: is_at_limit }
   hour = forecast.last_hour(readings)
+  earlier = readings[..readings.size - hour.size]
   History {
-    readings: hour,
-    is_cut_short: is_at_limit and readings.size - hour.size < min_earlier_readings,
+    readings: earlier.filter(reading => forecast.is_near(reading, newest)) + hour,
+    is_cut_short: is_at_limit and earlier.size < min_earlier_readings,
   }
 }
 

@@ -208,6 +208,13 @@ test "a later reading is kept if it could be as fresh as the last line" {
   expect temperatures() == [40, 39, 38]
 }
 
+test "an earlier reading is kept if it could be fresh, but not a line from the future after it" {
+  future = each("", line("09:00", "41").bytes)
+  hour = line("01:59", "40") + line("02:30", "39") + line("03:00", "38")
+  put("a.csv", concat([line("01:57", "27"), line("01:58", "28"), future, hour]))
+  expect temperatures() == [28, 40, 39, 38]
+}
+
 type MinutesOld = Int where -30 <= it <= 120
 type Entry = reading(MinutesOld) | from_1970 | junk(List<u8>) | header | new_file
 
