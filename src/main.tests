@@ -340,6 +340,61 @@ test "of two freezing beds, the one with the colder low goes first" {
   })
 }
 
+test "a fall at the start of the hour counts through a pause" {
+  expect_verdict([line(50m, "50") + line(10m, "39") + line(0m, "39")], """
+    LEAVE in 33 min at 2027-03-01T09:38:00Z
+    FIRST x in 43 min
+    LATE 0
+    UNKNOWN 0
+    STOP 1 x in time, water in 43 min, limit 29.5F in 43 min, now 39F
+    """)
+}
+
+const too_few_verdict = """
+  LEAVE now
+  LATE 0
+  UNKNOWN 1
+  STOP 1 x UNKNOWN, water in 10 min, too few readings
+  """
+
+type Damage = garbled | no_line_ending | behind_old_dates
+
+test "damage to the start of the hour wakes the watcher" {
+  pause = line(10m, "39") + line(0m, "39")
+  files: List<Text> = match each(Damage.all) {
+    :garbled => [line(50m, "5#") + pause]
+    :no_line_ending => [line(50m, "50").trim(), pause]
+    :behind_old_dates => [line(50m, "50"), line(48h, "45"), pause]
+  }
+
+  expect_verdict(files, too_few_verdict)
+}
+
+test "half an hour of readings is enough to sleep on" {
+  expect_verdict([line(30m, "40") + line(0m, "40")], """
+    SLEEP 480 min until 2027-03-01T17:05:00Z
+    FIRST x in 630 min
+    LATE 0
+    UNKNOWN 0
+    SAFE x
+    """)
+}
+
+test "a second less isn't enough, even after a reading from before the hour" {
+  before = if each(true, false) { line(61m, "40") } else { "" }
+  expect_verdict([before + line(30m - 1s, "40") + line(0m, "40")], too_few_verdict)
+}
+
+test "given half an hour of readings, a ten-minute fall counts" {
+  expect_verdict([line(30m, "36") + line(10m, "37") + line(0m, "36")], """
+    LEAVE in 55 min at 2027-03-01T10:00:00Z
+    FIRST x in 65 min
+    LATE 0
+    UNKNOWN 0
+    STOP 1 x in time, water in 65 min, limit 29.5F in 65 min, now 36F
+    """)
+}
+
 test "a new growth stage counts from the next request" {
   with_server(() => {
     log("north", "50", "50")
