@@ -68,6 +68,11 @@ spec fn is_trend(earlier: Reading, newest: Reading) -> Bool {
   10 * 60 <= newest.at.seconds() - earlier.at.seconds() <= 60 * 60
 }
 
+// Whether there's a reading from 30 to 60 minutes before the newest.
+pub spec fn has_half_an_hour(readings: [Reading], newest: Reading) -> Bool {
+  readings.any(earlier => 30 * 60 <= newest.at.seconds() - earlier.at.seconds() <= 60 * 60)
+}
+
 // Whether the readings go back over time that a fresh one had already covered, and tell it
 // differently. A clock's small correction doesn't count, and nor does a repeated reading.
 pub spec fn has_two_accounts(

@@ -24,6 +24,13 @@ spec fn looks_unharmed(findings: Findings, bed: Size, bog: Farm, now: Moment) ->
     and newest.temperature > bog.beds[bed].limit
 }
 
+// Whether enough of the bed's last hour was found to go by.
+spec fn is_well_logged(findings: Findings) -> Bool {
+  findings is :readings(readings)
+    and readings.last() is some(newest)
+    and forecast.has_half_an_hour(readings, newest)
+}
+
 // Whether any of the bed's fresh readings is at or below its limit.
 spec fn shows_frost(findings: Findings, limit: Limit, bog: Farm, now: Moment) -> Bool {
   match findings {
@@ -114,6 +121,11 @@ pub fn judge(bog: Farm, findings: [Findings], now: Moment) -> Verdict {
     if shows_frost(findings[stop.bed], bog.beds[stop.bed].limit, bog, now) {
       not is_in_time(stop, 0) and not result.safe.has(stop) and result.wait_minutes == 0
     }
+  }
+
+  // However the rest were lost, under half an hour of readings never lets her wait or sleep.
+  claim every stop in result.route + result.safe {
+    if result.wait_minutes > 0 or is_in_time(stop, 0) { is_well_logged(findings[stop.bed]) }
   }
 
   outlooks = List.filled_by(findings.size, bed => match findings[bed] {
