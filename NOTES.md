@@ -31,10 +31,12 @@
 3. The leaving time allows for every earlier stop on the route: its drive, and starting its pump.
 4. If the beds can't all be reached in time in that order, the reply says exactly how many are late.
 5. Every bed is in the reply, once.
-6. A file that's missing or damaged never lets me go back to sleep.
+6. A farm.json that can't be used, a logger file that can't be read, a bad last line, or under half
+   an hour of readings never lets me go back to sleep.
 7. A bed with a fresh reading at or below its limit, among those that are read, is never called safe
    or in time.
 8. A bed never gets more minutes than its newest reading would give it, at its steepest fall.
+9. I'm never told to wait or sleep while any bed has under half an hour of readings.
 
 ## Other rules
 - A bed that can't be projected is visited first, unless a bed would be late behind it. Then it
@@ -44,7 +46,9 @@
 - Water that comes on in the very minute of a bed's limit is in time. A bed whose low is at or
   below its limit has 0 minutes and is late, even with too few readings, an hour that's cut short,
   or two accounts of its hour. A bed that's "above its limit" here is one whose low is.
-- A bed above its limit is unknown unless it has a reading from 10 to 60 minutes before its newest.
+- A bed above its limit is unknown, with `too few readings`, unless it has a reading from 30 to 60
+  minutes before its newest, both ends included. If it's unknown for another reason too, the reply
+  gives that one.
 - A bed is unknown if its last line isn't a reading from -60 to 140 °F, is older than one before it,
   or is dated over two minutes ahead, however cold its low. A bad line is skipped once a good one
   follows it.

@@ -75,7 +75,8 @@ readings in a bed's folder, and no other .csv files,** since a second probe isn'
 
 A bed's *low* is the coldest of its readings that aren't stale at the reply's time. The bed is taken
 to have been at its low when its newest reading was taken, and to cool at the steepest fall to that
-newest reading from any that's 10 to 60 minutes older.
+newest reading from any that's 10 to 60 minutes older. If its low is above its limit, it's unknown
+unless one of those is at least 30 minutes older, so a logger that has just started wakes her.
 
 ## What's proved, and what's only tested
 

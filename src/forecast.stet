@@ -5,6 +5,9 @@ import ./farm { Caution, Fahrenheit, Limit }
 const min_trend_seconds = 600
 const max_trend_seconds = 3600
 
+// With less than this to go by, damage to the start of the hour could too easily hide a fall.
+const min_history_seconds = 1800
+
 // A logger's clock may be this far ahead of the server's.
 const max_skew_seconds = 120
 
@@ -161,13 +164,13 @@ pub fn last_hour(readings: [Reading]) -> List<Reading> {
 // `readings` are in the order that the logger wrote them.
 pub fn outlook(readings: [Reading], limit: Limit, caution: Caution, now: Moment) -> Outlook {
   // A bed is projected exactly when its last reading is its newest and is fresh, and either a
-  // fresh one is at the limit already or the newest ends a trend in the hour's only account.
+  // fresh one is at the limit already or there's half an hour of them, in the hour's only account.
   claim (result is :projected(_))
     == (readings.last() is some(newest)
       and is_fresh(newest, caution, now)
       and readings.all(reading => reading.at <= newest.at)
       and (readings.any(reading => is_fresh(reading, caution, now) and reading.temperature <= limit)
-        or (readings.any(earlier => is_trend(earlier, newest))
+        or (has_half_an_hour(readings, newest)
           and not has_two_accounts(readings, newest, caution, now))))
 
   // The bed lasts for as long as it's said to, and not for a minute longer.
@@ -270,7 +273,7 @@ fn goes_back(readings: [Reading], newest: Reading, caution: Caution, now: Moment
 
 // Counts from the newest reading's time, with the bed falling from its low at the steepest of its
 // trends. An average over the hour would hide a fall that has only just begun. Returns none if
-// there's no trend.
+// there's under half an hour to go by.
 fn seconds_to_limit(
   low: Temperature,
   readings: [Reading],
@@ -279,7 +282,7 @@ fn seconds_to_limit(
   caution: Caution,
 ) -> Int? {
   require low > limit
-  claim (result is not none) == readings.any(earlier => is_trend(earlier, newest))
+  claim (result is not none) == has_half_an_hour(readings, newest)
   claim if result is some(longest) {
     0 <= longest <= 1 << 32 and every seconds: Size {
       lasts(seconds, low, readings, newest, limit, caution) == (seconds <= longest)
@@ -287,7 +290,7 @@ fn seconds_to_limit(
   }
 
   margin = low.units - limit.units
-  var soonest = margin * 3600 / caution.min_fall_per_hour.units, has_trend = false
+  var soonest = margin * 3600 / caution.min_fall_per_hour.units, has_enough = false
   for at, earlier in readings {
     invariant every seconds: Size {
       lasts(seconds, low, readings[..at], newest, limit, caution) == (seconds <= soonest)
@@ -295,10 +298,10 @@ fn seconds_to_limit(
 
     span = newest.at.seconds() - earlier.at.seconds()
     if span < min_trend_seconds or span > max_trend_seconds { continue }
-    has_trend = true
+    if span >= min_history_seconds { has_enough = true }
     fall = earlier.temperature.units - newest.temperature.units
     if fall > 0 { soonest = min(soonest, margin * span / fall) }
   }
 
-  if has_trend { soonest } else { none }
+  if has_enough { soonest } else { none }
 }

@@ -17,7 +17,7 @@ test "a steady fall is carried on to the limit" {
 
 test "the time since the newest reading is already spent" {
   expect minutes_left([(45m, 35.5), (15m, 33.5)]) == 45
-  expect minutes_left([(30m, 35.5), (1s, 33.5)]) == 59
+  expect minutes_left([(30m + 1s, 35.5), (1s, 33.5)]) == 59
   expect minutes_left([(45m, 32), (15m, 30)]) == 0
 }
 
@@ -31,7 +31,12 @@ test "a pause doesn't hide the fall before it" {
 
 test "a trend is from 10 to 60 minutes long" {
   expect minutes_left([(61m, 60), (30m, 35.5), (9m, 60), (0m, 33.5)]) == 60
-  expect outlook_of([(each(0s, 599s, 3601s), 35), (0m, 33.5)]) == :unknown(:too_few)
+}
+
+test "a bed above its limit needs a reading from 30 to 60 minutes before its newest" {
+  expect outlook_of([(each(0s, 599s, 600s, 1799s, 3601s), 35), (0m, 33.5)]) == :unknown(:too_few)
+  expect minutes_left([(each(30m, 60m), 33.5), (0m, 33.5)]) == 240
+  expect outlook_of([(40m, 35), (11m, 33.5)]) == :unknown(:too_few)
 }
 
 test "a steady or warming bed is taken to cool at the grower's minimum" {

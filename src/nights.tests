@@ -71,9 +71,14 @@ fn BedNight.low(self) -> Int {
   low
 }
 
-// Lets the bed cool a minute at a time, by at least a degree an hour. It's none if it's stale.
+fn BedNight.doubt(self) -> Str? {
+  if @age > 20 { return "stale readings" }
+  if @low() > 0 and @span < 30 and @gap < 30 { "too few readings" } else { none }
+}
+
+// Lets the bed cool a minute at a time, by at least a degree an hour. It's none if it's unknown.
 fn BedNight.minutes_left(self) -> Int? {
-  if @age > 20 { return none }
+  if @doubt() is not none { return none }
   var left = 0
   loop {
     cooling = @age + left + 1
@@ -143,7 +148,8 @@ pub fn check_reply(beds: [BedNight], lines: [Str]) {
 }
 
 fn BedNight.status(self, water: Int) -> Text {
-  left = @minutes_left() else return "UNKNOWN, water in {water} min, stale readings"
+  if @doubt() is some(doubt) { return "UNKNOWN, water in {water} min, {doubt}" }
+  left = @minutes_left() else panic("it's in no doubt")
   word = if water > left { "LATE" } else { "in time" }
   low: Text = if @low() < @margin { ", low {@degrees(@low())}F" } else { "" }
   "{word}, water in {water} min, limit {@limit}F in {left} min, now {@degrees(@margin)}F{low}"
