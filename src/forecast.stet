@@ -183,11 +183,16 @@ pub fn outlook(readings: [Reading], limit: Limit, caution: Caution, now: Moment)
       and not lasts(promised + 60, projection.low, readings, newest, limit, caution)
   }
 
-  // The low never gives it more time than its newest reading alone would.
+  // It never gets more time than any one fresh reading would give it, such as the newest.
   claim if result is :projected(projection) and readings.last() is some(newest) {
     promised = max(now.seconds() - newest.at.seconds(), 0) + 60 * projection.minutes_left
-    projection.minutes_left == 0
-      or lasts(promised, newest.temperature, readings, newest, limit, caution)
+    projection.minutes_left == 0 or every reading in readings {
+      every seconds: Size {
+        if is_fresh(reading, caution, now) and seconds <= promised {
+          lasts(seconds, reading.temperature, readings, newest, limit, caution)
+        }
+      }
+    }
   }
 
   // A bed that's freezing is never given time to spare, however fast it's warming.
@@ -224,7 +229,9 @@ pub fn partial_outlook(
 ) -> Outlook {
   claim (result is :projected(_))
     == (outlook(readings, limit, caution, now) is :projected(seen) and seen.low <= limit)
-  claim if result is :projected(projection) { projection.minutes_left == 0 }
+  claim if result is :projected(projection) {
+    projection.minutes_left == 0 and result == outlook(readings, limit, caution, now)
+  }
 
   match outlook(readings, limit, caution, now) {
     :projected(projection) if projection.low <= limit => :projected(projection)
