@@ -1,29 +1,7 @@
 # Notes
 
 ## Open questions about the spec
-- **Should a bed need most of an hour's readings before she may sleep?** Ten minutes' worth is
-  enough now, so rules 2 and 6 fail when the hour's start is lost. A bed that fell from 50 to 39 °F
-  and then paused has 43 minutes left, but gets `SLEEP 480` if the 50 is damaged, is on a line with
-  no ending, lies behind a whole file of older or wrongly dated readings, or lies behind 256 KiB of
-  rubbish and over 100 wrong dates. Asking for more would wake her whenever a logger has just started.
-- **Can a bed have two probes?** It's taken to have one. Two are noticed only if the readings go
-  back in time. If they take turns in one file, or one's files all sort before the other's old ones,
-  a probe at 27 °F is hidden all night by one at 45. Judging by the colder needs a way to name them.
-- **How much damage can rule 6 cover?** A newest file that was deleted, emptied or cut short looks
-  like one that's still being written, so the readings before it count until they go stale. That
-  includes a last line of 28 °F that lacks only its line ending. Doubting such a line would keep
-  waking her if a logger writes in blocks.
-- **Can a sensor stick or jump?** A logger that keeps writing one temperature with fresh times is
-  believed. So is any well-formed last reading, even 60 °F five minutes after 29.
-- **Should the route be the one that saves the most beds?** The spec only asks for "a visiting
-  order". Beds are visited in the order that they reach their limits, which a tired driver can
-  follow. But a far bed that's freezing already goes first, even if that makes near ones late.
-- **What does a bed with stale readings call for?** It may be freezing already, so the reply says
-  to leave now. It has no time to miss, so it's counted as unknown, and not as late. Unknown beds
-  go in their listed order, so one last seen at 25 °F may follow one last seen at 60.
-- **How is a bed known to be sprinkling already?** The spec gives no way, so it's judged by its
-  readings like any other. Each route starts from home.
-- **Do beds share pumps?** Each bed is taken to be a stop of its own, with its own starting time.
+None.
 
 ## Rules that must always hold
 1. A bed with stale readings is never reported as safe.
@@ -39,8 +17,11 @@
 9. I'm never told to wait or sleep while any bed has under half an hour of readings.
 
 ## Other rules
+- Each route starts from home, and takes the beds in the order that they reach their limits. So a
+  far bed that's freezing already goes first, even if that makes near ones late.
+- Each bed is a stop of its own, with its own pump. One that's sprinkling is judged like any other.
 - A bed that can't be projected is visited first, unless a bed would be late behind it. Then it
-  follows that bed.
+  follows that bed. Such beds go in their listed order, and aren't counted as late.
 - Of beds with the same minutes left, the one whose low is coldest for its stage goes first, and
   then the first listed.
 - Water that comes on in the very minute of a bed's limit is in time. A bed whose low is at or
@@ -58,11 +39,12 @@
   hour that's dated over two minutes before it, as when two probes log into one folder. An exact
   repeat of an earlier reading doesn't count.
 - A bed's files are read from the newest back to the first whose readings are all over an hour
-  older than the newest reading. If any of those can't be read, the bed is unknown.
+  older than the newest reading. If any of those can't be read, the bed is unknown. Nothing in an
+  earlier file counts, even toward the low.
 - A logger's line isn't read until it has its line ending. Until then it has to look like the start
   of a reading or of the header, in at most 200 bytes, or it's a bad line.
 - Blank lines are skipped, and temperatures are rounded to hundredths. Of two readings with the
-  same time, the one written later is the newer.
+  same time, the one written later is the newer, and both count toward the low.
 - Requests are answered one at a time, in the order that they arrive.
 - Only a bed's last 256 KiB of lines are read. If reading stops there, a bed above its limit is
   unknown unless over 100 readings were found before the last hour's first.

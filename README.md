@@ -62,7 +62,7 @@ are only examples, and the server adds no margin to yours. There can be 200 `bed
 spelled as tags are. `roads` run both ways, and have to join every bed to `home`. `caution` is
 optional, and the example shows its defaults:
 
-- `stale_minutes`: a reading is stale once it's older than this. If the newest is, the bed is unknown.
+- `stale_minutes`: a reading is stale once it's older than this. A bed is unknown if its newest is.
 - `min_fall_per_hour`: every bed is taken to cool at least this fast, even if it's steady or warming.
 - `look_ahead_minutes`: a bed is safe if she could wait this long, drive the route, go on to it and
   still be in time.
@@ -78,6 +78,19 @@ to have been at its low when its newest reading was taken, and to cool at the st
 newest reading from any that's 10 to 60 minutes older. If its low is above its limit, it's unknown
 unless one of those is at least 30 minutes older, so a logger that has just started wakes her.
 
+## Limits
+
+The server only knows what the files show. Each of these can let her sleep through a frost.
+
+- Damage that leaves half an hour of readings can hide an earlier fall.
+- If the newest file is deleted, emptied or cut short, the readings before it count until they're
+  stale. A last line that lacks its line ending isn't read either.
+- A stuck sensor is believed. So is a jump, once the colder readings are stale.
+- A second probe whose files aren't reached goes unseen. Reading stops at the first file, counting
+  back, whose readings are all over an hour older than the newest.
+- If two probes take turns and the warmer writes last, the colder gives the low, but the fall is
+  measured to the warmer. So the bed may be cooling faster than the reply allows for.
+
 ## What's proved, and what's only tested
 
 These are proved for any farm, files and time.
@@ -85,27 +98,31 @@ These are proved for any farm, files and time.
 **From the files to the readings**
 
 - Every reading from the hour up to a bed's last reading is kept, if it's in the text that's read,
-  whatever other lines lie among them. So is any other that could be fresh along with it. That text
-  is a file's contents, or the whole lines at its end that fit in the limit.
+  whatever other lines lie among them. So is any other that could be fresh along with that last
+  one. That text is a file's contents, or the whole lines at its end that fit in the limit.
 - A bed is never called safe if a file that's opened can't be read. Nor is it if the last whole line
   that isn't blank is neither a reading nor a header at the top of its file.
 
 These proofs stop in three places, which are only tested: which files are read, in what order, and
 when the limit has cut the hour short; what counts as a reading or a header; and whether an
 unfinished line looks like the start of one. Readings that are damaged or never read can hide a
-fall, and the open questions in [NOTES.md](NOTES.md) say when that goes unnoticed.
+fall, and [Limits](#limits) says when that goes unnoticed.
 
 **From the readings to the verdict**
 
-- A bed whose last reading is stale, dated over two minutes ahead, or at its limit is never called
-  safe, and the wait is then zero. The same goes for a bed with no readings, or whose hour is found
-  to be cut short, or whose log goes back by over two minutes from a fresh reading to another of
-  the last hour that isn't a repeat.
-- A projected bed is given the whole minutes that it has left at its steepest fall, or at the
-  minimum if that's faster, and no more. Falls are measured over 10 to 60 minutes, so one that began
-  less than 10 minutes ago is understated. Times count in whole seconds.
+- A bed with a fresh reading at or below its limit is never called safe or in time, whatever its
+  other readings say, and the wait is then zero. The same goes for a bed that has no reading from 30
+  to 60 minutes before its newest.
+- A bed whose last reading is stale, or dated over two minutes ahead, is never called safe, and the
+  wait is then zero. The same goes for a bed with no readings, or whose hour is found to be cut
+  short, or whose log goes back by over two minutes from a fresh reading to another of the last
+  hour that isn't a repeat.
+- A projected bed's low is its coldest fresh reading. It's given the whole minutes that it has left
+  from that low, at its steepest fall or at the minimum if that's faster, and no more. That's never
+  more than its newest reading would give it. Falls are measured over 10 to 60 minutes, so one that
+  began less than 10 minutes ago is understated. Times count in whole seconds.
 - Each bed is either on the route or safe, once. The projected ones come in the order that they
-  reach their limits, and no late bed comes after an unknown one.
+  reach their limits, and no late bed comes after an unknown one. The order of ties is only tested.
 - Each stop's time includes every drive and pump up to it. If she's told to wait, no bed that keeps
   cooling as it has been passes its limit before its water is on. The wait is the longest that this
   order and the look-ahead allow.
@@ -120,7 +137,8 @@ fall, and the open questions in [NOTES.md](NOTES.md) say when that goes unnotice
 - A reply is the text of that verdict, or else an `ERROR` that says `LEAVE now`.
 - The lines come in the order above, with the verdict's own beds, minutes and counts. The time in
   `LEAVE` or `SLEEP` is the reply's time plus the wait. `FIRST` names a bed that no other projected
-  one beats to its limit, and a `STOP` is `LATE` exactly when its own two times say so.
+  one beats to its limit, and a `STOP` is `LATE` exactly when its own two times say so. Its line
+  ends with the low exactly when that's colder than the newest reading.
 
 The spelling of times and temperatures is only tested. So are reading the clock, and handing each
 bed's own readings on to the verdict. For those, the whole server is compared with a plain model on
