@@ -1,25 +1,43 @@
 # Notes
 
 ## Open questions about the spec
-None.
+- Does rule 8 limit a watered bed's `look again` minutes? It's taken to be about a bed's minutes to
+  its limit, which a mark never changes. Otherwise a bed that's at its limit when its water goes on
+  would mean `LEAVE now` at once, with no time to settle.
 
 ## Rules that must always hold
 1. A bed with stale readings is never reported as safe.
 2. I'm never promised more time than a bed has, if it keeps cooling as it has been.
 3. The leaving time allows for every earlier stop on the route: its drive, and starting its pump.
 4. If the beds can't all be reached in time in that order, the reply says exactly how many are late.
-5. Every bed is in the reply, once.
+5. Every bed is in the reply once: as a stop, watered or safe.
 6. A farm.json that can't be used, a logger file that can't be read, a bad last line, or under half
    an hour of readings never lets me go back to sleep.
 7. A bed with a fresh reading at or below its limit, among those that are read, is never called safe
    or in time.
 8. A bed never gets more minutes than its newest reading would give it, at its steepest fall.
 9. I'm never told to wait or sleep while any bed has under half an hour of readings.
+10. A bed is watered only after an `ON` for it with a pager's key, and never once that mark has ended.
+    A repeated datagram never lengthens or revives a mark. A repeat is known by the last 1,000 `ON`s
+    that made a mark since the server started.
+11. I'm never told to wait past the end of a bed's mark, unless its own readings allow that wait.
+
+My word stands in for a watered bed's readings, so rules 2 and 9, and rule 6 for its logger files,
+give way for that bed alone.
 
 ## Other rules
-- Each route starts from home, and takes the beds in the order that they reach their limits. So a
-  far bed that's freezing already goes first, even if that makes near ones late.
-- Each bed is a stop of its own, with its own pump. One that's sprinkling is judged like any other.
+- Each route starts from the request's PLACE, and takes the beds in the order that they reach their
+  limits. So a far bed that's freezing already goes first, even if that makes near ones late.
+- Each bed is a stop of its own, with its own pump. One that's sprinkling is judged like any other,
+  unless it has a mark.
+- An edit to `trust_minutes` counts from the next verdict, for the marks that are still running
+  then. It never brings back one that has run out.
+- A mark belongs to a bed's name. It goes on running while farm.json is broken or lacks that bed.
+- Putting the server's clock back never lengthens a mark. Putting it forward shortens one.
+- A cold reading ends a mark even if the bed can't be projected, as when its readings are out of
+  order, its last line is dated ahead, or its hour is cut short.
+- An `OFF` is obeyed every time, so a delayed one can end a newer mark.
+- No wait is longer than `look_ahead_minutes`, even if every bed is watered.
 - A bed that can't be projected is visited first, unless a bed would be late behind it. Then it
   follows that bed. Such beds go in their listed order, and aren't counted as late.
 - Of beds with the same minutes left, the one whose low is coldest for its stage goes first, and
