@@ -5,7 +5,7 @@ import json { Json }
 import system
 
 pub const max_beds = 200  // A reply that names this many still fits in one datagram.
-const home_name = "home"
+pub const home_name: Name = "home"
 const max_file_bytes = 4 << 20
 const name_characters = ascii_set_where(c => c is 'a'..='z' | 'A'..='Z' | '0'..='9' | '-' | '_')
 
@@ -51,6 +51,26 @@ pub data Farm { beds: List<Bed>, drives: List<List<DriveMinutes>>, caution: Caut
     drives.all(row => row.size == beds.size)
 
 pub fn Farm.home(self) -> Size { @beds.size }
+
+// A request named a bed or a place that the farm lacks.
+pub data NoSuchBed { name: Name }
+
+pub NoSuchBed is Shown {
+  fn text(self) -> LogLine { "no bed named {system.unquoted_line(@name)}" }
+}
+
+pub fn Farm.place(self, name: Name) -> Size {
+  claim succeeds == (name == "home" or @beds.any(bed => bed.name == name))
+  claim if succeeds {
+    if name == "home" {
+      result == @home()
+    } else {
+      result < @beds.size and @beds[result].name == name
+    }
+  }
+
+  find_place(@beds, name) else fail NoSuchBed { name }
+}
 
 data BedEntry { name: Name, stage: Text, pump_minutes: PumpMinutes }
 
@@ -100,9 +120,12 @@ fn FarmFile.checked_beds(self) -> List<Bed> {
   beds
 }
 
+fn find_place(beds: [Bed], name: Str) -> Size? {
+  if name == home_name { beds.size } else { beds.find_where(bed => bed.name == name) }
+}
+
 fn place_named(beds: [Bed], name: Str) -> Size {
-  if name == home_name { return beds.size }
-  beds.find_where(bed => bed.name == name)
+  find_place(beds, name)
     else fail InvalidFarm { reason: "a road leads to {name}, which isn't a bed" }
 }
 

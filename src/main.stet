@@ -63,14 +63,18 @@ fn reply_to(request: Request, folder: Path) -> Text {
   claim (any protocol.verdict_reply(_, _, _, _) returned text { text == result })
     or any protocol.error_reply(_, _, _) returned text { text == result }
   claim before protocol.verdict_reply(tag, at, told_of, told) {
-    tag == request.tag and any verdict.judge(judged, _, judged_at) returned decided {
+    tag == request.tag and any verdict.judge(judged, _, _, judged_at) returned decided {
       judged == told_of and judged_at == at and decided == told
     }
   }
 
   bog = load_farm(folder) catch problem {
     Log.line("{problem}")
-    return protocol.error_reply(request.tag, Clock.now(), problem)
+    return protocol.error_reply(request.tag, Clock.now(), "{problem}")
+  }
+
+  start = bog.place(request.place) catch problem {
+    return protocol.error_reply(request.tag, Clock.now(), "{problem}")
   }
 
   // All the beds are read at once, since any that waited its turn could be held up by ones that
@@ -79,7 +83,7 @@ fn reply_to(request: Request, folder: Path) -> Text {
 
   // The clock is read last, so that a slow disk can't make readings look fresher than they are.
   now = Clock.now()
-  protocol.verdict_reply(request.tag, now, bog, verdict.judge(bog, findings, now))
+  protocol.verdict_reply(request.tag, now, bog, verdict.judge(bog, start, findings, now))
 }
 
 // Only a request with a pager's key is answered. A sender's address can be forged, and a reply is

@@ -507,7 +507,7 @@ test "pagers that ask at once each get their own reply" {
 
 test "a datagram that isn't a request gets no reply" {
   with_server(() => {
-    for text in ["CHECK", "CHECK 1 {key} 2", "CHECK a/b {key}", "HELLO 17 {key}", check()] {
+    for text in ["CHECK", "CHECK 1 {key} home 2", "CHECK a/b {key}", "HELLO 17 {key}", check()] {
       expect send(text) == ""
     }
 
@@ -556,5 +556,72 @@ test "the server stops cleanly when it's told to" {
     since = checkpoint()
     send_sigterm()
     expect since.exit_codes() == [0]
+  })
+}
+
+// The rest of these tests use the example farm, and give the time since ten o'clock.
+const example_farm: [u8] = embed "../example/farm.json"
+
+fn clock(since: Duration) -> Moment {
+  (time.parse("2027-03-01T10:00:00Z") else panic("that's a time")) + since
+}
+
+// Replaces a bed's readings. Each is how long before `since` it was taken, and its temperature.
+fn log_at(since: Duration, bed: Str, readings: [(Duration, Str)]) {
+  lines = readings.map(((ago, degrees)) => "{time.format(clock(since - ago))},{degrees}\n")
+  write_file("bog/loggers/{bed}/tonight.csv", lines.join(""))
+}
+
+// These give north 60 minutes, east 62 and pond 960.
+fn log_usual(since: Duration) {
+  log_at(since, "north", [(30m, "35.5"), (0m, "33.5")])
+  log_at(since, "east", [(30m, "36"), (0m, "33.9")])
+  log_at(since, "pond", [(30m, "36"), (0m, "36")])
+}
+
+fn with_example_farm(scene: fn()) {
+  with_server(() => {
+    write_file("bog/farm.json", example_farm)
+    log_usual(0m)
+    scene()
+  })
+}
+
+// Sends a request at exactly this time, with the key in place of KEY.
+fn ask(since: Duration, request: Str) -> Text {
+  move_clock(clock(since) - Moment.from_ms(checkpoint().at))
+  send(request.replace("KEY", key)).trim_suffix("\n")
+}
+
+fn expect_lines(reply: Str, expected: [Str]) {
+  expect reply.lines().filter(line => expected.has(line)) == expected
+}
+
+test "the drives start from the place that's given, which isn't remembered" {
+  with_example_farm(() => {
+    expect ask(0m, "CHECK a KEY north") == """
+      VERDICT a 2027-03-01T10:00:00Z
+      LEAVE in 45 min at 2027-03-01T10:45:00Z
+      FIRST north in 60 min
+      LATE 0
+      UNKNOWN 0
+      STOP 1 north in time, water in 50 min, limit 29.5F in 60 min, now 33.5F
+      STOP 2 east in time, water in 62 min, limit 29.5F in 62 min, now 33.9F
+      SAFE pond
+      """
+    for request in ["CHECK b KEY", "CHECK c KEY home"] {
+      expect_lines(ask(0m, request), ["LEAVE in 35 min at 2027-03-01T10:35:00Z"])
+    }
+  })
+}
+
+test "a place that the farm lacks is an error, and one that isn't a name gets no reply" {
+  with_example_farm(() => {
+    for place in ["barn", "North", "HOME"] {
+      expect ask(0m, "CHECK a KEY {place}")
+        == "ERROR a 2027-03-01T10:00:00Z\nLEAVE now\nWHY no bed named {place}"
+    }
+
+    for place in ["a/b", "x".repeat(33)] { expect ask(0m, "CHECK a KEY {place}") == "" }
   })
 }

@@ -1,6 +1,6 @@
 // The text of the pager's requests and the server's replies, which README.md describes.
 import time
-import ./farm { Fahrenheit, Farm, InvalidFarm, Name }
+import ./farm { Fahrenheit, Farm, Name }
 import ./forecast { Projection }
 import ./route { Stop }
 import ./verdict { Verdict }
@@ -8,11 +8,20 @@ import ./verdict { Verdict }
 pub const max_request_bytes = 512
 
 // The reply repeats the tag, so that the pager can't mistake a delayed reply for a new one.
-pub data Request { tag: Name, key: Text }
+pub data Request { tag: Name, key: Text, place: Name }
 
 pub fn parse_request(datagram: [u8]) -> Request? {
-  ["CHECK", tag, key] = (try datagram.utf8()).words().list() else return none
-  Request { tag: try Name.of(tag), key }
+  words = (try datagram.utf8()).words().list()
+  ["CHECK", tag, key, ..] = words else return none
+  Request { tag: try Name.of(tag), key, place: try parse_place(words[3..]) }
+}
+
+fn parse_place(last_words: [Str]) -> Name? {
+  match last_words {
+    [] => farm.home_name
+    [place] => Name.of(place)
+    else => none
+  }
 }
 
 spec fn gives_advice(line: Str, decided: Verdict, now: Moment) -> Bool {
@@ -116,7 +125,7 @@ fn verdict_lines(tag: Name, now: Moment, bog: Farm, decided: Verdict) -> List<Te
 }
 
 // With no verdict to go by, the watcher has to look for herself.
-pub fn error_reply(tag: Name, now: Moment, problem: InvalidFarm) -> Text {
+pub fn error_reply(tag: Name, now: Moment, problem: Str) -> Text {
   claim result.starts_with("ERROR {tag} {timestamp(now)}\nLEAVE now\n")
 
   "ERROR {tag} {timestamp(now)}\nLEAVE now\nWHY {problem}\n"

@@ -22,7 +22,7 @@ test "the text names each bed once, counts the late ones, and calls no stale one
 ) {
   nights = all_nights.first_items(8)
   bog = row_of_beds(nights.size)
-  decided = verdict.judge(bog, nights.map(night => night.findings()), now)
+  decided = verdict.judge(bog, bog.home(), nights.map(night => night.findings()), now)
   lines = verdict_reply("1", now, bog, decided).lines()
   stops = lines.filter(line => line.starts_with("STOP "))
   safe = lines.filter(line => line.starts_with("SAFE ")).join(" ").words().list()
@@ -41,7 +41,7 @@ test "the text names each bed once, counts the late ones, and calls no stale one
 
 test "a request's line ending is optional" {
   expect parse_request("CHECK a-1 secret" + each("", "\n", "\r\n"))
-    == Request { tag: "a-1", key: "secret" }
+    == Request { tag: "a-1", key: "secret", place: "home" }
 }
 
 // Rounding a time up would give her part of a second that the beds don't have.

@@ -2,12 +2,12 @@
 import ./farm { Farm, Limit }
 import ./forecast { Outlook }
 
-// `bed` is a position in the farm's list. `water_after` is the minutes from leaving home until its
+// `bed` is a position in the farm's list. `water_after` is the minutes from setting off until its
 // sprinklers are running.
 pub data Stop { bed: Size, outlook: Outlook, water_after: Size }
 
-// How long the watcher could stay at home and still be in time here. It's negative if she's too
-// late already, and none if the bed can't be projected.
+// How long the watcher could stay where she is and still be in time here. It's negative if she's
+// too late already, and none if the bed can't be projected.
 pub fn Stop.spare_minutes(self) -> Int? {
   :projected(projection) = @outlook else return none
   projection.minutes_left - @water_after
@@ -28,10 +28,11 @@ pub spec fn covers_every_bed(stops: [Stop], outlooks: [Outlook]) -> Bool {
 }
 
 // Each stop waits for the one before it to be finished, and then for its own drive and its pump.
-pub spec fn allows_for_earlier_stops(stops: [Stop], bog: Farm) -> Bool {
-  stops.all(stop => stop.bed < bog.beds.size) and every at, stop in stops {
+// The first drive is from the place `start`.
+pub spec fn allows_for_earlier_stops(stops: [Stop], bog: Farm, start: Size) -> Bool {
+  start <= bog.home() and stops.all(stop => stop.bed < bog.beds.size) and every at, stop in stops {
     set_off = if at == 0 { 0 } else { stops[at - 1].water_after }
-    from = if at == 0 { bog.home() } else { stops[at - 1].bed }
+    from = if at == 0 { start } else { stops[at - 1].bed }
     stop.water_after == set_off + bog.drives[from][stop.bed] + bog.beds[stop.bed].pump_minutes
   }
 }
@@ -60,10 +61,10 @@ pub spec fn loses_none_to_a_doubt(stops: [Stop]) -> Bool {
 
 // A bed that can't be projected may be freezing, so it goes first. But it gives way to any bed that
 // would be late behind it, since that one is known to be.
-pub fn plan(bog: Farm, outlooks: [Outlook]) -> List<Stop> {
-  require outlooks.size == bog.beds.size
+pub fn plan(bog: Farm, start: Size, outlooks: [Outlook]) -> List<Stop> {
+  require outlooks.size == bog.beds.size, start <= bog.home()
   claim covers_every_bed(result, outlooks)
-  claim allows_for_earlier_stops(result, bog)
+  claim allows_for_earlier_stops(result, bog, start)
   claim is_most_urgent_first(result)
   claim loses_none_to_a_doubt(result)
 
@@ -71,7 +72,7 @@ pub fn plan(bog: Farm, outlooks: [Outlook]) -> List<Stop> {
   loop {
     decreases Int.max_value() - unknown_after
 
-    stops = timetable(bog, outlooks, visiting_order(bog, outlooks, unknown_after))
+    stops = timetable(bog, start, outlooks, visiting_order(bog, outlooks, unknown_after))
     late = stops.last_where(stop => stop.is_late()) else return stops
     late_rank = rank(late.outlook, unknown_after)
     if late_rank <= unknown_after { return stops }
@@ -114,18 +115,18 @@ fn visiting_order(bog: Farm, outlooks: [Outlook], unknown_after: Int) -> List<Si
   })
 }
 
-fn timetable(bog: Farm, outlooks: [Outlook], order: [Size]) -> List<Stop> {
-  require outlooks.size == bog.beds.size, order.all(bed => bed < outlooks.size)
+fn timetable(bog: Farm, start: Size, outlooks: [Outlook], order: [Size]) -> List<Stop> {
+  require outlooks.size == bog.beds.size, start <= bog.home(), order.all(bed => bed < outlooks.size)
   claim result.size == order.size
   claim every at, stop in result { stop.bed == order[at] and stop.outlook == outlooks[stop.bed] }
-  claim allows_for_earlier_stops(result, bog)
+  claim allows_for_earlier_stops(result, bog, start)
 
-  var stops = List<Stop>(), place = bog.home(), minutes = 0
+  var stops = List<Stop>(), place = start, minutes = 0
   for bed in order {
     invariant if stops.last() is some(last) {
       place == last.bed and minutes == last.water_after
     } else {
-      place == bog.home() and minutes == 0
+      place == start and minutes == 0
     }
 
     minutes += bog.drives[place][bed] + bog.beds[bed].pump_minutes

@@ -1,8 +1,13 @@
 import ./samples { freezes_in, row_of_beds, stale }
 
+fn stops_for(outlooks: [Outlook]) -> List<Stop> {
+  bog = row_of_beds(outlooks.size)
+  plan(bog, bog.home(), outlooks)
+}
+
 // Returns each stop's bed, and when its water would be on.
 fn route_of(outlooks: [Outlook]) -> List<(Size, Size)> {
-  plan(row_of_beds(outlooks.size), outlooks).map(stop => (stop.bed, stop.water_after))
+  stops_for(outlooks).map(stop => (stop.bed, stop.water_after))
 }
 
 test "beds are visited as they reach their limits, and each waits for those before it" {
@@ -26,7 +31,13 @@ test "an unknown bed gives way only to beds that would be late behind it" {
 }
 
 test "a stop is late only if its water comes after its limit" {
-  expect not plan(row_of_beds(1), [freezes_in(15)])[0].is_late()
-  expect plan(row_of_beds(1), [freezes_in(14)])[0].is_late()
-  expect not plan(row_of_beds(1), [stale])[0].is_late()
+  expect not stops_for([freezes_in(15)])[0].is_late()
+  expect stops_for([freezes_in(14)])[0].is_late()
+  expect not stops_for([stale])[0].is_late()
+}
+
+test "the first drive is from where she is, and a bed that she's at still needs its pump" {
+  outlooks = [freezes_in(60), freezes_in(90)]
+  expect plan(row_of_beds(2), 0, outlooks).map(stop => stop.water_after) == [5, 20]
+  expect plan(row_of_beds(2), 1, outlooks).map(stop => stop.water_after) == [15, 30]
 }

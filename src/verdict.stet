@@ -75,13 +75,13 @@ spec fn sets_safe_beds_apart(decided: Verdict, look_ahead: Int) -> Bool {
     and if decided.route.last() is some(stop) { not is_in_time(stop, look_ahead) }
 }
 
-// `findings` has an item for each of the farm's beds.
-pub fn judge(bog: Farm, findings: [Findings], now: Moment) -> Verdict {
-  require findings.size == bog.beds.size
+// `findings` has an item for each of the farm's beds, and `start` is the place where she is.
+pub fn judge(bog: Farm, start: Size, findings: [Findings], now: Moment) -> Verdict {
+  require findings.size == bog.beds.size, start <= bog.home()
 
   claim terminates
   claim route.has_each_bed_once(result.route + result.safe, bog.beds.size)
-  claim route.allows_for_earlier_stops(result.route + result.safe, bog)
+  claim route.allows_for_earlier_stops(result.route + result.safe, bog, start)
   claim route.is_most_urgent_first(result.route + result.safe)
   claim route.loses_none_to_a_doubt(result.route + result.safe)
   claim gives_longest_wait(result, bog.caution.look_ahead_minutes)
@@ -135,22 +135,22 @@ pub fn judge(bog: Farm, findings: [Findings], now: Moment) -> Verdict {
     :failed(doubt) => :unknown(doubt)
   })
 
-  decide(bog, outlooks)
+  decide(bog, start, outlooks)
 }
 
-fn decide(bog: Farm, outlooks: [Outlook]) -> Verdict {
-  require outlooks.size == bog.beds.size
+fn decide(bog: Farm, start: Size, outlooks: [Outlook]) -> Verdict {
+  require outlooks.size == bog.beds.size, start <= bog.home()
   spec look_ahead = bog.caution.look_ahead_minutes
 
   claim route.covers_every_bed(result.route + result.safe, outlooks)
-  claim route.allows_for_earlier_stops(result.route + result.safe, bog)
+  claim route.allows_for_earlier_stops(result.route + result.safe, bog, start)
   claim route.is_most_urgent_first(result.route + result.safe)
   claim route.loses_none_to_a_doubt(result.route + result.safe)
   claim gives_longest_wait(result, look_ahead)
   claim counts_late_beds(result)
   claim sets_safe_beds_apart(result, look_ahead)
 
-  stops = route.plan(bog, outlooks)
+  stops = route.plan(bog, start, outlooks)
   var wait_minutes: Size = bog.caution.look_ahead_minutes, route_size = 0
   for at, stop in stops {
     // A wait that's been cut short was cut by a stop on the route.

@@ -1,6 +1,9 @@
 import ./samples { freezes_in, row_of_beds, stale }
 
-fn verdict_of(outlooks: [Outlook]) -> Verdict { decide(row_of_beds(outlooks.size), outlooks) }
+fn verdict_of(outlooks: [Outlook]) -> Verdict {
+  bog = row_of_beds(outlooks.size)
+  decide(bog, bog.home(), outlooks)
+}
 
 fn beds(stops: [Stop]) -> List<Size> { stops.map(stop => stop.bed) }
 
