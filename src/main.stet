@@ -63,7 +63,7 @@ fn reply_to(request: Request, folder: Path) -> Text {
   claim (any protocol.verdict_reply(_, _, _, _) returned text { text == result })
     or any protocol.error_reply(_, _, _) returned text { text == result }
   claim before protocol.verdict_reply(tag, at, told_of, told) {
-    tag == request.tag and any verdict.judge(judged, _, _, judged_at) returned decided {
+    tag == request.tag and any verdict.judge(judged, _, _, _, judged_at) returned decided {
       judged == told_of and judged_at == at and decided == told
     }
   }
@@ -83,7 +83,9 @@ fn reply_to(request: Request, folder: Path) -> Text {
 
   // The clock is read last, so that a slow disk can't make readings look fresher than they are.
   now = Clock.now()
-  protocol.verdict_reply(request.tag, now, bog, verdict.judge(bog, start, findings, now))
+  minutes_on_marks = List.filled<Size?>(bog.beds.size, none)
+  decided = verdict.judge(bog, start, findings, minutes_on_marks, now)
+  protocol.verdict_reply(request.tag, now, bog, decided)
 }
 
 // Only a request with a pager's key is answered. A sender's address can be forged, and a reply is

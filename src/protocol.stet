@@ -3,7 +3,7 @@ import time
 import ./farm { Fahrenheit, Farm, Name }
 import ./forecast { Projection }
 import ./route { Stop }
-import ./verdict { Verdict }
+import ./verdict { Verdict, Watered }
 
 pub const max_request_bytes = 512
 
@@ -28,7 +28,7 @@ spec fn gives_advice(line: Str, decided: Verdict, now: Moment) -> Bool {
   wait = decided.wait_minutes
   if wait == 0 { return line == "LEAVE now" }
   end = timestamp(now + 1m * wait)
-  if decided.route.is_empty() {
+  if decided.route.is_empty() and decided.watered.is_empty() {
     line == "SLEEP {wait} min until {end}"
   } else {
     line == "LEAVE in {wait} min at {end}"
@@ -69,6 +69,24 @@ spec fn describes_stop(line: Str, number: Int, stop: Stop, bog: Farm, wait: Int)
   }
 }
 
+// The line ends as a stop's does.
+spec fn describes_watered(line: Str, one: Watered, bog: Farm) -> Bool {
+  opaque
+  bed = bog.beds.get(one.bed) else return false
+  start = "WATERED {bed.name}, look again in {one.look_again_minutes} min"
+  match one.outlook {
+    :unknown(doubt) => line == "{start}, {doubt.words}"
+    :projected(projection) => {
+      usual = "{start}, now {degrees(projection.temperature)}"
+      if projection.low < projection.temperature {
+        line == "{usual}, low {degrees(projection.low)}"
+      } else {
+        line == usual
+      }
+    }
+  }
+}
+
 pub fn verdict_reply(tag: Name, now: Moment, bog: Farm, decided: Verdict) -> Text {
   proved require route.is_most_urgent_first(decided.route + decided.safe)
   proved require verdict.gives_longest_wait(decided, bog.caution.look_ahead_minutes)
@@ -83,8 +101,9 @@ fn verdict_lines(tag: Name, now: Moment, bog: Farm, decided: Verdict) -> List<Te
   spec stops = decided.route + decided.safe
   spec has_first = stops.any(stop => stop.outlook is :projected(_))
   spec late_at = if has_first { 3 } else { 2 }
+  spec watered_at = late_at + 2 + decided.route.size
 
-  claim result.size == late_at + 2 + decided.route.size + min(decided.safe.size, 1)
+  claim result.size == watered_at + decided.watered.size + min(decided.safe.size, 1)
   claim result[0] == "VERDICT {tag} {timestamp(now)}" and gives_advice(result[1], decided, now)
   claim if has_first { names_first(result[2], stops, bog) }
   claim result[late_at] == "LATE {decided.late_count}"
@@ -93,6 +112,7 @@ fn verdict_lines(tag: Name, now: Moment, bog: Farm, decided: Verdict) -> List<Te
     describes_stop(result[late_at + 2 + at], at + 1, stop, bog, decided.wait_minutes)
   }
 
+  claim every at, one in decided.watered { describes_watered(result[watered_at + at], one, bog) }
   claim if not decided.safe.is_empty() {
     result[result.size - 1] == "SAFE {decided.safe.map(stop => bog.beds[stop.bed].name).join(" ")}"
   }
@@ -117,6 +137,7 @@ fn verdict_lines(tag: Name, now: Moment, bog: Farm, decided: Verdict) -> List<Te
     lines.push(stop_line(at + 1, stop, bog, decided.wait_minutes))
   }
 
+  lines.append(decided.watered.map(one => watered_line(one, bog)))
   if not decided.safe.is_empty() {
     lines.push("SAFE {decided.safe.map(stop => bog.beds[stop.bed].name).join(" ")}")
   }
@@ -135,7 +156,7 @@ fn advice(decided: Verdict, now: Moment) -> Text {
   wait = decided.wait_minutes
   if wait == 0 { return "LEAVE now" }
   end = timestamp(now + 1m * wait)
-  if decided.route.is_empty() {
+  if decided.route.is_empty() and decided.watered.is_empty() {
     "SLEEP {wait} min until {end}"
   } else {
     "LEAVE in {wait} min at {end}"
@@ -167,6 +188,16 @@ fn stop_line(number: Int, stop: Stop, bog: Farm, wait_minutes: Size) -> Text {
       limit = "limit {degrees(bed.limit)} in {projection.minutes_left} min"
       "STOP {number} {bed.name} {status}, {water}, {limit}, {temperatures(projection)}"
     }
+  }
+}
+
+fn watered_line(one: Watered, bog: Farm) -> Text {
+  claim describes_watered(result, one, bog)
+
+  start = "WATERED {bog.beds[one.bed].name}, look again in {one.look_again_minutes} min"
+  match one.outlook {
+    :unknown(doubt) => "{start}, {doubt.words}"
+    :projected(projection) => "{start}, {temperatures(projection)}"
   }
 }
 

@@ -22,7 +22,8 @@ test "the text names each bed once, counts the late ones, and calls no stale one
 ) {
   nights = all_nights.first_items(8)
   bog = row_of_beds(nights.size)
-  decided = verdict.judge(bog, bog.home(), nights.map(night => night.findings()), now)
+  marks = List.filled<Size?>(nights.size, none)
+  decided = verdict.judge(bog, bog.home(), nights.map(night => night.findings()), marks, now)
   lines = verdict_reply("1", now, bog, decided).lines()
   stops = lines.filter(line => line.starts_with("STOP "))
   safe = lines.filter(line => line.starts_with("SAFE ")).join(" ").words().list()
@@ -50,9 +51,39 @@ test "the leaving time reads back as the reply's time plus the wait" (ms: u32, m
   second = Moment.from_seconds(asked.seconds())
   wait = Int(minutes) + 1
   stop = Stop { bed: 0, outlook: samples.freezes_in(wait + 15), water_after: 15 }
-  var decided = Verdict { route: [], safe: [], wait_minutes: wait, late_count: 0 }
+  var decided = Verdict { route: [], safe: [], watered: [], wait_minutes: wait, late_count: 0 }
   if each(false, true) { decided.safe.push(stop) } else { decided.route.push(stop) }
   words = advice(decided, asked).words().list()
   expect time.parse(timestamp(asked)) == second
   expect time.parse(words[words.size - 1]) == second + 60s * wait
+}
+
+test "watered beds come between the stops and the safe ones, and are left out of the counts" {
+  bog = row_of_beds(4)
+  findings: List<Findings> = [
+    :readings([reading(30, 450), reading(0, 450)]),
+    :failed(:unreadable),
+    :readings([reading(30, 355), reading(0, 335)]),
+    :readings([reading(5, 290), reading(0, 320)]),
+  ]
+
+  decided = verdict.judge(bog, bog.home(), findings, [none, 20, none, 40], now)
+  expect verdict_reply("1", now, bog, decided).trim() == """
+    VERDICT 1 2027-01-15T08:00:00Z
+    LEAVE in 20 min at 2027-01-15T08:20:00Z
+    FIRST bed2 in 60 min
+    LATE 0
+    UNKNOWN 0
+    STOP 1 bed2 in time, water in 55 min, limit 29.5F in 60 min, now 33.5F
+    WATERED bed1, look again in 20 min, logger files unreadable
+    WATERED bed3, look again in 40 min, now 32F, low 29F
+    SAFE bed0
+    """
+}
+
+test "she isn't told to sleep while a bed is watered, however warm it is" {
+  bog = row_of_beds(1)
+  decided =
+    verdict.judge(bog, bog.home(), [:readings([reading(30, 450), reading(0, 450)])], [60], now)
+  expect advice(decided, now) == "LEAVE in 480 min at 2027-01-15T16:00:00Z"
 }

@@ -15,15 +15,12 @@ pub fn Stop.spare_minutes(self) -> Int? {
 
 pub fn Stop.is_late(self) -> Bool { @spare_minutes() is some(spare) and spare < 0 }
 
-pub spec fn has_each_bed_once(stops: [Stop], bed_count: Int) -> Bool {
-  stops.size == bed_count
+// Each of `beds` is a stop exactly once, with its own outlook, and no other bed is.
+pub spec fn covers_every_bed(stops: [Stop], beds: [Size], outlooks: [Outlook]) -> Bool {
+  stops.size == beds.size
     and stops.all_distinct(stop => stop.bed)
-    and every bed in 0..bed_count { stops.any(stop => stop.bed == bed) }
-}
-
-// Each bed is a stop exactly once, with its own outlook.
-pub spec fn covers_every_bed(stops: [Stop], outlooks: [Outlook]) -> Bool {
-  has_each_bed_once(stops, outlooks.size)
+    and stops.all(stop => beds.has(stop.bed))
+    and beds.all(bed => stops.any(stop => stop.bed == bed))
     and stops.all(stop => stop.bed < outlooks.size and stop.outlook == outlooks[stop.bed])
 }
 
@@ -59,11 +56,12 @@ pub spec fn loses_none_to_a_doubt(stops: [Stop]) -> Bool {
   }
 }
 
-// A bed that can't be projected may be freezing, so it goes first. But it gives way to any bed that
-// would be late behind it, since that one is known to be.
-pub fn plan(bog: Farm, start: Size, outlooks: [Outlook]) -> List<Stop> {
+// Only `beds` are visited. One that can't be projected may be freezing, so it goes first. But it
+// gives way to any bed that would be late behind it, since that one is known to be.
+pub fn plan(bog: Farm, start: Size, beds: [Size], outlooks: [Outlook]) -> List<Stop> {
   require outlooks.size == bog.beds.size, start <= bog.home()
-  claim covers_every_bed(result, outlooks)
+  proved require beds.all(bed => bed < outlooks.size), beds.all_distinct(bed => bed)
+  claim covers_every_bed(result, beds, outlooks)
   claim allows_for_earlier_stops(result, bog, start)
   claim is_most_urgent_first(result)
   claim loses_none_to_a_doubt(result)
@@ -72,7 +70,7 @@ pub fn plan(bog: Farm, start: Size, outlooks: [Outlook]) -> List<Stop> {
   loop {
     decreases Int.max_value() - unknown_after
 
-    stops = timetable(bog, start, outlooks, visiting_order(bog, outlooks, unknown_after))
+    stops = timetable(bog, start, outlooks, visiting_order(bog, beds, outlooks, unknown_after))
     late = stops.last_where(stop => stop.is_late()) else return stops
     late_rank = rank(late.outlook, unknown_after)
     if late_rank <= unknown_after { return stops }
@@ -97,10 +95,11 @@ fn tie_break(outlook: Outlook, limit: Limit) -> Int {
 }
 
 // The unknown beds follow those that have `unknown_after` minutes left, or fewer.
-fn visiting_order(bog: Farm, outlooks: [Outlook], unknown_after: Int) -> List<Size> {
+fn visiting_order(bog: Farm, beds: [Size], outlooks: [Outlook], unknown_after: Int) -> List<Size> {
   require outlooks.size == bog.beds.size
-  claim result.size == outlooks.size and result.all(bed => bed < outlooks.size)
-  claim result.all_distinct(bed => bed) and every bed in 0..outlooks.size { result.has(bed) }
+  proved require beds.all(bed => bed < outlooks.size), beds.all_distinct(bed => bed)
+  claim result.size == beds.size and result.all(bed => bed < outlooks.size and beds.has(bed))
+  claim result.all_distinct(bed => bed) and beds.all(bed => result.has(bed))
   claim every later in 0..result.size {
     every earlier in 0..later {
       a = outlooks[result[earlier]]
@@ -110,7 +109,7 @@ fn visiting_order(bog: Farm, outlooks: [Outlook], unknown_after: Int) -> List<Si
     }
   }
 
-  List.filled_by(outlooks.size, bed => Size(bed)).sorted_by(bed => {
+  beds.sorted_by(bed => {
     (rank(outlooks[bed], unknown_after), tie_break(outlooks[bed], bog.beds[bed].limit))
   })
 }

@@ -2,7 +2,7 @@ import ./samples { freezes_in, row_of_beds, stale }
 
 fn stops_for(outlooks: [Outlook]) -> List<Stop> {
   bog = row_of_beds(outlooks.size)
-  plan(bog, bog.home(), outlooks)
+  plan(bog, bog.home(), List.filled_by(outlooks.size, bed => Size(bed)), outlooks)
 }
 
 // Returns each stop's bed, and when its water would be on.
@@ -38,6 +38,6 @@ test "a stop is late only if its water comes after its limit" {
 
 test "the first drive is from where she is, and a bed that she's at still needs its pump" {
   outlooks = [freezes_in(60), freezes_in(90)]
-  expect plan(row_of_beds(2), 0, outlooks).map(stop => stop.water_after) == [5, 20]
-  expect plan(row_of_beds(2), 1, outlooks).map(stop => stop.water_after) == [15, 30]
+  expect plan(row_of_beds(2), 0, [0, 1], outlooks).map(stop => stop.water_after) == [5, 20]
+  expect plan(row_of_beds(2), 1, [0, 1], outlooks).map(stop => stop.water_after) == [15, 30]
 }

@@ -6,9 +6,18 @@ import ./route { Stop }
 // What was found in one bed's logger files.
 pub type Findings = readings(List<Reading>) | cut_short(List<Reading>) | failed(Doubt)
 
+// A bed with a mark. She has seen its water running, so it needs no stop for now.
+pub data Watered { bed: Size, outlook: Outlook, look_again_minutes: Size }
+
 // `route` is the beds at risk, in visiting order. The `safe` ones are timed as if she went on to
 // them afterward.
-pub data Verdict { route: List<Stop>, safe: List<Stop>, wait_minutes: Size, late_count: Size }
+pub data Verdict {
+  route: List<Stop>,
+  safe: List<Stop>,
+  watered: List<Watered>,
+  wait_minutes: Size,
+  late_count: Size,
+}
 
 // Whether the water is on by the bed's limit, if the watcher leaves in `wait` minutes.
 pub spec fn is_in_time(stop: Stop, wait: Int) -> Bool {
@@ -54,12 +63,64 @@ spec fn holds_out(minutes: Int, findings: Findings, limit: Limit, bog: Farm, now
   }
 }
 
-// If she's told to wait, she's then in time for every bed. Another minute wouldn't be sure to do.
+// A bed with a mark is watered, in the farm's order. Any other is a stop or safe. None is there
+// twice.
+spec fn has_each_bed_once(decided: Verdict, marks: [Size?]) -> Bool {
+  stops = decided.route + decided.safe
+  stops.all_distinct(stop => stop.bed)
+    and stops.all(stop => stop.bed < marks.size and marks[stop.bed] is none)
+    and lists_marked_beds(decided.watered, marks)
+    and every bed, mark in marks { mark is not none or stops.any(stop => stop.bed == bed) }
+}
+
+spec fn lists_marked_beds(watered: [Watered], marks: [Size?]) -> Bool {
+  watered.all(one => one.bed < marks.size and marks[one.bed] is not none)
+    and (every later in 0..watered.size {
+      every earlier in 0..later { watered[earlier].bed < watered[later].bed }
+    })
+    and every bed, mark in marks { mark is none or watered.any(one => one.bed == bed) }
+}
+
+// A watered bed can be left until its mark ends, or for as long as its own readings allow.
+spec fn is_left_longest(one: Watered, bog: Farm, start: Size, marks: [Size?]) -> Bool {
+  start <= bog.home()
+    and one.bed < bog.beds.size
+    and one.bed < marks.size
+    and marks[one.bed] is some(on_mark)
+    and one.look_again_minutes == match one.outlook {
+      :projected(projection) => {
+        trip = bog.drives[start][one.bed] + bog.beds[one.bed].pump_minutes
+        max(on_mark, projection.minutes_left - trip)
+      }
+      :unknown(_) => on_mark
+    }
+}
+
+// Whether this is the outlook that the bed's own readings give, against its own limit.
+spec fn is_own_outlook(
+  outlook: Outlook,
+  findings: Findings,
+  limit: Limit,
+  bog: Farm,
+  now: Moment,
+) -> Bool {
+  match findings {
+    :readings(readings) => outlook == forecast.outlook(readings, limit, bog.caution, now)
+    :cut_short(readings) => outlook == forecast.partial_outlook(readings, limit, bog.caution, now)
+    :failed(doubt) => outlook == :unknown(doubt)
+  }
+}
+
+// If she's told to wait, she's then in time for every stop, and to look again at every watered bed.
+// Another minute wouldn't be sure to do.
 pub spec fn gives_longest_wait(decided: Verdict, look_ahead: Int) -> Bool {
   wait = decided.wait_minutes
   wait <= look_ahead
     and (wait == 0 or every stop in decided.route + decided.safe { is_in_time(stop, wait) })
-    and (wait == look_ahead or any stop in decided.route { not is_in_time(stop, wait + 1) })
+    and decided.watered.all(one => wait <= one.look_again_minutes)
+    and (wait == look_ahead
+      or decided.watered.any(one => wait == one.look_again_minutes)
+      or any stop in decided.route { not is_in_time(stop, wait + 1) })
 }
 
 // The late beds are those that she'd miss by leaving when she's told to.
@@ -75,12 +136,14 @@ spec fn sets_safe_beds_apart(decided: Verdict, look_ahead: Int) -> Bool {
     and if decided.route.last() is some(stop) { not is_in_time(stop, look_ahead) }
 }
 
-// `findings` has an item for each of the farm's beds, and `start` is the place where she is.
-pub fn judge(bog: Farm, start: Size, findings: [Findings], now: Moment) -> Verdict {
-  require findings.size == bog.beds.size, start <= bog.home()
+// `start` is the place where she is. `findings` and `marks` have an item for each of the farm's
+// beds. A mark is given as the whole minutes that are left on it.
+pub fn judge(bog: Farm, start: Size, findings: [Findings], marks: [Size?], now: Moment) -> Verdict {
+  require findings.size == bog.beds.size, marks.size == bog.beds.size, start <= bog.home()
 
   claim terminates
-  claim route.has_each_bed_once(result.route + result.safe, bog.beds.size)
+  claim has_each_bed_once(result, marks)
+  claim result.watered.all(one => is_left_longest(one, bog, start, marks))
   claim route.allows_for_earlier_stops(result.route + result.safe, bog, start)
   claim route.is_most_urgent_first(result.route + result.safe)
   claim route.loses_none_to_a_doubt(result.route + result.safe)
@@ -88,7 +151,7 @@ pub fn judge(bog: Farm, start: Size, findings: [Findings], now: Moment) -> Verdi
   claim counts_late_beds(result)
   claim sets_safe_beds_apart(result, bog.caution.look_ahead_minutes)
 
-  // Waiting as she's told never lets a bed pass its limit before its water is on.
+  // Waiting as she's told never lets a bed with no mark pass its limit before its water is on.
   claim if result.wait_minutes > 0 {
     every stop in result.route + result.safe {
       water_in = result.wait_minutes + stop.water_after
@@ -96,24 +159,32 @@ pub fn judge(bog: Farm, start: Size, findings: [Findings], now: Moment) -> Verdi
     }
   }
 
-  // Each bed is judged by its own readings, against its own limit.
-  claim every stop in result.route + result.safe {
-    stop.bed < findings.size and match findings[stop.bed] {
-      :readings(readings) => {
-        stop.outlook == forecast.outlook(readings, bog.beds[stop.bed].limit, bog.caution, now)
-      }
-      :cut_short(readings) => {
-        stop.outlook
-          == forecast.partial_outlook(readings, bog.beds[stop.bed].limit, bog.caution, now)
-      }
-      :failed(doubt) => stop.outlook == :unknown(doubt)
+  // She waits past the end of a mark only if she could then go to that bed, and start its pump in
+  // time.
+  claim every bed, mark in marks {
+    if mark is some(on_mark) and result.wait_minutes > on_mark {
+      water_in = result.wait_minutes + bog.drives[start][bed] + bog.beds[bed].pump_minutes
+      holds_out(water_in, findings[bed], bog.beds[bed].limit, bog, now)
     }
   }
 
-  // A bed that's stale, unreadable or freezing is never called safe, and nobody sleeps through it.
+  claim every stop in result.route + result.safe {
+    stop.bed < findings.size
+      and is_own_outlook(stop.outlook, findings[stop.bed], bog.beds[stop.bed].limit, bog, now)
+  }
+
+  claim every one in result.watered {
+    one.bed < findings.size
+      and is_own_outlook(one.outlook, findings[one.bed], bog.beds[one.bed].limit, bog, now)
+  }
+
+  // A bed that's stale, unreadable or freezing is never called safe, and nobody waits on it unless
+  // it has a mark.
   claim every stop in result.safe { looks_unharmed(findings[stop.bed], stop.bed, bog, now) }
   claim if result.wait_minutes > 0 {
-    every bed in 0..bog.beds.size { looks_unharmed(findings[bed], bed, bog, now) }
+    every bed in 0..bog.beds.size {
+      marks[bed] is not none or looks_unharmed(findings[bed], bed, bog, now)
+    }
   }
 
   // No other line can make up for a fresh one that shows a frost. Even leaving now isn't in time.
@@ -123,7 +194,8 @@ pub fn judge(bog: Farm, start: Size, findings: [Findings], now: Moment) -> Verdi
     }
   }
 
-  // However the rest were lost, under half an hour of readings never lets her wait or sleep.
+  // However the rest were lost, under half an hour of a stop's readings never lets her wait or
+  // sleep.
   claim every stop in result.route + result.safe {
     if result.wait_minutes > 0 or is_in_time(stop, 0) { is_well_logged(findings[stop.bed]) }
   }
@@ -135,14 +207,19 @@ pub fn judge(bog: Farm, start: Size, findings: [Findings], now: Moment) -> Verdi
     :failed(doubt) => :unknown(doubt)
   })
 
-  decide(bog, start, outlooks)
+  decide(bog, start, outlooks, marks)
 }
 
-fn decide(bog: Farm, start: Size, outlooks: [Outlook]) -> Verdict {
-  require outlooks.size == bog.beds.size, start <= bog.home()
+fn decide(bog: Farm, start: Size, outlooks: [Outlook], marks: [Size?]) -> Verdict {
+  require outlooks.size == bog.beds.size, marks.size == bog.beds.size, start <= bog.home()
   spec look_ahead = bog.caution.look_ahead_minutes
 
-  claim route.covers_every_bed(result.route + result.safe, outlooks)
+  claim has_each_bed_once(result, marks)
+  claim (result.route + result.safe).all(stop => stop.outlook == outlooks[stop.bed])
+  claim every one in result.watered {
+    one.outlook == outlooks[one.bed] and is_left_longest(one, bog, start, marks)
+  }
+
   claim route.allows_for_earlier_stops(result.route + result.safe, bog, start)
   claim route.is_most_urgent_first(result.route + result.safe)
   claim route.loses_none_to_a_doubt(result.route + result.safe)
@@ -150,7 +227,8 @@ fn decide(bog: Farm, start: Size, outlooks: [Outlook]) -> Verdict {
   claim counts_late_beds(result)
   claim sets_safe_beds_apart(result, look_ahead)
 
-  stops = route.plan(bog, start, outlooks)
+  dry = List.filled_by(marks.size, bed => Size(bed)).filter(bed => marks[bed] is none)
+  stops = route.plan(bog, start, dry, outlooks)
   var wait_minutes: Size = bog.caution.look_ahead_minutes, route_size = 0
   for at, stop in stops {
     // A wait that's been cut short was cut by a stop on the route.
@@ -163,12 +241,36 @@ fn decide(bog: Farm, start: Size, outlooks: [Outlook]) -> Verdict {
     if wait < bog.caution.look_ahead_minutes { route_size = at + 1 }
   }
 
+  watered = watered_beds(bog, start, outlooks, marks)
+  if watered.min_by(one => one.look_again_minutes) is some(soonest) {
+    wait_minutes = min(wait_minutes, soonest.look_again_minutes)
+  }
+
   Verdict {
     route: stops[..route_size],
     safe: stops[route_size..],
+    watered,
     wait_minutes,
     late_count: stops[..route_size].count(stop => stop.is_late()),
   }
+}
+
+fn watered_beds(bog: Farm, start: Size, outlooks: [Outlook], marks: [Size?]) -> List<Watered> {
+  require outlooks.size == bog.beds.size, marks.size == bog.beds.size, start <= bog.home()
+  claim lists_marked_beds(result, marks)
+  claim every one in result {
+    one.outlook == outlooks[one.bed] and is_left_longest(one, bog, start, marks)
+  }
+
+  var watered = List<Watered>()
+  for bed, mark in marks {
+    on_mark = mark else continue
+    water_after = bog.drives[start][bed] + bog.beds[bed].pump_minutes
+    alone = longest_wait(Stop { bed, outlook: outlooks[bed], water_after })
+    watered.push(Watered { bed, outlook: outlooks[bed], look_again_minutes: max(on_mark, alone) })
+  }
+
+  watered
 }
 
 // There's no time to wait for a bed that's late, or that can't be projected.

@@ -2,7 +2,7 @@ import ./samples { freezes_in, row_of_beds, stale }
 
 fn verdict_of(outlooks: [Outlook]) -> Verdict {
   bog = row_of_beds(outlooks.size)
-  decide(bog, bog.home(), outlooks)
+  decide(bog, bog.home(), outlooks, List.filled<Size?>(outlooks.size, none))
 }
 
 fn beds(stops: [Stop]) -> List<Size> { stops.map(stop => stop.bed) }
@@ -56,4 +56,27 @@ test "driving the route loses as many beds as the verdict said" (first: u8, othe
   expect order.sorted() == List.filled_by(limits.size, bed => Size(bed))
   expect losses(order, limits, verdict.wait_minutes) == verdict.late_count
   expect losses(order, limits, verdict.wait_minutes + 1) > 0
+}
+
+test "a watered bed is driven past, and isn't late" {
+  verdict = decide(row_of_beds(2), 2, [freezes_in(0, 27), freezes_in(65)], [60, none])
+  expect beds(verdict.route) == [1] and verdict.route[0].water_after == 25
+  expect verdict.wait_minutes == 40 and verdict.late_count == 0
+}
+
+test "a watered bed is left until its mark ends, or for longer if its readings allow" {
+  // The bed is 10 minutes from home, which is place 1, and its pump takes 5.
+  cases: List<(Size, Outlook, Size)> = [
+    (1, stale, 30),
+    (1, freezes_in(0, 27), 30),
+    (1, freezes_in(45), 30),
+    (1, freezes_in(46), 31),
+    (0, freezes_in(46), 41),
+  ]
+
+  for (start, outlook, minutes) in cases {
+    verdict = decide(row_of_beds(1), start, [outlook], [30])
+    expect verdict.watered == [Watered { bed: 0, outlook, look_again_minutes: minutes }]
+    expect verdict.wait_minutes == minutes and verdict.route.is_empty() and verdict.safe.is_empty()
+  }
 }
