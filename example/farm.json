@@ -10,5 +10,10 @@
     {"from": "north", "to": "east", "minutes": 4},
     {"from": "home", "to": "pond", "minutes": 3}
   ],
-  "caution": {"stale_minutes": 20, "min_fall_per_hour": 1, "look_ahead_minutes": 480}
+  "caution": {
+    "stale_minutes": 20,
+    "min_fall_per_hour": 1,
+    "look_ahead_minutes": 480,
+    "trust_minutes": 60
+  }
 }

@@ -33,6 +33,7 @@ pub const max_stale_minutes = 60
 pub type StaleMinutes = Int where 1 <= it <= max_stale_minutes
 pub type LookAheadMinutes = Int where 1 <= it <= 24 * 60
 pub type HourlyFall = Fahrenheit where 0.1 <= it <= 20
+pub type TrustMinutes = Int where 1 <= it <= 240
 
 // How far the grower trusts her loggers, and what's projected from them.
 pub data Caution {
@@ -41,6 +42,8 @@ pub data Caution {
   min_fall_per_hour: HourlyFall = 1,
   // The longest wait that a reply gives. A bed is safe only if it can be left this long.
   look_ahead_minutes: LookAheadMinutes = 8 * 60,
+  // Pumps fail and heads clog, so a mark only lasts this long.
+  trust_minutes: TrustMinutes = 60,
 }
 
 // A place is a bed's position in `beds`, or `home()`. `drives[place][bed]` is by the quickest
@@ -57,6 +60,12 @@ pub data NoSuchBed { name: Name }
 
 pub NoSuchBed is Shown {
   fn text(self) -> LogLine { "no bed named {system.unquoted_line(@name)}" }
+}
+
+pub fn Farm.require_bed(self, name: Name) {
+  claim succeeds == @beds.any(bed => bed.name == name)
+
+  if not @beds.any(bed => bed.name == name) { fail NoSuchBed { name } }
 }
 
 pub fn Farm.place(self, name: Name) -> Size {

@@ -52,6 +52,14 @@ test "a setting that's left out has its default, and one that's out of range is 
   expect refusal(`"beds"`, `"caution": {"min_fall_per_hour": 0}, "beds"`).contains("must be 0.1")
 }
 
+test "a mark is trusted for 1 to 240 whole minutes, or else for 60" {
+  expect parse(two_beds).caution.trust_minutes == 60
+  for minutes in ["0", "1", "1.5", "240", "241"] {
+    reason = refusal(`"beds"`, "\"caution\": \{\"trust_minutes\": {minutes}}, \"beds\"")
+    expect (reason == "accepted") == (minutes is "1" | "240")
+  }
+}
+
 test "a drive takes the quickest roads, in either direction and past other beds" {
   expect parse(two_beds).drives == [[0, 4], [4, 0], [10, 14]]
 

@@ -1,7 +1,8 @@
 // PAGER_KEYS=NAME:KEY frost --listen HOST:PORT --farm FOLDER
 //
 // A UDP server that tells a bedside pager which cranberry bed will reach its frost limit first, and
-// how long the watcher can safely wait. It keeps no state, and reads the files for each request.
+// how long the watcher can safely wait. It reads the files for each request, and only remembers
+// which beds have their water on.
 
 import cli
 import cores
@@ -14,10 +15,13 @@ import server/config
 import ./farm { Bed, Farm, InvalidFarm }
 import ./forecast { Doubt }
 import ./logger
+import ./marks
 import ./protocol { Request }
 import ./verdict { Findings }
 
 claim never uses Udp.reply except [answer]
+
+shared port Marks = marks.Book { put, end, review }
 
 // Requests share one core, so several at once would use up each other's time for reading.
 const max_requests_at_once = 1
@@ -57,6 +61,12 @@ fn findings_for(bed: Bed, folder: Path) -> Findings {
   if history.is_cut_short { :cut_short(history.readings) } else { :readings(history.readings) }
 }
 
+// Returns the place where she is. If the bed and the place are both wrong, the bed is reported.
+fn check_names(request: Request, bog: Farm) -> Size {
+  if request.action is :on(bed) | :off(bed) { bog.require_bed(bed) }
+  bog.place(request.place)
+}
+
 fn reply_to(request: Request, folder: Path) -> Text {
   // The reply is the text of what `judge` decided, at the time that it was judged, or it's an
   // alarm.
@@ -68,12 +78,15 @@ fn reply_to(request: Request, folder: Path) -> Text {
     }
   }
 
+  // The water is off, whatever else is wrong.
+  if request.action is :off(bed) { Marks.end(bed) }
+
   bog = load_farm(folder) catch problem {
     Log.line("{problem}")
     return protocol.error_reply(request.tag, Clock.now(), "{problem}")
   }
 
-  start = bog.place(request.place) catch problem {
+  start = check_names(request, bog) catch problem {
     return protocol.error_reply(request.tag, Clock.now(), "{problem}")
   }
 
@@ -83,7 +96,9 @@ fn reply_to(request: Request, folder: Path) -> Text {
 
   // The clock is read last, so that a slow disk can't make readings look fresher than they are.
   now = Clock.now()
-  minutes_on_marks = List.filled<Size?>(bog.beds.size, none)
+  time = marks.Time { date: now, steady: Clock.monotonic() }
+  if request.action is :on(bed) { Marks.put(bed, time) }
+  minutes_on_marks = Marks.review(bog.beds.map(bed => bed.name), bog.caution, time)
   decided = verdict.judge(bog, start, findings, minutes_on_marks, now)
   protocol.verdict_reply(request.tag, now, bog, decided)
 }
@@ -114,12 +129,15 @@ fn answer(socket: net.Socket, call: Call, folder: Path) {
 
 // Returns true if it was canceled, and false if the socket failed.
 fn serve(socket: net.Socket, keys: config.Tokens, folder: Path) -> Bool {
-  tasks.workers<Call>(
-    max_tasks: max_requests_at_once,
-    limits: tasks.request_limits,
-    () => next_call(socket, keys),
-    call => answer(socket, call, folder),
-  )
+  with Marks = marks.Book() {
+    tasks.workers<Call>(
+      max_tasks: max_requests_at_once,
+      limits: tasks.request_limits,
+      () => next_call(socket, keys),
+      call => answer(socket, call, folder),
+    )
+  }
+
   tasks.is_canceled()
 }
 

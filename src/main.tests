@@ -25,11 +25,18 @@ const farm_json = """
   """
 
 const key = "5f1c9a7e03b84d62a1e7c4f09b3d8e25"
+const other_key = "c04e7b19a6d2483f95be10a7d3c6f482"
 
 fn with_server(scene: fn()) {
   scenarios.run(
     main,
-    settings: ["PAGER_KEYS=bedside:{key}", "--listen", "127.0.0.1:8090", "--farm", "bog"],
+    settings: [
+      "PAGER_KEYS=bedside:{key},truck:{other_key}",
+      "--listen",
+      "127.0.0.1:8090",
+      "--farm",
+      "bog",
+    ],
     files: [("bog/farm.json", farm_json)],
     () => {
       udp_connect_to("pager", 8090)
@@ -623,5 +630,192 @@ test "a place that the farm lacks is an error, and one that isn't a name gets no
     }
 
     for place in ["a/b", "x".repeat(33)] { expect ask(0m, "CHECK a KEY {place}") == "" }
+  })
+}
+
+test "a bed is watered for every pager from its ON until its OFF" {
+  with_example_farm(() => {
+    expect ask(0m, "ON a KEY north north") == """
+      VERDICT a 2027-03-01T10:00:00Z
+      LEAVE in 50 min at 2027-03-01T10:50:00Z
+      FIRST east in 62 min
+      LATE 0
+      UNKNOWN 0
+      STOP 1 east in time, water in 62 min, limit 29.5F in 62 min, now 33.9F
+      WATERED north, look again in 60 min, now 33.5F
+      SAFE pond
+      """
+    expect_lines(ask(0m, "CHECK b {other_key}"), [
+      "LEAVE in 40 min at 2027-03-01T10:40:00Z",
+      "WATERED north, look again in 60 min, now 33.5F",
+    ])
+
+    // The second finds no mark to end.
+    for _ in 0..2 {
+      expect_lines(ask(0m, "OFF c KEY north"), [
+        "LEAVE in 35 min at 2027-03-01T10:35:00Z",
+        "STOP 1 north in time, water in 50 min, limit 29.5F in 60 min, now 33.5F",
+      ])
+    }
+  })
+}
+
+// North's logger is dead, and the other beds are safe.
+fn ask_with_north_stale(since: Duration, request: Str) -> Text {
+  log_usual(since)
+  log_at(since, "north", [(60m, "35.5"), (30m, "33.5")])
+  log_at(since, "east", [(30m, "50"), (0m, "50")])
+  ask(since, request)
+}
+
+test "a mark stands in for a dead logger, until the second that it runs out" {
+  with_example_farm(() => {
+    expect ask_with_north_stale(0m, "ON a KEY north") == """
+      VERDICT a 2027-03-01T10:00:00Z
+      LEAVE in 60 min at 2027-03-01T11:00:00Z
+      FIRST pond in 960 min
+      LATE 0
+      UNKNOWN 0
+      WATERED north, look again in 60 min, stale readings
+      SAFE pond east
+      """
+    expect_lines(ask_with_north_stale(20m, "CHECK b KEY"), [
+      "LEAVE in 40 min at 2027-03-01T11:00:00Z",
+    ])
+    expect_lines(ask_with_north_stale(60m - 1s, "CHECK c KEY"), [
+      "LEAVE now",
+      "WATERED north, look again in 0 min, stale readings",
+    ])
+    expect_lines(ask_with_north_stale(60m, "CHECK d KEY"), [
+      "LEAVE now",
+      "UNKNOWN 1",
+      "STOP 1 north UNKNOWN, water in 15 min, stale readings",
+    ])
+  })
+}
+
+test "a watered bed's own readings can allow a wait past the end of its mark" {
+  with_example_farm(() => {
+    _ = ask(0m, "ON a KEY north")
+    for since in [50m, 60m] {
+      log_usual(since)
+      log_at(since, "north", [(30m, "32"), (0m, "32")])
+      log_at(since, "east", [(30m, "50"), (0m, "50")])
+      expect_lines(
+        ask(since, "CHECK b KEY"),
+        if since == 50m {
+          [
+            "LEAVE in 135 min at 2027-03-01T13:05:00Z",
+            "WATERED north, look again in 135 min, now 32F",
+          ]
+        } else {
+          [
+            "LEAVE in 135 min at 2027-03-01T13:15:00Z",
+            "FIRST north in 150 min",
+            "STOP 1 north in time, water in 150 min, limit 29.5F in 150 min, now 32F",
+          ]
+        },
+      )
+    }
+  })
+}
+
+test "with every bed watered, they're listed in the farm's order, and none is first" {
+  with_example_farm(() => {
+    for bed in ["pond", "east"] { _ = ask(0m, "ON a KEY {bed}") }
+    expect ask(0m, "ON a KEY north") == """
+      VERDICT a 2027-03-01T10:00:00Z
+      LEAVE in 60 min at 2027-03-01T11:00:00Z
+      LATE 0
+      UNKNOWN 0
+      WATERED north, look again in 60 min, now 33.5F
+      WATERED east, look again in 60 min, now 33.9F
+      WATERED pond, look again in 952 min, now 36F
+      """
+  })
+}
+
+// Asks for a verdict, and returns the beds that it calls watered.
+fn watered_at(since: Duration) -> List<Text> {
+  reply = ask(since, "CHECK w KEY")
+  expect reply.starts_with("VERDICT w ")
+  lines = reply.lines().filter(line => line.starts_with("WATERED "))
+  lines.map(line => Text(line.trim_prefix("WATERED ").cut(',').0))
+}
+
+fn expect_error(request: Str, why: Str) {
+  expect ask(0m, request).lines()[1..] == ["LEAVE now", "WHY {why}"]
+}
+
+test "an ON that's refused makes no mark, and an OFF ends one whatever else is wrong" {
+  with_example_farm(() => {
+    expect_error("ON a KEY North", "no bed named North")
+    expect_error("ON b KEY home", "no bed named home")
+    expect_error("ON c KEY north barn", "no bed named barn")
+    expect_error("ON c KEY shed barn", "no bed named shed")
+    expect_error("OFF c KEY shed barn", "no bed named shed")
+    for request in ["ON d KEY", "ON e KEY north home x", "ON f WRONG north", "ON g KEY north a/b"] {
+      expect ask(0m, request) == ""
+    }
+
+    expect watered_at(0m) == []
+    _ = ask(0m, "ON c KEY north")
+    for request in [
+      "OFF d KEY",
+      "OFF e KEY north home x",
+      "OFF f WRONG north",
+      "OFF g KEY north a/b",
+    ] {
+      expect ask(0m, request) == ""
+    }
+
+    expect watered_at(0m) == ["north"]
+    write_file("bog/farm.json", "")
+    expect ask(0m, "OFF g KEY north").starts_with("ERROR g ")
+    expect ask(0m, "ON h KEY east").starts_with("ERROR h ")
+    write_file("bog/farm.json", example_farm)
+    expect watered_at(0m) == []
+
+    _ = ask(0m, "ON i KEY north")
+    expect_error("OFF j KEY north barn", "no bed named barn")
+    expect watered_at(0m) == []
+  })
+}
+
+fn edit_farm(from: Str, to: Str) { write_file("bog/farm.json", example_farm.replace(from, to)) }
+
+test "more trust lengthens a mark that's running, and brings back none that has run out" {
+  with_example_farm(() => {
+    _ = ask(0m, "ON a KEY north")
+    _ = ask(30m, "ON a KEY east")
+    edit_farm(`"trust_minutes": 60`, `"trust_minutes": 240`)
+    expect watered_at(60m) == ["east"]
+    expect watered_at(200m) == ["east"]
+    edit_farm(`"trust_minutes": 60`, `"trust_minutes": 170`)
+    expect watered_at(200m) == []
+    edit_farm(`"trust_minutes": 60`, `"trust_minutes": 240`)
+    expect watered_at(200m) == []
+  })
+}
+
+test "a mark stays with its bed when the farm's list changes" {
+  with_example_farm(() => {
+    _ = ask(0m, "ON a KEY north")
+    write_file("bog/farm.json", example_farm.replace("north", "x").replace("pond", "north"))
+    expect watered_at(1m) == ["north"]
+    edit_farm("north", "x")
+    expect watered_at(2m) == []
+    write_file("bog/farm.json", example_farm)
+    expect watered_at(3m) == ["north"]
+  })
+}
+
+test "putting the clock back doesn't lengthen a mark" {
+  with_example_farm(() => {
+    _ = ask(0m, "ON a KEY north")
+    scenarios.wait(59m, jumps: 1)
+    expect watered_at(-1h) == ["north"]
+    scenarios.wait(1m, jumps: 1)
+    expect watered_at(-1h) == []
   })
 }

@@ -7,13 +7,22 @@ import ./verdict { Verdict, Watered }
 
 pub const max_request_bytes = 512
 
+// `on` and `off` name a bed.
+pub type Action = check | on(Name) | off(Name)
+
 // The reply repeats the tag, so that the pager can't mistake a delayed reply for a new one.
-pub data Request { tag: Name, key: Text, place: Name }
+pub data Request { action: Action, tag: Name, key: Text, place: Name }
 
 pub fn parse_request(datagram: [u8]) -> Request? {
   words = (try datagram.utf8()).words().list()
-  ["CHECK", tag, key, ..] = words else return none
-  Request { tag: try Name.of(tag), key, place: try parse_place(words[3..]) }
+  (action, last_words) = match words {
+    ["CHECK", _, _, ..] => (Action.check, words[3..])
+    ["ON", _, _, bed, ..] => (Action.on(try Name.of(bed)), words[4..])
+    ["OFF", _, _, bed, ..] => (Action.off(try Name.of(bed)), words[4..])
+    else => return none
+  }
+
+  Request { action, tag: try Name.of(words[1]), key: words[2], place: try parse_place(last_words) }
 }
 
 fn parse_place(last_words: [Str]) -> Name? {

@@ -42,7 +42,7 @@ test "the text names each bed once, counts the late ones, and calls no stale one
 
 test "a request's line ending is optional" {
   expect parse_request("CHECK a-1 secret" + each("", "\n", "\r\n"))
-    == Request { tag: "a-1", key: "secret", place: "home" }
+    == Request { action: :check, tag: "a-1", key: "secret", place: "home" }
 }
 
 // Rounding a time up would give her part of a second that the beds don't have.

@@ -1,0 +1,39 @@
+// Remembers which beds the watcher has seen with their water running, for as long as that's
+// trusted.
+import ./farm { Caution, Name, TrustMinutes }
+
+// All requests share one Book, so a panic here would end the server.
+must only panic explicitly
+
+// Both clocks are read, since the date can be put back, and the steady clock stops while the
+// machine sleeps.
+pub data Time { date: Moment, steady: MonotonicTime }
+
+// `marks` has the time that each was made. `trust_minutes` is what the last verdict went by.
+pub type Book {
+  marks: Map<Name, Time> = Map(),
+  trust_minutes: TrustMinutes = Caution {}.trust_minutes,
+}
+
+pub fn Book.new() -> Book { Book {} }
+
+pub fn Book.put(edit self, bed: Name, now: Time) { @marks[bed] = now }
+
+pub fn Book.end(edit self, bed: Name) { @marks.swap_remove(bed) }
+
+// Forgets the marks that have ended, and returns the whole minutes left on each bed's.
+pub fn Book.review(edit self, beds: [Name], caution: Caution, now: Time) -> List<Size?> {
+  // An edit counts from this request, so it can't bring back a mark that has run out.
+  trusted = min(@trust_minutes, caution.trust_minutes)
+  @marks.retain((_, made) => age_seconds(made, now) < 60 * trusted)
+  @trust_minutes = caution.trust_minutes
+
+  beds.map(
+    bed => @marks.get(bed)
+      .map(made => Size((60 * caution.trust_minutes - age_seconds(made, now)) / 60))
+  )
+}
+
+fn age_seconds(made: Time, now: Time) -> Int {
+  max(now.date.seconds() - made.date.seconds(), (now.steady - made.steady).seconds())
+}
