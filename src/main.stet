@@ -97,7 +97,10 @@ fn reply_to(request: Request, folder: Path) -> Text {
   // The clock is read last, so that a slow disk can't make readings look fresher than they are.
   now = Clock.now()
   time = marks.Time { date: now, steady: Clock.monotonic() }
-  if request.action is :on(bed) { Marks.put(bed, time) }
+  if request.action is :on(bed) {
+    Marks.put(marks.Sighting { tag: request.tag, bed, key: request.key }, time)
+  }
+
   minutes_on_marks = Marks.review(bog.beds.map(bed => bed.name), bog.caution, time)
   decided = verdict.judge(bog, start, findings, minutes_on_marks, now)
   protocol.verdict_reply(request.tag, now, bog, decided)

@@ -819,3 +819,45 @@ test "putting the clock back doesn't lengthen a mark" {
     expect watered_at(-1h) == []
   })
 }
+
+test "a repeated ON neither lengthens nor revives a mark, until a restart forgets it" {
+  with_example_farm(() => {
+    _ = ask_with_north_stale(0m, "ON a KEY north")
+    expect ask_with_north_stale(10m, "ON a KEY north").contains("\nLEAVE in 50 min ")
+    expect ask(10m, "ON b KEY north").contains("\nLEAVE in 60 min ")
+    for request in ["OFF c KEY north", "ON b KEY north", "ON b KEY north pond"] {
+      expect_lines(ask(10m, request), ["LEAVE now", "UNKNOWN 1"])
+    }
+
+    scenarios.start([])
+    expect ask(10m, "ON b KEY north").contains("\nLEAVE in 60 min ")
+    scenarios.start([])
+    expect_lines(ask(10m, "CHECK d KEY"), ["UNKNOWN 1"])
+  })
+}
+
+test "another pager's ON isn't a repeat, though its tag is the same" {
+  with_example_farm(() => {
+    _ = ask_with_north_stale(0m, "ON a KEY north")
+    expect ask_with_north_stale(10m, "ON a {other_key} north").contains("\nLEAVE in 60 min ")
+  })
+}
+
+test "pagers that mark beds at once each see their own, and none is lost" {
+  with_example_farm(() => {
+    beds = ["north", "east", "pond"]
+    _ = ask(0m, "ON a KEY pond")
+    replies = simulate(only: [], () => tasks.map_index(6, pager => {
+      udp_connect_to("pager{pager}", 8090)
+      request = if pager % 3 == 2 { "OFF" } else { "ON" }
+      write_bytes("pager{pager}", "{request} b {key} {beds[pager % 3]}", 10s).bytes().utf8_lossy()
+    }))
+
+    for pager, reply in replies {
+      expect reply.starts_with("VERDICT b ")
+      expect reply.contains("\nWATERED {beds[pager % 3]},") == (pager % 3 != 2)
+    }
+
+    expect watered_at(1m) == ["north", "east"]
+  })
+}

@@ -5,19 +5,31 @@ import ./farm { Caution, Name, TrustMinutes }
 // All requests share one Book, so a panic here would end the server.
 must only panic explicitly
 
+const max_remembered = 1000
+
+// What tells one ON from another. A datagram that's repeated has all three the same.
+pub data Sighting { tag: Name, bed: Name, key: Text }
+
 // Both clocks are read, since the date can be put back, and the steady clock stops while the
 // machine sleeps.
 pub data Time { date: Moment, steady: MonotonicTime }
 
-// `marks` has the time that each was made. `trust_minutes` is what the last verdict went by.
+// `marks` has the time that each was made, and `recent` the latest ONs that made one, oldest first.
+// `trust_minutes` is what the last verdict went by.
 pub type Book {
   marks: Map<Name, Time> = Map(),
+  recent: List<Sighting> = [],
   trust_minutes: TrustMinutes = Caution {}.trust_minutes,
 }
 
 pub fn Book.new() -> Book { Book {} }
 
-pub fn Book.put(edit self, bed: Name, now: Time) { @marks[bed] = now }
+pub fn Book.put(edit self, sighting: Sighting, now: Time) {
+  if @recent.has(sighting) { return }
+  if @recent.size >= max_remembered { _ = @recent.remove(0) }
+  @recent.push(sighting)
+  @marks[sighting.bed] = now
+}
 
 pub fn Book.end(edit self, bed: Name) { @marks.swap_remove(bed) }
 
