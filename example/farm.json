@@ -14,6 +14,7 @@
     "stale_minutes": 20,
     "min_fall_per_hour": 1,
     "look_ahead_minutes": 480,
-    "trust_minutes": 60
+    "trust_minutes": 60,
+    "settle_minutes": 15
   }
 }

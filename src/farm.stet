@@ -34,6 +34,7 @@ pub type StaleMinutes = Int where 1 <= it <= max_stale_minutes
 pub type LookAheadMinutes = Int where 1 <= it <= 24 * 60
 pub type HourlyFall = Fahrenheit where 0.1 <= it <= 20
 pub type TrustMinutes = Int where 1 <= it <= 240
+pub type SettleMinutes = Int where 1 <= it <= 60
 
 // How far the grower trusts her loggers, and what's projected from them.
 pub data Caution {
@@ -44,6 +45,8 @@ pub data Caution {
   look_ahead_minutes: LookAheadMinutes = 8 * 60,
   // Pumps fail and heads clog, so a mark only lasts this long.
   trust_minutes: TrustMinutes = 60,
+  // A bed that's at its limit this long after its mark shows that the water isn't working.
+  settle_minutes: SettleMinutes = 15,
 }
 
 // A place is a bed's position in `beds`, or `home()`. `drives[place][bed]` is by the quickest

@@ -60,6 +60,14 @@ test "a mark is trusted for 1 to 240 whole minutes, or else for 60" {
   }
 }
 
+test "water has 1 to 60 whole minutes to settle, or else 15" {
+  expect parse(two_beds).caution.settle_minutes == 15
+  for minutes in ["0", "1", "1.5", "60", "61"] {
+    reason = refusal(`"beds"`, "\"caution\": \{\"settle_minutes\": {minutes}}, \"beds\"")
+    expect (reason == "accepted") == (minutes is "1" | "60")
+  }
+}
+
 test "a drive takes the quickest roads, in either direction and past other beds" {
   expect parse(two_beds).drives == [[0, 4], [4, 0], [10, 14]]
 

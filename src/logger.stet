@@ -14,7 +14,9 @@ const min_earlier_readings = 100
 
 // The last reading that was written, those of the hour before it and any others that could be
 // fresh, in written order. If they're cut short, more of that hour's may lie beyond the limit.
-pub data History { readings: List<Reading>, is_cut_short: Bool }
+// `all` has every reading that was read, since a last line with a wrong date can leave fresh ones
+// out of `readings`.
+pub data History { readings: List<Reading>, is_cut_short: Bool, all: List<Reading> }
 
 // The end of a file, from the start of a line.
 type Tail { text: List<u8>, is_whole_file: Bool }
@@ -38,6 +40,12 @@ pub fn history(farm_folder: Path, bed: Name) -> History {
       every reading in log_text.written_in(tail.text) {
         result.readings.has(reading) or not forecast.could_both_be_fresh(reading, newest)
       }
+    }
+  }
+
+  claim if succeeds {
+    every read_tail(_, _) returned tail {
+      every reading in log_text.written_in(tail.text) { result.all.has(reading) }
     }
   }
 
@@ -74,12 +82,13 @@ pub fn history(farm_folder: Path, bed: Name) -> History {
     bytes_left -= tail.text.size
   }
 
-  newest = readings.last() else return History { readings: [], is_cut_short: is_at_limit }
+  newest = readings.last() else return History { readings: [], is_cut_short: is_at_limit, all: [] }
   hour = forecast.last_hour(readings)
   earlier = readings[..readings.size - hour.size]
   History {
     readings: earlier.filter(reading => forecast.is_near(reading, newest)) + hour,
     is_cut_short: is_at_limit and earlier.size < min_earlier_readings,
+    all: readings,
   }
 }
 

@@ -13,7 +13,7 @@ import tasks
 import server/auth
 import server/config
 import ./farm { Bed, Farm, InvalidFarm }
-import ./forecast { Doubt }
+import ./forecast { Doubt, Reading }
 import ./logger
 import ./marks
 import ./protocol { Request }
@@ -36,6 +36,9 @@ data Options is cli.Cli {
 
 data Call { sender: net.Peer, request: Request }
 
+// `frosts` are all of the bed's readings that were read and are at or below its limit.
+data Survey { findings: Findings, frosts: List<Reading> = [] }
+
 // The files may be on a network disk that has hung, so they're read by other threads.
 fn load_farm(folder: Path) -> Farm {
   cores.without_blocking(() => farm.load(folder)) catch cores.Interrupted(_) {
@@ -43,28 +46,51 @@ fn load_farm(folder: Path) -> Farm {
   }
 }
 
-fn findings_for(bed: Bed, folder: Path) -> Findings {
+fn survey_of(bed: Bed, folder: Path) -> Survey {
   // A bed is given readings only if its own files were read without fault, and went back far
   // enough.
-  claim if result is :readings(readings) {
+  claim if result.findings is :readings(readings) {
     any logger.history(from, name) returned found {
       from == folder and name == bed.name and found.readings == readings and not found.is_cut_short
     }
   }
 
   history = cores.without_blocking(() => logger.history(folder, bed.name)) catch e {
-    if e is Doubt(doubt) { return :failed(doubt) }
+    if e is Doubt(doubt) { return Survey { findings: :failed(doubt) } }
     Log.line("can't read the logger files of {bed.name}: {e}")
-    return :failed(:unreadable)
+    return Survey { findings: :failed(:unreadable) }
   }
 
-  if history.is_cut_short { :cut_short(history.readings) } else { :readings(history.readings) }
+  Survey {
+    findings: if history.is_cut_short {
+      :cut_short(history.readings)
+    } else {
+      :readings(history.readings)
+    },
+    frosts: history.all.filter(reading => reading.temperature <= bed.limit),
+  }
 }
 
 // Returns the place where she is. If the bed and the place are both wrong, the bed is reported.
 fn check_names(request: Request, bog: Farm) -> Size {
   if request.action is :on(bed) | :off(bed) { bog.require_bed(bed) }
   bog.place(request.place)
+}
+
+// Makes an ON's mark, and returns the minutes left on each bed's once those that have ended are
+// gone.
+fn update_marks(request: Request, bog: Farm, surveys: [Survey], now: Moment) -> List<Size?> {
+  time = marks.Time { date: now, steady: Clock.monotonic() }
+  if request.action is :on(bed) {
+    Marks.put(marks.Sighting { tag: request.tag, bed, key: request.key }, time)
+  }
+
+  reports = List.filled_by(bog.beds.size, at => marks.Report {
+    bed: bog.beds[at].name,
+    last_frost: forecast.last_frost(surveys[at].frosts, bog.beds[at].limit, bog.caution, now),
+  })
+
+  Marks.review(reports, bog.caution, time)
 }
 
 fn reply_to(request: Request, folder: Path) -> Text {
@@ -92,16 +118,12 @@ fn reply_to(request: Request, folder: Path) -> Text {
 
   // All the beds are read at once, since any that waited its turn could be held up by ones that
   // hang.
-  findings = tasks.map(bog.beds, bed => findings_for(bed, folder))
+  surveys = tasks.map(bog.beds, bed => survey_of(bed, folder))
 
   // The clock is read last, so that a slow disk can't make readings look fresher than they are.
   now = Clock.now()
-  time = marks.Time { date: now, steady: Clock.monotonic() }
-  if request.action is :on(bed) {
-    Marks.put(marks.Sighting { tag: request.tag, bed, key: request.key }, time)
-  }
-
-  minutes_on_marks = Marks.review(bog.beds.map(bed => bed.name), bog.caution, time)
+  minutes_on_marks = update_marks(request, bog, surveys, now)
+  findings = surveys.map(survey => survey.findings)
   decided = verdict.judge(bog, start, findings, minutes_on_marks, now)
   protocol.verdict_reply(request.tag, now, bog, decided)
 }

@@ -861,3 +861,80 @@ test "pagers that mark beds at once each see their own, and none is lost" {
     expect watered_at(1m) == ["north", "east"]
   })
 }
+
+test "a frost ends a mark for good, once the water has had time to settle" {
+  with_example_farm(() => {
+    _ = ask(0m, "ON a KEY north")
+    log_usual(20m)
+    log_at(20m, "north", [(30m, "30"), (5m + 1s, "29.5"), (0m, "32")])
+    expect_lines(ask(20m, "CHECK b KEY"), [
+      "LEAVE in 40 min at 2027-03-01T11:00:00Z",
+      "LATE 0",
+      "WATERED north, look again in 40 min, now 32F, low 29.5F",
+    ])
+
+    log_at(20m, "north", [(30m, "30"), (5m, "29.5"), (0m, "32")])
+    expect_lines(ask(20m, "CHECK c KEY"), [
+      "LEAVE now",
+      "LATE 1",
+      "STOP 1 north LATE, water in 15 min, limit 29.5F in 0 min, now 32F, low 29.5F",
+    ])
+
+    for request in ["CHECK d KEY", "ON a KEY north"] {
+      reply = ask(45m, request)
+      expect reply.contains(" north UNKNOWN,") and not reply.contains("WATERED")
+    }
+  })
+}
+
+test "a new ON gives the water new time to settle, which the grower can set" {
+  with_example_farm(() => {
+    edit_farm(`"settle_minutes": 15`, `"settle_minutes": 5`)
+    _ = ask(0m, "ON a KEY north")
+    log_at(10m, "north", [(0m, "28")])
+    expect_lines(ask(10m, "ON b KEY north"), ["WATERED north, look again in 60 min, now 28F"])
+    log_at(15m, "north", [(0m, "28")])
+    expect watered_at(15m) == []
+  })
+}
+
+// Marks north, gives it these readings 40 minutes later, and says whether it's still watered.
+fn survives(readings: [(Duration, Str)]) -> Bool {
+  _ = ask(0m, "ON a KEY north")
+  log_at(40m, "north", readings)
+  watered_at(40m) == ["north"]
+}
+
+test "a reading that's stale, ahead, above the limit or before a bad last line ends no mark" {
+  readings: List<(Duration, Str)> = match each(0..4) {
+    0 => [(20m + 1s, "28"), (0m, "33")]
+    1 => [(-121s, "28")]
+    2 => [(0m, "29.51")]
+    else => [(5m, "28"), (0m, "-999")]
+  }
+
+  with_example_farm(() => { expect survives(readings) })
+}
+
+test "a fresh frost ends a mark, whatever the date of the last line" {
+  // The warm line stands between them, so the frost isn't part of the last line's hour.
+  last = each(0m, 10m, 30m, -3m, 48h, -48h)
+  with_example_farm(() => {
+    expect not survives([(each(20m, -2m), "28"), (1m, "33"), (last, "33")])
+  })
+}
+
+test "a frost ends a mark if the hour is cut short, and not if a file can't be read" {
+  with_example_farm(() => {
+    write_file("bog/loggers/north/earlier.csv", "#".repeat(300_000) + "\n")
+    expect not survives([(0m, "28")])
+  })
+
+  with_example_farm(() => {
+    write_file("bog/loggers/north/a_folder.csv/x", "")
+    expect survives([(0m, "28")])
+    expect_lines(ask(40m, "CHECK b KEY"), [
+      "WATERED north, look again in 20 min, logger files unreadable",
+    ])
+  })
+}

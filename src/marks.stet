@@ -14,6 +14,9 @@ pub data Sighting { tag: Name, bed: Name, key: Text }
 // machine sleeps.
 pub data Time { date: Moment, steady: MonotonicTime }
 
+// `last_frost` is the date of the bed's latest fresh reading at or below its limit.
+pub data Report { bed: Name, last_frost: Moment? }
+
 // `marks` has the time that each was made, and `recent` the latest ONs that made one, oldest first.
 // `trust_minutes` is what the last verdict went by.
 pub type Book {
@@ -33,17 +36,26 @@ pub fn Book.put(edit self, sighting: Sighting, now: Time) {
 
 pub fn Book.end(edit self, bed: Name) { @marks.swap_remove(bed) }
 
-// Forgets the marks that have ended, and returns the whole minutes left on each bed's.
-pub fn Book.review(edit self, beds: [Name], caution: Caution, now: Time) -> List<Size?> {
+// Forgets the marks that have ended, and returns the whole minutes left on each reported bed's.
+pub fn Book.review(edit self, reports: [Report], caution: Caution, now: Time) -> List<Size?> {
   // An edit counts from this request, so it can't bring back a mark that has run out.
   trusted = min(@trust_minutes, caution.trust_minutes)
-  @marks.retain((_, made) => age_seconds(made, now) < 60 * trusted)
   @trust_minutes = caution.trust_minutes
+  @marks.retain((bed, made) => {
+    age_seconds(made, now) < 60 * trusted
+      and not reports.any(report => report.bed == bed and shows_failure(report, made, caution))
+  })
 
-  beds.map(
-    bed => @marks.get(bed)
-      .map(made => Size((60 * caution.trust_minutes - age_seconds(made, now)) / 60))
-  )
+  reports.map(report => minutes_left(try @marks.get(report.bed), caution, now))
+}
+
+fn shows_failure(report: Report, made: Time, caution: Caution) -> Bool {
+  report.last_frost is some(at)
+    and at.seconds() - made.date.seconds() >= 60 * caution.settle_minutes
+}
+
+fn minutes_left(made: Time, caution: Caution, now: Time) -> Size? {
+  Size.of((60 * caution.trust_minutes - age_seconds(made, now)) / 60)
 }
 
 fn age_seconds(made: Time, now: Time) -> Int {

@@ -8,7 +8,7 @@ fn after(since: Duration) -> Time {
 fn north(tag: Int) -> Sighting { Sighting { tag: Name("{tag}"), bed: "north", key: "secret" } }
 
 fn Book.minutes_on_north(edit self, since: Duration) -> Size? {
-  @review(["north"], Caution {}, after(since))[0]
+  @review([Report { bed: "north", last_frost: none }], Caution {}, after(since))[0]
 }
 
 test "the last 1,000 ONs that made a mark are known, however often they were repeated" {
