@@ -47,7 +47,7 @@ fn with_server(scene: fn()) {
 
 fn send(datagram: [u8]) -> Text { write_bytes("pager", datagram, 10s).bytes().utf8_lossy() }
 
-fn check() -> Text { send("CHECK 17 {key}\n") }
+fn check(last_words: Str = "") -> Text { send("CHECK 17 {key}{last_words}\n") }
 
 // Gives a bed one reading from half an hour before the scene began, and one from its start.
 fn log(bed: Str, earlier: Str, newest: Str) {
@@ -57,11 +57,15 @@ fn log(bed: Str, earlier: Str, newest: Str) {
   )
 }
 
-// Asks at exactly this many minutes past nine, and returns the reply after its first line.
-fn verdict_at(minute: Int) -> Text {
+fn move_clock_to(minute: Int) {
   asked = (time.parse("2027-03-01T09:00:00Z") else panic("that's a time")) + 1m * minute
   move_clock(asked - Moment.from_ms(checkpoint().at))
-  reply = check()
+}
+
+// Asks at exactly this many minutes past nine, and returns the reply after its first line.
+fn verdict_at(minute: Int, last_words: Str = "") -> Text {
+  move_clock_to(minute)
+  reply = check(last_words)
   heading = "VERDICT 17 2027-03-01T09:{minute.zero_pad(2)}:00Z\n"
   expect reply.starts_with(heading)
   reply.trim_prefix(heading).trim_suffix("\n")
@@ -82,19 +86,44 @@ test "the reply names the beds at risk, their order and when to leave" {
   })
 }
 
+// `place` is the bed where she is, if she isn't at home.
+fn check_night(beds: [BedNight], place: Int?) {
+  with_server(() => {
+    write_file("bog/farm.json", nights.farm_file(beds))
+    marked =
+      List.filled_by(beds.size, at => at).filter_map(at => (5 - (try beds[at].marked_ago), at))
+    for (minute, at) in marked.sorted() {
+      move_clock_to(minute)
+      expect send("ON 1 {key} bed{at}").starts_with("VERDICT")
+    }
+
+    for at, bed in beds {
+      write_file("bog/loggers/bed{at}/tonight.csv", bed.log_file())
+    }
+
+    nights.check_reply(
+      beds,
+      place,
+      verdict_at(5, if place is some(at) { " bed{at}" } else { "" }).lines(),
+    )
+  })
+}
+
 test "on any night, every number in the reply is the model's" (
   first: BedNight,
   others: [BedNight],
 ) {
   beds = [first] + others.first_items(3)
-  with_server(() => {
-    write_file("bog/farm.json", nights.farm_file(beds))
-    for at, bed in beds {
-      write_file("bog/loggers/bed{at}/tonight.csv", bed.log_file())
-    }
+  check_night(beds.map(bed => BedNight { ..bed, marked_ago: none }), none)
+}
 
-    nights.check_reply(beds, verdict_at(5).lines())
-  })
+test "with any marks and from any place, every number in the reply is the model's" (
+  first: BedNight,
+  others: [BedNight],
+  place: u8?,
+) {
+  beds = [first] + others.first_items(3)
+  check_night(beds, place.map(at => Int(at) % beds.size))
 }
 
 test "the reply says how many beds are late" {
@@ -439,6 +468,7 @@ const freezing = BedNight {
   dip: 0,
   age: 5,
   has_stray_line: false,
+  marked_ago: none,
 }
 
 // Every bed is freezing, but those that are marked log to a mount that has hung.

@@ -38,3 +38,55 @@ test "a mark is dated at its reply's whole second" {
   expect book.minutes_on_north(1s) == 59
   expect book.minutes_on_north(60m) is none
 }
+
+// With so few values, steps often repeat an ON, or land on the minute that a mark ends.
+type Few = Int where 0 <= it <= 1
+type Minutes = Int where 1 <= it <= 4
+
+type Step = on(Few, Few, Few) | off(Few) | wait(Minutes) | frost(Few, Minutes) | trust(Minutes)
+
+test "the marks agree with a model that counts down each one's minutes" (steps: [Step]) {
+  var book = Book(), caution = Caution { trust_minutes: 4, settle_minutes: 2 }, minute = 0
+  var left = [0, 0], dates = [0, 0], sent = List<(Int, Int, Int)>()
+  for step in steps {
+    var reports = List.filled_by(2, bed => Report { bed: Name("{bed}"), last_frost: none })
+    match step {
+      :on(bed, tag, key) => {
+        book.put(
+          Sighting { tag: Name("{tag}"), bed: Name("{bed}"), key: "{key}" },
+          after(1m * minute),
+        )
+        if not sent.has((bed, tag, key)) {
+          sent.push((bed, tag, key))
+          left[bed] = caution.trust_minutes
+          dates[bed] = minute
+        }
+      }
+      :off(bed) => {
+        book.end(Name("{bed}"))
+        left[bed] = 0
+      }
+      :wait(minutes) => {
+        minute += minutes
+        for edit each in left { each -= minutes }
+      }
+      :frost(bed, minutes) => {
+        dated = minute + 2 - minutes
+        reports[bed].last_frost = after(1m * dated).date
+        if dated >= dates[bed] + 2 { left[bed] = 0 }
+      }
+      :trust(minutes) => {
+        for edit each in left {
+          if each > 0 { each += minutes - caution.trust_minutes }
+        }
+
+        caution.trust_minutes = minutes
+      }
+    }
+
+    found = book.review(reports, caution, after(1m * minute))
+    for bed in 0..2 {
+      expect found[bed] == if left[bed] > 0 { Size.of(left[bed]) } else { none }
+    }
+  }
+}

@@ -7,11 +7,12 @@ type Span = Int where 10 <= it <= 60
 type Gap = Int where 0 <= it <= 60
 type Dip = Int where -30 <= it <= 30
 type Tenths = Int where -10 <= it <= 150
+type MarkAge = Int where 0 <= it <= 62
 type Degrees = Int where 20 <= it <= 30
 
 // The beds lie along one road. A bed's newest reading is `margin` tenths of a degree above its
 // limit, having fallen by `fall` in `span` minutes. Another came `gap` minutes before the newest,
-// and was colder than it by `dip`.
+// and was colder than it by `dip`. Its last ON was `marked_ago` minutes before the pager asks.
 pub data BedNight {
   road: Minutes,
   pump: Minutes,
@@ -23,6 +24,7 @@ pub data BedNight {
   dip: Dip,
   age: Age,
   has_stray_line: Bool,
+  marked_ago: MarkAge?,
 }
 
 pub fn farm_file(beds: [BedNight]) -> Text {
@@ -91,9 +93,22 @@ fn BedNight.minutes_left(self) -> Int? {
   }
 }
 
-// Drives to the beds in this order, and returns the minutes until each one's water is on.
-fn drive(beds: [BedNight], order: [Int]) -> List<Int> {
-  var minutes = 0, position = 0, waters = List<Int>()
+// The minutes left on the bed's mark, unless it has none or that has ended.
+fn BedNight.mark(self) -> Int? {
+  ago = try @marked_ago
+  for (before, tenths) in @earlier() + [(0, Int(@margin))] {
+    if tenths <= 0 and @age + before <= 20 and ago - (@age + before) >= 15 { return none }
+  }
+
+  if ago < 60 { 60 - ago } else { none }
+}
+
+// Drives to the beds in this order, from home if `place` is none, and returns the minutes until
+// each one's water is on.
+fn drive(beds: [BedNight], place: Int?, order: [Int]) -> List<Int> {
+  var minutes = 0
+  var position = beds[..(place else -1) + 1].sum(bed => Int(bed.road))
+  var waters = List<Int>()
   for at in order {
     destination = beds[..at + 1].sum(bed => Int(bed.road))
     minutes += (destination - position).abs() + beds[at].pump
@@ -109,26 +124,32 @@ fn bed_number(name: Str) -> Int {
 }
 
 // Checks each line after the first. The order of the beds is taken from the reply.
-pub fn check_reply(beds: [BedNight], lines: [Str]) {
+pub fn check_reply(beds: [BedNight], place: Int?, lines: [Str]) {
   stops = lines.filter(line => line.starts_with("STOP "))
   route = stops.map(line => bed_number(line.words().list()[2]))
   safe_words =
     lines.filter(line => line.starts_with("SAFE ")).flat_map(line => line.words().list()[1..])
   order = route + safe_words.map(word => bed_number(word))
-  expect order.sorted() == List.filled_by(beds.size, at => at)
+  all = List.filled_by(beds.size, at => at)
+  expect order.sorted() == all.filter(at => beds[at].mark() is none)
+
+  watered = all.filter_map(at => {
+    spare = (beds[at].minutes_left() else 0) - drive(beds, place, [at])[0]
+    (at, max(try beds[at].mark(), spare))
+  })
 
   lefts = order.map(at => beds[at].minutes_left())
   expect order.filter_map(at => (try beds[at].minutes_left(), beds[at].low(), at)).is_sorted()
 
-  waters = drive(beds, order)
+  waters = drive(beds, place, order)
   spares = List.filled_by(order.size, stop => (lefts[stop] else 0) - waters[stop])
-  wait = (spares.min() else panic("there's a bed")).clamp(0, 480)
+  wait = ((spares + watered.map(one => one.1)).min() else panic("there's a bed")).clamp(0, 480)
   expect route.size == (spares.find_last_where(spare => spare < 480) else -1) + 1
 
   var expected = List<Text>()
   expected.push(match wait {
     0 => "LEAVE now"
-    480 => "SLEEP 480 min until {clock(480)}"
+    480 if watered.is_empty() => "SLEEP 480 min until {clock(480)}"
     else => "LEAVE in {wait} min at {clock(wait)}"
   })
 
@@ -143,6 +164,10 @@ pub fn check_reply(beds: [BedNight], lines: [Str]) {
     expected.push("STOP {stop + 1} bed{at} {beds[at].status(wait + waters[stop])}")
   }
 
+  for (at, minutes) in watered {
+    expected.push("WATERED bed{at}, look again in {minutes} min, {beds[at].ending()}")
+  }
+
   if not safe_words.is_empty() { expected.push("SAFE {safe_words.join(" ")}") }
   expect lines.join("\n") == expected.join("\n")
 }
@@ -151,6 +176,11 @@ fn BedNight.status(self, water: Int) -> Text {
   if @doubt() is some(doubt) { return "UNKNOWN, water in {water} min, {doubt}" }
   left = @minutes_left() else panic("it's in no doubt")
   word = if water > left { "LATE" } else { "in time" }
+  "{word}, water in {water} min, limit {@limit}F in {left} min, {@ending()}"
+}
+
+fn BedNight.ending(self) -> Text {
+  if @doubt() is some(doubt) { return doubt }
   low: Text = if @low() < @margin { ", low {@degrees(@low())}F" } else { "" }
-  "{word}, water in {water} min, limit {@limit}F in {left} min, now {@degrees(@margin)}F{low}"
+  "now {@degrees(@margin)}F{low}"
 }

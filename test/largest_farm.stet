@@ -17,12 +17,13 @@ fn name(bed: Int) -> Text { "bed{bed.zero_pad(29)}" }
 
 fn road(from: Str, to: Str) -> Text { "\{\"from\": \"{from}\", \"to\": \"{to}\", \"minutes\": 2}" }
 
-fn write_farm() {
+// The farm has the beds from `first` up to `end`.
+fn write_farm(first: Int = 0, end: Int = bed_count) {
   var beds = List<Text>(), roads = List<Text>()
-  for bed in 0..bed_count {
+  for bed in first..end {
     beds.push("\{\"name\": \"{name(bed)}\", \"stage\": \"bloom\", \"pump_minutes\": 8}")
     roads.push(road("home", name(bed)))
-    for other in 0..bed { roads.push(road(name(other), name(bed))) }
+    for other in first..bed { roads.push(road(name(other), name(bed))) }
   }
 
   io.make_folders("bog")
@@ -47,9 +48,9 @@ fn write_logs() {
   }
 }
 
-fn ask(port: net.Port) -> Text {
+fn ask(port: net.Port, request: Str) -> Text {
   :ok(socket) = Udp.connect("127.0.0.1", port) else panic("there's no socket")
-  if Udp.write(socket, "CHECK 1 {key}") is not :sent { panic("the request wasn't sent") }
+  if Udp.write(socket, request) is not :sent { panic("the request wasn't sent") }
   var reply = List<u8>()
   if tasks.limit_waits(60s, () => Udp.receive(socket, edit reply, 65_507)) is not :ok(_, _) {
     panic("there was no reply")
@@ -69,6 +70,24 @@ fn check_verdict(reply: Str) {
   }
 }
 
+// Marks each bed five times, which fills the list of remembered ONs. The farm has just that bed
+// meanwhile, so that these requests are quick.
+fn mark_every_bed(port: net.Port) {
+  for bed in 0..bed_count {
+    write_farm(bed, bed + 1)
+    for tag in 0..5 { _ = ask(port, "ON {tag.zero_pad(32)} {key} {name(bed)}") }
+  }
+
+  write_farm()
+}
+
+// A bed that isn't watered is safe, since it's alone on the route.
+fn check_watered(reply: Str, count: Int) {
+  if reply.count("\nWATERED ") != count or reply.count(", now 100.25F, low 46.65F\n") != count {
+    panic("{count} beds should be watered: {reply.first_bytes(200)}")
+  }
+}
+
 fn main() {
   program = Env.get("PROGRAM") else panic("PROGRAM isn't set")
   port = settings.port("PORT") else panic("PORT isn't set")
@@ -82,11 +101,17 @@ fn main() {
   if Exec.stream(server, :output)?.next() is none { panic("the server didn't start") }
 
   asked = Clock.monotonic()
-  check_verdict(ask(port))
+  check_verdict(ask(port, "CHECK 1 {key}"))
   Console.print("one request took {Clock.monotonic() - asked}")
 
   // Requests that come together mustn't use up each other's time for reading.
-  for reply in tasks.map_index(8, _ => ask(port)) { check_verdict(reply) }
+  for reply in tasks.map_index(8, _ => ask(port, "CHECK 1 {key}")) { check_verdict(reply) }
+
+  mark_every_bed(port)
+  marked = Clock.monotonic()
+  check_watered(ask(port, "ON last {key} {name(0)} {name(1)}"), bed_count)
+  Console.print("with every bed watered, one took {Clock.monotonic() - marked}")
+  check_watered(ask(port, "OFF last {key} {name(0)} {name(1)}"), bed_count - 1)
 
   if exec.stop(server, :term, 10s) is not :exited(0) { panic("the server didn't stop cleanly") }
 }
