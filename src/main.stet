@@ -20,6 +20,8 @@ import ./protocol { Request }
 import ./verdict { Findings }
 
 claim never uses Udp.reply except [answer]
+claim never uses Marks.put except [update_marks]
+claim never uses update_marks except [reply_to]
 
 shared port Marks = marks.Book { put, end, review }
 
@@ -55,6 +57,15 @@ fn survey_of(bed: Bed, folder: Path) -> Survey {
     }
   }
 
+  // No frost that was read is left out, and none is made up.
+  claim every logger.history(_, _) returned found {
+    if result.findings is not :failed(_) {
+      result.frosts == found.all.filter(reading => reading.temperature <= bed.limit)
+    }
+  }
+
+  claim if result.findings is :failed(_) { result.frosts.is_empty() }
+
   history = cores.without_blocking(() => logger.history(folder, bed.name)) catch e {
     if e is Doubt(doubt) { return Survey { findings: :failed(doubt) } }
     Log.line("can't read the logger files of {bed.name}: {e}")
@@ -80,6 +91,20 @@ fn check_names(request: Request, bog: Farm) -> Size {
 // Makes an ON's mark, and returns the minutes left on each bed's once those that have ended are
 // gone.
 fn update_marks(request: Request, bog: Farm, surveys: [Survey], now: Moment) -> List<Size?> {
+  claim before Marks.put(sighting, made) {
+    request.action == :on(sighting.bed)
+      and sighting.tag == request.tag
+      and sighting.key == request.key
+      and made.date == now
+      and Marks.review never called
+  }
+
+  claim if request.action is :on(_) { Marks.put called }
+  claim last Marks.review(_, caution, at) returned minutes
+    and caution == bog.caution
+    and at.date == now
+    and minutes == result
+
   time = marks.Time { date: now, steady: Clock.monotonic() }
   if request.action is :on(bed) {
     Marks.put(marks.Sighting { tag: request.tag, bed, key: request.key }, time)
@@ -103,6 +128,17 @@ fn reply_to(request: Request, folder: Path) -> Text {
       judged == told_of and judged_at == at and decided == told
     }
   }
+
+  // The verdict goes by the marks as they are at its own time.
+  claim before verdict.judge(_, _, _, given, judged_at) {
+    any update_marks(asked, _, _, at) returned minutes {
+      asked == request and at == judged_at and minutes == given
+    }
+  }
+
+  // After an ERROR, an ON has changed nothing, but an OFF has still ended its mark.
+  claim if protocol.error_reply called { update_marks never called }
+  claim if request.action is :off(bed) { Marks.end(bed) called } else { Marks.end never called }
 
   // The water is off, whatever else is wrong.
   if request.action is :off(bed) { Marks.end(bed) }
@@ -131,6 +167,12 @@ fn reply_to(request: Request, folder: Path) -> Text {
 // Only a request with a pager's key is answered. A sender's address can be forged, and a reply is
 // much larger than a request, so a stranger could otherwise have the server flood someone else.
 fn next_call(socket: net.Socket, keys: config.Tokens) -> tasks.Next<Call> {
+  claim if result is :ok(call) {
+    any auth.verify_token_text(text, known) returned pager {
+      text == call.request.key and identical(known, keys) and pager is not none
+    }
+  }
+
   var datagram = List<u8>()
   match Udp.receive(socket, edit datagram, protocol.max_request_bytes) {
     :ok(_, sender) => {

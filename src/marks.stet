@@ -24,20 +24,77 @@ pub type Book {
   recent: List<Sighting> = [],
   trust_minutes: TrustMinutes = Caution {}.trust_minutes,
 }
+  claim @recent.size <= max_remembered
 
-pub fn Book.new() -> Book { Book {} }
+  // Only an ON makes a mark, changes its date, or is remembered.
+  claim every method except [put] {
+    @recent == old @recent and every bed, made in @marks { (old @marks).get(bed) == made }
+  }
+
+// Whether, by both clocks, a mark that's trusted for `minutes` still has `seconds` to run.
+spec fn has_left(seconds: Int, made: Time, minutes: Int, now: Time) -> Bool {
+  now.date.seconds() + seconds <= made.date.seconds() + 60 * minutes
+    and (now.steady - made.steady).seconds() + seconds <= 60 * minutes
+}
+
+pub fn Book.new() -> Book {
+  claim result.marks.is_empty() and result.recent.is_empty()
+
+  Book {}
+}
 
 pub fn Book.put(edit self, sighting: Sighting, now: Time) {
+  claim if (old @recent).has(sighting) {
+    identical(self, old self)
+  } else {
+    @marks.get(sighting.bed) == now and @recent == (old @recent).last_items(999) + [sighting]
+  }
+
+  claim every other: Name {
+    other == sighting.bed or @marks.get(other) == (old @marks).get(other)
+  }
+
   if @recent.has(sighting) { return }
   if @recent.size >= max_remembered { _ = @recent.remove(0) }
   @recent.push(sighting)
   @marks[sighting.bed] = now
 }
 
-pub fn Book.end(edit self, bed: Name) { @marks.swap_remove(bed) }
+pub fn Book.end(edit self, bed: Name) {
+  claim every other: Name {
+    @marks.has(other) == (other != bed and (old @marks).has(other))
+  }
+
+  @marks.swap_remove(bed)
+}
 
 // Forgets the marks that have ended, and returns the whole minutes left on each reported bed's.
 pub fn Book.review(edit self, reports: [Report], caution: Caution, now: Time) -> List<Size?> {
+  // A mark ends exactly when it has run out, or a frost shows that the water isn't working.
+  claim every bed, made in old @marks {
+    @marks.has(bed)
+      == (has_left(1, made, old @trust_minutes, now)
+        and has_left(1, made, caution.trust_minutes, now)
+        and every report in reports {
+          if report.bed == bed and report.last_frost is some(at) {
+            at.seconds() < made.date.seconds() + 60 * caution.settle_minutes
+          }
+        })
+  }
+
+  claim @trust_minutes == caution.trust_minutes
+
+  // A bed is given minutes only while it has a mark, and they never run past its end.
+  claim result.size == reports.size and every at, report in reports {
+    if @marks.get(report.bed) is some(made) {
+      result[at] is some(minutes)
+        and has_left(60 * minutes, made, caution.trust_minutes, now)
+        and not has_left(60 * minutes + 60, made, caution.trust_minutes, now)
+    } else {
+      result[at] is none
+    }
+  }
+
   // An edit counts from this request, so it can't bring back a mark that has run out.
   trusted = min(@trust_minutes, caution.trust_minutes)
   @trust_minutes = caution.trust_minutes
