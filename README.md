@@ -34,10 +34,19 @@ North alone could wait 44 minutes, but east has to wait for north's pump.
 
 ## The protocol
 
-The pager sends `CHECK TAG KEY` in one datagram, and gets one back. TAG is its own choice of up to 32
-letters, digits, dashes or underscores, and should be new each time. KEY is one of those in
-`PAGER_KEYS`, which holds `NAME:KEY` pairs separated by commas. Anything else gets no reply. Nothing
-is encrypted, so use a network that you trust.
+The pager sends one of these in a datagram, and gets a verdict back in another.
+
+| Request | Meaning |
+|-|-|
+| `CHECK TAG KEY [PLACE]` | Just asks. |
+| `ON TAG KEY BED [PLACE]` | She has just seen BED's water running. This puts a [mark](#marks) on the bed, in place of any earlier one. |
+| `OFF TAG KEY BED [PLACE]` | Ends the bed's mark, if it has one. |
+
+TAG is the pager's own choice of up to 32 letters, digits, dashes or underscores, and should be new
+each time. KEY is one of those in `PAGER_KEYS`, which holds `NAME:KEY` pairs separated by commas.
+PLACE is where she is: a bed, or `home`, which is the default. That reply's drives start there, and
+it's never remembered. Anything else gets no reply and changes nothing. Nothing is encrypted, so use
+a network that you trust.
 
 **The pager should ask every few minutes, and sound if it gets no reply after a few tries.** A
 verdict only knows how the beds have cooled so far.
@@ -46,13 +55,31 @@ verdict only knows how the beds have cooled so far.
 |-|-|
 | `VERDICT TAG TIME` | Every "in N min" counts from this time, which is in UTC. |
 | `LEAVE now`, `LEAVE in N min at TIME` or `SLEEP N min until TIME` | The latest leaving time. `SLEEP` means that every bed is safe. |
-| `FIRST BED in N min` | The first to reach its limit, of the beds that can be projected. It's left out if none can. |
+| `FIRST BED in N min` | The first to reach its limit, of the beds that can be projected and aren't watered. It's left out if there are none. |
 | `LATE N` | How many beds will pass their limits before their water is on. |
 | `UNKNOWN N` | How many can't be projected, as when their readings are stale. Any at all means `LEAVE now`. |
 | `STOP N BED …` | A bed at risk, in visiting order. It's `in time`, `LATE`, or `UNKNOWN` with the reason. `now` is its newest reading, and a colder low follows that, as in `now 45F, low 27F`. |
+| `WATERED BED, look again in N min, …` | A bed with a mark, in the farm's order. `LATE` and `UNKNOWN` leave it out. It ends as its `STOP` line would, with `now` and any low, or with the reason. |
 | `SAFE BED …` | The other beds, if there are any. |
 
-If farm.json can't be used, the reply is `ERROR TAG TIME`, `LEAVE now` and `WHY …`.
+If farm.json can't be used, the reply is `ERROR TAG TIME`, `LEAVE now` and `WHY …`. So it is if the
+farm lacks BED or PLACE, with `WHY no bed named NAME`, which names BED if both are wrong. After an
+`ERROR`, an `ON` has changed nothing, but an `OFF` has still ended its mark.
+
+## Marks
+
+A bed with a mark is *watered*, and is neither a stop nor safe. All pagers share the marks, and a
+restart forgets them. A mark is dated at its reply's time. It ends for good with an `OFF`, once
+`trust_minutes` have passed, or when a verdict finds a fresh reading at or below the bed's limit
+that's dated `settle_minutes` or more after it. An unreadable file or a bad last line yields no
+readings for that.
+
+She's told to look again in the whole minutes left on the mark. If the bed's minutes to its limit,
+less the drive from PLACE and its pump's time, come to more, she's told those. Her wait is the least
+of these and what the other beds allow, and it's never `SLEEP`.
+
+Datagrams get repeated. So an `ON` with the same key, tag and bed as one of the last 1,000 that made
+a mark since the server started changes nothing, and just gets a verdict.
 
 ## The files
 
@@ -66,6 +93,8 @@ optional, and the example shows its defaults:
 - `min_fall_per_hour`: every bed is taken to cool at least this fast, even if it's steady or warming.
 - `look_ahead_minutes`: a bed is safe if she could wait this long, drive the route, go on to it and
   still be in time.
+- `trust_minutes`, from 1 to 240: how long a mark lasts.
+- `settle_minutes`, from 1 to 60: how long the water has to lift a marked bed above its limit.
 
 **FOLDER/loggers/BED/\*.csv** hold a bed's readings, oldest first, in lines such as
 `2027-05-12T03:00:00-04:00,33.5`. That's an RFC 3339 time and a temperature in °F. A file's first
@@ -80,8 +109,14 @@ unless one of those is at least 30 minutes older, so a logger that has just star
 
 ## Limits
 
-The server only knows what the files show. Each of these can let her sleep through a frost.
+The server only knows what the files show and what she tells it. Each of these can let her sleep
+through a frost.
 
+- A mistaken `ON` is believed until its mark ends. So is one whose first copy arrives late, even
+  after an `OFF`, and a repeat that arrives after a restart or after 1,000 other marks.
+- Water that fails is only noticed by a verdict that's asked for while the cold reading is fresh. If
+  the bed's logger is dead, it isn't noticed at all.
+- A wait from a PLACE only holds if she sets off from there.
 - Damage that leaves half an hour of readings can hide an earlier fall.
 - If the newest file is deleted, emptied or cut short, the readings before it count until they're
   stale. A last line that lacks its line ending isn't read either.
@@ -110,6 +145,13 @@ fall, and [Limits](#limits) says when that goes unnoticed.
 
 **From the readings to the verdict**
 
+- A bed with a mark is watered, and any other is on the route or safe. Each is there once.
+- A watered bed's minutes are as [Marks](#marks) says, and she never waits longer. She only waits
+  past the end of its mark if she could then drive straight there and start its pump before it
+  passes its limit, if it keeps cooling as it has been.
+
+Where the rest of these speak of the wait, the route or the counts, they mean beds with no mark.
+
 - A bed with a fresh reading at or below its limit is never called safe or in time, whatever its
   other readings say, and the wait is then zero. The same goes for a bed that has no reading from 30
   to 60 minutes before its newest.
@@ -121,29 +163,44 @@ fall, and [Limits](#limits) says when that goes unnoticed.
   from that low, at its steepest fall or at the minimum if that's faster, and no more. That's never
   more than its newest reading would give it. Falls are measured over 10 to 60 minutes, so one that
   began less than 10 minutes ago is understated. Times count in whole seconds.
-- Each bed is either on the route or safe, once. The projected ones come in the order that they
-  reach their limits, and no late bed comes after an unknown one. The order of ties is only tested.
-- Each stop's time includes every drive and pump up to it. If she's told to wait, no bed that keeps
-  cooling as it has been passes its limit before its water is on. The wait is the longest that this
-  order and the look-ahead allow.
+- The projected beds come in the order that they reach their limits, and no late bed comes after an
+  unknown one. The order of ties is only tested.
+- Each stop's time includes every drive and pump from her place up to it. If she's told to wait, no
+  bed that keeps cooling as it has been passes its limit before its water is on. The wait is the
+  longest that this order, the look-ahead and the watered beds allow.
 - The count of late beds is exact, leaving aside the unknown ones, and working out the verdict
   always ends.
 - No road is quicker than the times that are found between places, and each time is that of a place
   one road away, plus that road's. That makes them the quickest drives, provided that no road takes
   0 minutes. Such roads are only tested, and so is getting from farm.json to the table of drives.
 
+**From the requests to the marks**
+
+- Only an `ON` makes a mark or changes its date, and only for its own bed. One that's among the
+  last 1,000 to have made a mark changes nothing, and nor does one that gets an `ERROR`.
+- An `OFF` ends its bed's mark and no other, whatever its reply.
+- Otherwise a mark ends exactly when a verdict finds that its time has run out, or is given a frost
+  that's dated `settle_minutes` or more after it. The frost that's picked from a bed's readings is
+  the latest fresh one at or below its limit.
+- A bed is given the whole minutes left on its mark, and none once that has ended.
+
+Handing each bed's own frost to its mark is only tested, and so is handing PLACE on to the verdict.
+A request is proved to be accepted only if its key passes the library's check. Reading its words,
+and passing it on to be answered, are only tested.
+
 **From the verdict to the pager**
 
 - A reply is the text of that verdict, or else an `ERROR` that says `LEAVE now`.
 - The lines come in the order above, with the verdict's own beds, minutes and counts. The time in
   `LEAVE` or `SLEEP` is the reply's time plus the wait. `FIRST` names a bed that no other projected
-  one beats to its limit, and a `STOP` is `LATE` exactly when its own two times say so. Its line
-  ends with the low exactly when that's colder than the newest reading.
+  one beats to its limit, and a `STOP` is `LATE` exactly when its own two times say so. Its line,
+  like a `WATERED` one, ends with the low exactly when that's colder than the newest reading. She's
+  never told to `SLEEP` while a bed is watered.
 
 The spelling of times and temperatures is only tested. So are reading the clock, and handing each
 bed's own readings on to the verdict. For those, the whole server is compared with a plain model on
-generated nights.
+generated nights, marks and places.
 
-Reading farm.json, checking keys, and coping with a disk that hangs or fails are only tested too. So
+Reading farm.json and the keys, and coping with a disk that hangs or fails, are only tested too. So
 is the largest farm, which takes under a second. Indexes and sums are checked at run time, where a
 failure would lose that one reply.
