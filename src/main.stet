@@ -138,7 +138,8 @@ fn reply_to(request: Request, folder: Path) -> Text {
 
   // After an ERROR, an ON has changed nothing, but an OFF has still ended its mark.
   claim if protocol.error_reply called { update_marks never called }
-  claim if request.action is :off(bed) { Marks.end(bed) called } else { Marks.end never called }
+  claim if request.action is :off(bed) { Marks.end(bed) called }
+  claim before Marks.end(ended) { request.action == :off(ended) }
 
   // The water is off, whatever else is wrong.
   if request.action is :off(bed) { Marks.end(bed) }
