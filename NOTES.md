@@ -1,9 +1,10 @@
 # Notes
 
 ## Open questions about the spec
-- Does rule 8 limit a watered bed's `look again` minutes? It's taken to be about a bed's minutes to
-  its limit, which a mark never changes. Otherwise a bed that's at its limit when its water goes on
-  would mean `LEAVE now` at once, with no time to settle.
+- Should a safe bed become a stop when the round leaves too little time to go on to it? That takes a
+  round that adds more driving than `look_ahead_minutes` less the wait. The ticket keeps the same
+  beds safe, so it stays `SAFE`, and `LATE` doesn't count it. But rule 2 still holds for it: the wait
+  is cut until it could be reached after the round, or to `LEAVE now` if it can't be.
 
 ## Rules that must always hold
 1. A bed with stale readings is never reported as safe.
@@ -15,19 +16,29 @@
    an hour of readings never lets me go back to sleep.
 7. A bed with a fresh reading at or below its limit, among those that are read, is never called safe
    or in time.
-8. A bed never gets more minutes than its newest reading would give it, at its steepest fall.
+8. A bed never gets more minutes than its newest reading would give it, at its steepest fall. That's
+   its minutes to its limit, and not a watered bed's `look again`.
 9. I'm never told to wait or sleep while any bed has under half an hour of readings.
 10. A bed is watered only after an `ON` for it with a pager's key, and never once that mark has ended.
     A repeated datagram never lengthens or revives a mark. A repeat is known by the last 1,000 `ON`s
     that made a mark since the server started.
 11. I'm never told to wait past the end of a bed's mark, unless its own readings allow that wait.
+12. The stops that my round names always come in its order.
+13. `FIRST` names the bed that reaches its limit first, wherever it comes in the route.
+14. A round only reorders the stops. The same beds are stops, watered and safe as without it, and an
+    empty one changes nothing.
 
 My word stands in for a watered bed's readings, so rules 2 and 9, and rule 6 for its logger files,
 give way for that bed alone.
 
 ## Other rules
-- Each route starts from the request's PLACE, and takes the beds in the order that they reach their
-  limits. So a far bed that's freezing already goes first, even if that makes near ones late.
+- Each route starts from the request's PLACE. Without a round, it takes the beds in the order that
+  they reach their limits. So a far bed that's freezing already goes first, even if that makes near
+  ones late.
+- The stops that a round names come first, from its top wherever I am, even if that makes a bed late.
+  Any others follow in the order that they'd have without it, even if they're freezing or unknown.
+- A `round` that isn't a list of the farm's beds, or names one twice, makes farm.json unusable. So
+  does `null`.
 - Each bed is a stop of its own, with its own pump. One that's sprinkling is judged like any other,
   unless it has a mark.
 - An edit to `trust_minutes` counts from the next verdict, for the marks that are still running
@@ -37,11 +48,12 @@ give way for that bed alone.
 - A cold reading ends a mark even if the bed can't be projected, as when its readings are out of
   order, its last line is dated ahead, or its hour is cut short.
 - An `OFF` is obeyed every time, so a delayed one can end a newer mark.
-- No wait is longer than `look_ahead_minutes`, even if every bed is watered.
-- A bed that can't be projected is visited first, unless a bed would be late behind it. Then it
-  follows that bed. Such beds go in their listed order, and aren't counted as late.
+- No wait is longer than `look_ahead_minutes`, even if every bed is watered, or a round leaves every
+  stop longer than that. Neither of those is a `SLEEP`.
+- Without a round, a bed that can't be projected is visited first, unless a bed would be late behind
+  it. Then it follows that bed. Such beds go in their listed order. They're never counted as late.
 - Of beds with the same minutes left, the one whose low is coldest for its stage goes first, and
-  then the first listed.
+  then the first listed. A round overrides that for the stops, but not for `FIRST`.
 - Water that comes on in the very minute of a bed's limit is in time. A bed whose low is at or
   below its limit has 0 minutes and is late, even with too few readings, an hour that's cut short,
   or two accounts of its hour. A bed that's "above its limit" here is one whose low is.
