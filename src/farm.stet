@@ -50,8 +50,13 @@ pub data Caution {
 }
 
 // A place is a bed's position in `beds`, or `home()`. `drives[place][bed]` is by the quickest
-// roads.
-pub data Farm { beds: List<Bed>, drives: List<List<DriveMinutes>>, caution: Caution }
+// roads. `round` has the positions of some of the beds, in the order that she drives them.
+pub data Farm {
+  beds: List<Bed>,
+  drives: List<List<DriveMinutes>>,
+  round: List<Size>,
+  caution: Caution,
+}
   where beds.size <= max_beds,
     drives.size == beds.size + 1,
     drives.all(row => row.size == beds.size)
@@ -93,6 +98,7 @@ data FarmFile is Json {
   stages: Map<Text, Limit>,
   beds: List<BedEntry>,
   roads: List<Road>,
+  round: List<Name> = [],
   caution: Caution = Caution {},
 }
 
@@ -113,7 +119,8 @@ pub fn load(folder: Path) -> Farm {
 pub fn parse(bytes: [u8]) -> Farm {
   file = json.decode_strict<FarmFile>(bytes) catch e { fail InvalidFarm { reason: "{e}" } }
   beds = file.checked_beds()
-  Farm { beds, drives: quickest_drives(beds, file.roads), caution: file.caution }
+  round = checked_round(beds, file.round)
+  Farm { beds, drives: quickest_drives(beds, file.roads), round, caution: file.caution }
 }
 
 fn FarmFile.checked_beds(self) -> List<Bed> {
@@ -130,6 +137,18 @@ fn FarmFile.checked_beds(self) -> List<Bed> {
   }
 
   beds
+}
+
+fn checked_round(beds: [Bed], names: [Name]) -> List<Size> {
+  var round = List<Size>()
+  for name in names {
+    position = beds.find_where(bed => bed.name == name)
+      else fail InvalidFarm { reason: "the round names {name}, which isn't a bed" }
+    if round.has(position) { fail InvalidFarm { reason: "the round names {name} twice" } }
+    round.push(position)
+  }
+
+  round
 }
 
 fn find_place(beds: [Bed], name: Str) -> Size? {

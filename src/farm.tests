@@ -87,6 +87,28 @@ test "a pump's time has to be given, and no time is negative" {
   expect refusal(`"minutes": 4`, `"minutes": -4`).contains("must be 0 to 600")
 }
 
+fn round_refusal(round: Str) -> Text { refusal(`"beds"`, "\"round\": {round}, \"beds\"") }
+
+test "a round keeps its order, and needn't name every bed, or any" {
+  expect parse(two_beds).round == []
+  expect parse(two_beds.replace(`"beds"`, `"round": [], "beds"`)) == parse(two_beds)
+  expect parse(two_beds.replace(`"beds"`, `"round": ["east"], "beds"`)).round == [1]
+  expect parse(two_beds.replace(`"beds"`, `"round": ["east", "north"], "beds"`)).round == [1, 0]
+}
+
+test "a round names only the farm's beds, and each just once" {
+  expect round_refusal(`["north", "East"]`) == "the round names East, which isn't a bed"
+  expect round_refusal(`["home"]`) == "the round names home, which isn't a bed"
+  expect round_refusal(`["east", "north", "east"]`) == "the round names east twice"
+}
+
+test "a round that isn't a list of names is refused, in one line that says where" {
+  for round in ["null", "3", `"east"`, `{}`, "[0]", "[null]", `[["east"]]`, `[""]`, `["a\nb"]`] {
+    reason = round_refusal(round)
+    expect reason.contains("round") and reason.lines().size == 1
+  }
+}
+
 test "a farm file that's cut short anywhere is refused" {
   for size in 0..two_beds.size { expect parse(two_beds[..size]) fails InvalidFarm { .. } }
 }

@@ -11,7 +11,7 @@ pub fn row_of_beds(count: Size) -> Farm {
     List.filled_by(count, bed => DriveMinutes(10 * (bed - from).abs()))
   })
 
-  Farm { beds, drives, caution: Caution {} }
+  Farm { beds, drives, round: [], caution: Caution {} }
 }
 
 pub fn freezes_in(minutes_left: Size, temperature: Temperature = 33) -> Outlook {
