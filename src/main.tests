@@ -968,3 +968,169 @@ test "a frost ends a mark if the hour is cut short, and not if a file can't be r
     ])
   })
 }
+
+// The tests of rounds put pond in bloom, so that all three beds are due within minutes.
+const usual_round = `["pond", "north", "east"]`
+
+fn farm_with_round(round: Str) -> Text {
+  example_farm.utf8_lossy()
+    .replace(`"stage": "white bud"`, `"stage": "bloom"`)
+    .replace(`"beds"`, "\"round\": {round}, \"beds\"")
+}
+
+// North has 60 minutes, pond 61 and east 62.
+fn with_round(round: Str, scene: fn()) {
+  with_example_farm(() => {
+    write_file("bog/farm.json", farm_with_round(round))
+    log_at(0m, "pond", [(30m, "35.6"), (0m, "33.6")])
+    scene()
+  })
+}
+
+const usual_round_reply = """
+  VERDICT a 2027-03-01T10:00:00Z
+  LEAVE in 24 min at 2027-03-01T10:24:00Z
+  FIRST north in 60 min
+  LATE 0
+  UNKNOWN 0
+  STOP 1 pond in time, water in 32 min, limit 29.5F in 61 min, now 33.6F
+  STOP 2 north in time, water in 50 min, limit 29.5F in 60 min, now 33.5F
+  STOP 3 east in time, water in 62 min, limit 29.5F in 62 min, now 33.9F
+  """
+
+test "the stops follow the round, and go by their limits if it's empty or missing" {
+  with_round(usual_round, () => {
+    expect ask(0m, "CHECK a KEY") == usual_round_reply
+    empty = farm_with_round("[]")
+    for file in [empty, empty.replace(`"round": [],`, "")] {
+      write_file("bog/farm.json", file)
+      expect_lines(ask(0m, "CHECK a KEY"), [
+        "LEAVE in 4 min at 2027-03-01T10:04:00Z",
+        "STOP 1 north in time, water in 19 min, limit 29.5F in 60 min, now 33.5F",
+        "STOP 2 pond in time, water in 37 min, limit 29.5F in 61 min, now 33.6F",
+        "STOP 3 east in time, water in 62 min, limit 29.5F in 62 min, now 33.9F",
+      ])
+    }
+  })
+}
+
+test "the stops that a round leaves out come after those that it names" {
+  with_round(`["east"]`, () => {
+    expect_lines(ask(0m, "CHECK a KEY"), [
+      "LEAVE in 12 min at 2027-03-01T10:12:00Z",
+      "STOP 1 east in time, water in 34 min, limit 29.5F in 62 min, now 33.9F",
+      "STOP 2 north in time, water in 43 min, limit 29.5F in 60 min, now 33.5F",
+      "STOP 3 pond in time, water in 61 min, limit 29.5F in 61 min, now 33.6F",
+    ])
+  })
+}
+
+test "a round that makes a bed late is kept, and the reply says so" {
+  with_round(usual_round, () => {
+    log_at(0m, "north", [(30m, "33"), (0m, "31")])
+    expect_lines(ask(0m, "CHECK a KEY"), [
+      "LEAVE now",
+      "FIRST north in 22 min",
+      "LATE 1",
+      "STOP 1 pond in time, water in 8 min, limit 29.5F in 61 min, now 33.6F",
+      "STOP 2 north LATE, water in 26 min, limit 29.5F in 22 min, now 31F",
+      "STOP 3 east in time, water in 38 min, limit 29.5F in 62 min, now 33.9F",
+    ])
+  })
+}
+
+test "an unknown bed keeps its turn in the round" {
+  with_round(usual_round, () => {
+    log_at(0m, "east", [(60m, "36"), (30m, "33.9")])
+    expect_lines(ask(0m, "CHECK a KEY"), [
+      "LEAVE now",
+      "LATE 0",
+      "UNKNOWN 1",
+      "STOP 1 pond in time, water in 8 min, limit 29.5F in 61 min, now 33.6F",
+      "STOP 2 north in time, water in 26 min, limit 29.5F in 60 min, now 33.5F",
+      "STOP 3 east UNKNOWN, water in 38 min, stale readings",
+    ])
+  })
+}
+
+test "a round drives past safe beds, and doesn't reorder them" {
+  with_round(`["pond", "east", "north"]`, () => {
+    log_at(0m, "pond", [(30m, "50"), (0m, "50")])
+    expect_lines(ask(0m, "CHECK a KEY"), [
+      "LEAVE in 29 min at 2027-03-01T10:29:00Z",
+      "STOP 1 east in time, water in 51 min, limit 29.5F in 62 min, now 33.9F",
+      "STOP 2 north in time, water in 60 min, limit 29.5F in 60 min, now 33.5F",
+      "SAFE pond",
+    ])
+
+    log_at(0m, "north", [(30m, "45"), (0m, "45")])
+    log_at(0m, "east", [(30m, "48"), (0m, "48")])
+    expect_lines(ask(0m, "CHECK a KEY"), [
+      "SLEEP 480 min until 2027-03-01T18:00:00Z",
+      "FIRST north in 930 min",
+      "SAFE north east pond",
+    ])
+  })
+}
+
+test "a round starts from its top wherever she is, and drives past watered beds" {
+  with_round(usual_round, () => {
+    expect_lines(ask(0m, "CHECK a KEY east"), [
+      "LEAVE in 10 min at 2027-03-01T10:10:00Z",
+      "STOP 1 pond in time, water in 32 min, limit 29.5F in 61 min, now 33.6F",
+      "STOP 2 north in time, water in 50 min, limit 29.5F in 60 min, now 33.5F",
+      "STOP 3 east in time, water in 62 min, limit 29.5F in 62 min, now 33.9F",
+    ])
+    expect_lines(ask(0m, "ON b KEY pond pond"), [
+      "LEAVE in 32 min at 2027-03-01T10:32:00Z",
+      "STOP 1 north in time, water in 50 min, limit 29.5F in 60 min, now 33.5F",
+      "STOP 2 east in time, water in 62 min, limit 29.5F in 62 min, now 33.9F",
+      "WATERED pond, look again in 60 min, now 33.6F",
+    ])
+  })
+}
+
+test "a round doesn't break a tie for FIRST" {
+  with_round(`["pond", "east", "north"]`, () => {
+    log_at(0m, "pond", [(30m, "35.5"), (0m, "33.5")])
+    expect_lines(ask(0m, "CHECK a KEY"), [
+      "LEAVE in 18 min at 2027-03-01T10:18:00Z",
+      "FIRST north in 60 min",
+      "STOP 1 pond in time, water in 26 min, limit 29.5F in 60 min, now 33.5F",
+      "STOP 2 east in time, water in 51 min, limit 29.5F in 62 min, now 33.9F",
+      "STOP 3 north in time, water in 60 min, limit 29.5F in 60 min, now 33.5F",
+    ])
+  })
+}
+
+const bad_rounds: List<Text> = [
+  `["pond", "barn"]`,
+  `["Pond"]`,
+  `["home", "pond"]`,
+  `["pond", "north", "pond"]`,
+  `"pond"`,
+]
+
+test "a bad round wakes the watcher, until it's mended" {
+  with_round(usual_round, () => {
+    for round in bad_rounds {
+      write_file("bog/farm.json", farm_with_round(round))
+      lines = ask(0m, "CHECK a KEY").lines()
+      expect lines is ["ERROR a 2027-03-01T10:00:00Z", "LEAVE now", _]
+      expect lines[2].starts_with("WHY ") and lines[2].contains("round")
+
+      write_file("bog/farm.json", farm_with_round(usual_round))
+      expect ask(0m, "CHECK a KEY") == usual_round_reply
+    }
+  })
+}
+
+test "the server doesn't start with a bad round" {
+  scenarios.run(main, autostart: false, settings: ["PAGER_KEYS=bedside:{key}"], () => {
+    for round in bad_rounds {
+      write_file("bog/farm.json", farm_with_round(round))
+      result = run_command("--listen 127.0.0.1:8090 --farm bog")
+      expect result.exit_code == 2 and result.stderr.contains("round")
+    }
+  })
+}

@@ -173,7 +173,7 @@ fn advice(decided: Verdict, now: Moment) -> Text {
 }
 
 fn first_to_limit(bog: Farm, decided: Verdict) -> Text? {
-  for stop in decided.route + decided.safe {
+  for stop in decided.by_urgency {
     if stop.outlook is :projected(projection) {
       return "FIRST {bog.beds[stop.bed].name} in {projection.minutes_left} min"
     }

@@ -51,7 +51,15 @@ test "the leaving time reads back as the reply's time plus the wait" (ms: u32, m
   second = Moment.from_seconds(asked.seconds())
   wait = Int(minutes) + 1
   stop = Stop { bed: 0, outlook: samples.freezes_in(wait + 15), water_after: 15 }
-  var decided = Verdict { route: [], safe: [], watered: [], wait_minutes: wait, late_count: 0 }
+  var decided = Verdict {
+    route: [],
+    safe: [],
+    by_urgency: [stop],
+    watered: [],
+    wait_minutes: wait,
+    late_count: 0,
+  }
+
   if each(false, true) { decided.safe.push(stop) } else { decided.route.push(stop) }
   words = advice(decided, asked).words().list()
   expect time.parse(timestamp(asked)) == second

@@ -114,6 +114,25 @@ fn visiting_order(bog: Farm, beds: [Size], outlooks: [Outlook], unknown_after: I
   })
 }
 
+// Puts the first `count` stops in the order of the farm's round, and times all of them again.
+pub fn follow_round(
+  bog: Farm,
+  start: Size,
+  outlooks: [Outlook],
+  stops: [Stop],
+  count: Size,
+) -> List<Stop> {
+  require outlooks.size == bog.beds.size, start <= bog.home(), count <= stops.size
+
+  beds = stops.map(stop => stop.bed)
+  timetable(bog, start, outlooks, in_round_order(beds[..count], bog.round) + beds[count..])
+}
+
+// The sort is stable, so the beds that the round leaves out keep their order, after the others.
+fn in_round_order(beds: [Size], round: [Size]) -> List<Size> {
+  beds.sorted_by(bed => round.find(bed) else round.size)
+}
+
 fn timetable(bog: Farm, start: Size, outlooks: [Outlook], order: [Size]) -> List<Stop> {
   require outlooks.size == bog.beds.size, start <= bog.home(), order.all(bed => bed < outlooks.size)
   claim result.size == order.size

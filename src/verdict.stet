@@ -10,10 +10,12 @@ pub type Findings = readings(List<Reading>) | cut_short(List<Reading>) | failed(
 pub data Watered { bed: Size, outlook: Outlook, look_again_minutes: Size }
 
 // `route` is the beds at risk, in visiting order. The `safe` ones are timed as if she went on to
-// them afterward.
+// them afterward. `by_urgency` is both together, in the order and at the times that they'd have
+// without a round.
 pub data Verdict {
   route: List<Stop>,
   safe: List<Stop>,
+  by_urgency: List<Stop>,
   watered: List<Watered>,
   wait_minutes: Size,
   late_count: Size,
@@ -228,17 +230,14 @@ fn decide(bog: Farm, start: Size, outlooks: [Outlook], marks: [Size?]) -> Verdic
   claim sets_safe_beds_apart(result, look_ahead)
 
   dry = List.filled_by(marks.size, bed => Size(bed)).filter(bed => marks[bed] is none)
-  stops = route.plan(bog, start, dry, outlooks)
-  var wait_minutes: Size = bog.caution.look_ahead_minutes, route_size = 0
-  for at, stop in stops {
-    // A wait that's been cut short was cut by a stop on the route.
-    invariant route_size <= at
-      and (wait_minutes == look_ahead
-        or any i in 0..route_size { longest_wait(stops[i]) == wait_minutes })
+  by_urgency = route.plan(bog, start, dry, outlooks)
+  route_size = count_at_risk(by_urgency, bog.caution.look_ahead_minutes)
+  stops = route.follow_round(bog, start, outlooks, by_urgency, route_size)
 
-    wait = longest_wait(stop)
-    wait_minutes = min(wait_minutes, wait)
-    if wait < bog.caution.look_ahead_minutes { route_size = at + 1 }
+  // The safe beds count too, since a long round can leave too little time to go on to one.
+  var wait_minutes: Size = bog.caution.look_ahead_minutes
+  if stops.min_by(stop => longest_wait(stop)) is some(tightest) {
+    wait_minutes = min(wait_minutes, longest_wait(tightest))
   }
 
   watered = watered_beds(bog, start, outlooks, marks)
@@ -249,10 +248,17 @@ fn decide(bog: Farm, start: Size, outlooks: [Outlook], marks: [Size?]) -> Verdic
   Verdict {
     route: stops[..route_size],
     safe: stops[route_size..],
+    by_urgency,
     watered,
     wait_minutes,
     late_count: stops[..route_size].count(stop => stop.is_late()),
   }
+}
+
+// The route ends at the last stop that can't be left for the whole look-ahead.
+fn count_at_risk(stops: [Stop], look_ahead: Int) -> Size {
+  last = stops.find_last_where(stop => longest_wait(stop) < look_ahead) else return 0
+  last + 1
 }
 
 fn watered_beds(bog: Farm, start: Size, outlooks: [Outlook], marks: [Size?]) -> List<Watered> {

@@ -1,7 +1,13 @@
+import ./farm { LookAheadMinutes }
 import ./samples { freezes_in, row_of_beds, stale }
 
-fn verdict_of(outlooks: [Outlook]) -> Verdict {
-  bog = row_of_beds(outlooks.size)
+fn verdict_of(
+  outlooks: [Outlook],
+  round: [Size] = [],
+  look_ahead: LookAheadMinutes = 480,
+) -> Verdict {
+  var bog = Farm { ..row_of_beds(outlooks.size), round }
+  bog.caution.look_ahead_minutes = look_ahead
   decide(bog, bog.home(), outlooks, List.filled<Size?>(outlooks.size, none))
 }
 
@@ -79,4 +85,32 @@ test "a watered bed is left until its mark ends, or for longer if its readings a
     expect verdict.watered == [Watered { bed: 0, outlook, look_again_minutes: minutes }]
     expect verdict.wait_minutes == minutes and verdict.route.is_empty() and verdict.safe.is_empty()
   }
+}
+
+test "a quicker round makes no bed safe, and no wait longer than the look-ahead" {
+  // Without it, the water would be on after 40 and 25 minutes. With it, that's 15 and 30.
+  verdict = verdict_of([freezes_in(519), freezes_in(515)], round: [0, 1])
+  expect verdict.wait_minutes == 480 and beds(verdict.route) == [0, 1]
+}
+
+test "a slower round leaves a bed safe, and leaves time to go on to it" {
+  // Without it, the water would be on after 15, 30 and 45 minutes. With it, that's 40, 25 and 65.
+  for (minutes_left, wait) in [(525, 460), (526, 461), (534, 469), (900, 469)] {
+    verdict = verdict_of([freezes_in(509), freezes_in(509), freezes_in(minutes_left)], round: [1])
+    expect beds(verdict.route) == [1, 0] and beds(verdict.safe) == [2]
+    expect verdict.wait_minutes == wait
+  }
+}
+
+test "a safe bed that can't be reached after the round means leaving now" {
+  verdict = verdict_of([freezes_in(44), freezes_in(44), freezes_in(60)], round: [1], look_ahead: 15)
+  expect beds(verdict.route) == [1, 0] and beds(verdict.safe) == [2]
+  expect verdict.wait_minutes == 0 and verdict.late_count == 0
+}
+
+test "an unknown bed that a round leaves out keeps its turn, though a bed is now late behind it" {
+  outlooks = [stale, freezes_in(30), freezes_in(200)]
+  expect beds(verdict_of(outlooks).route) == [0, 1, 2]
+  verdict = verdict_of(outlooks, round: [2])
+  expect beds(verdict.route) == [2, 0, 1] and verdict.late_count == 1
 }
