@@ -97,7 +97,8 @@ spec fn describes_watered(line: Str, one: Watered, bog: Farm) -> Bool {
 }
 
 pub fn verdict_reply(tag: Name, now: Moment, bog: Farm, decided: Verdict) -> Text {
-  proved require route.is_most_urgent_first(decided.route + decided.safe)
+  proved require route.is_most_urgent_first(decided.by_urgency)
+  proved require route.has_same_beds(decided.route + decided.safe, decided.by_urgency)
   proved require verdict.gives_longest_wait(decided, bog.caution.look_ahead_minutes)
   claim result == verdict_lines(tag, now, bog, decided).join("\n") + "\n"
 
@@ -105,7 +106,8 @@ pub fn verdict_reply(tag: Name, now: Moment, bog: Farm, decided: Verdict) -> Tex
 }
 
 fn verdict_lines(tag: Name, now: Moment, bog: Farm, decided: Verdict) -> List<Text> {
-  proved require route.is_most_urgent_first(decided.route + decided.safe)
+  proved require route.is_most_urgent_first(decided.by_urgency)
+  proved require route.has_same_beds(decided.route + decided.safe, decided.by_urgency)
   proved require verdict.gives_longest_wait(decided, bog.caution.look_ahead_minutes)
   spec stops = decided.route + decided.safe
   spec has_first = stops.any(stop => stop.outlook is :projected(_))
@@ -173,6 +175,12 @@ fn advice(decided: Verdict, now: Moment) -> Text {
 }
 
 fn first_to_limit(bog: Farm, decided: Verdict) -> Text? {
+  proved require route.is_most_urgent_first(decided.by_urgency)
+  proved require route.has_same_beds(decided.route + decided.safe, decided.by_urgency)
+  spec stops = decided.route + decided.safe
+  claim (result is not none) == stops.any(stop => stop.outlook is :projected(_))
+  claim if result is some(line) { names_first(line, stops, bog) }
+
   for stop in decided.by_urgency {
     if stop.outlook is :projected(projection) {
       return "FIRST {bog.beds[stop.bed].name} in {projection.minutes_left} min"

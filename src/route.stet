@@ -24,6 +24,15 @@ pub spec fn covers_every_bed(stops: [Stop], beds: [Size], outlooks: [Outlook]) -
     and stops.all(stop => stop.bed < outlooks.size and stop.outlook == outlooks[stop.bed])
 }
 
+// Whether both have the same beds with the same outlooks, in any order.
+pub spec fn has_same_beds(stops: [Stop], others: [Stop]) -> Bool {
+  stops.size == others.size
+    and stops.all(stop => others.any(other => is_same_bed(stop, other)))
+    and others.all(other => stops.any(stop => is_same_bed(stop, other)))
+}
+
+spec fn is_same_bed(a: Stop, b: Stop) -> Bool { a.bed == b.bed and a.outlook == b.outlook }
+
 // Each stop waits for the one before it to be finished, and then for its own drive and its pump.
 // The first drive is from the place `start`.
 pub spec fn allows_for_earlier_stops(stops: [Stop], bog: Farm, start: Size) -> Bool {
@@ -123,13 +132,36 @@ pub fn follow_round(
   count: Size,
 ) -> List<Stop> {
   require outlooks.size == bog.beds.size, start <= bog.home(), count <= stops.size
+  proved require stops.all(stop => stop.bed < outlooks.size and stop.outlook == outlooks[stop.bed])
+  proved require stops.all_distinct(stop => stop.bed), allows_for_earlier_stops(stops, bog, start)
+  claim result.size == stops.size and result.all_distinct(stop => stop.bed)
+  claim has_same_beds(result[..count], stops[..count])
+  claim every at in count..stops.size { result[at].bed == stops[at].bed }
+  claim has_same_beds(result, stops)
+  claim result.all(stop => stop.bed < outlooks.size and stop.outlook == outlooks[stop.bed])
+  claim allows_for_earlier_stops(result, bog, start)
+  claim if bog.round.is_empty() { result == stops } by { times_agree(result, stops, bog, start) }
 
   beds = stops.map(stop => stop.bed)
   timetable(bog, start, outlooks, in_round_order(beds[..count], bog.round) + beds[count..])
 }
 
+// One order of the beds has just one timetable.
+proof fn times_agree(a: [Stop], b: [Stop], bog: Farm, start: Size) {
+  require a.size == b.size, every at, stop in a { stop.bed == b[at].bed }
+  require allows_for_earlier_stops(a, bog, start), allows_for_earlier_stops(b, bog, start)
+  claim every at, stop in a { stop.water_after == b[at].water_after }
+
+  if not a.is_empty() { times_agree(a[..a.size - 1], b[..b.size - 1], bog, start) }
+}
+
 // The sort is stable, so the beds that the round leaves out keep their order, after the others.
 fn in_round_order(beds: [Size], round: [Size]) -> List<Size> {
+  proved require beds.all_distinct(bed => bed)
+  claim result.size == beds.size and result.all_distinct(bed => bed)
+  claim result.all(bed => beds.has(bed)) and beds.all(bed => result.has(bed))
+  claim if round.is_empty() { result == beds }
+
   beds.sorted_by(bed => round.find(bed) else round.size)
 }
 

@@ -122,7 +122,7 @@ pub spec fn gives_longest_wait(decided: Verdict, look_ahead: Int) -> Bool {
     and decided.watered.all(one => wait <= one.look_again_minutes)
     and (wait == look_ahead
       or decided.watered.any(one => wait == one.look_again_minutes)
-      or any stop in decided.route { not is_in_time(stop, wait + 1) })
+      or any stop in decided.route + decided.safe { not is_in_time(stop, wait + 1) })
 }
 
 // The late beds are those that she'd miss by leaving when she's told to.
@@ -132,10 +132,20 @@ spec fn counts_late_beds(decided: Verdict) -> Bool {
   })
 }
 
-// A safe bed can be left for the whole look-ahead, and the route ends at the last one that can't.
+// Without a round, a safe bed can be left for the whole look-ahead, and the route ends at the last
+// one that can't.
 spec fn sets_safe_beds_apart(decided: Verdict, look_ahead: Int) -> Bool {
-  (every stop in decided.safe { is_in_time(stop, look_ahead) })
-    and if decided.route.last() is some(stop) { not is_in_time(stop, look_ahead) }
+  every at, stop in decided.by_urgency {
+    if at >= decided.route.size - 1 { is_in_time(stop, look_ahead) == (at >= decided.route.size) }
+  }
+}
+
+// The same beds are stops as without a round, and the same ones are safe, in the same order.
+spec fn only_reorders_stops(decided: Verdict) -> Bool {
+  count = decided.route.size
+  decided.by_urgency.size == count + decided.safe.size
+    and route.has_same_beds(decided.route, decided.by_urgency[..count])
+    and every at, stop in decided.safe { stop.bed == decided.by_urgency[count + at].bed }
 }
 
 // `start` is the place where she is. `findings` and `marks` have an item for each of the farm's
@@ -147,8 +157,12 @@ pub fn judge(bog: Farm, start: Size, findings: [Findings], marks: [Size?], now: 
   claim has_each_bed_once(result, marks)
   claim result.watered.all(one => is_left_longest(one, bog, start, marks))
   claim route.allows_for_earlier_stops(result.route + result.safe, bog, start)
-  claim route.is_most_urgent_first(result.route + result.safe)
-  claim route.loses_none_to_a_doubt(result.route + result.safe)
+  claim route.allows_for_earlier_stops(result.by_urgency, bog, start)
+  claim route.is_most_urgent_first(result.by_urgency)
+  claim route.loses_none_to_a_doubt(result.by_urgency)
+  claim route.has_same_beds(result.route + result.safe, result.by_urgency)
+  claim only_reorders_stops(result)
+  claim if bog.round.is_empty() { result.route + result.safe == result.by_urgency }
   claim gives_longest_wait(result, bog.caution.look_ahead_minutes)
   claim counts_late_beds(result)
   claim sets_safe_beds_apart(result, bog.caution.look_ahead_minutes)
@@ -223,8 +237,12 @@ fn decide(bog: Farm, start: Size, outlooks: [Outlook], marks: [Size?]) -> Verdic
   }
 
   claim route.allows_for_earlier_stops(result.route + result.safe, bog, start)
-  claim route.is_most_urgent_first(result.route + result.safe)
-  claim route.loses_none_to_a_doubt(result.route + result.safe)
+  claim route.allows_for_earlier_stops(result.by_urgency, bog, start)
+  claim route.is_most_urgent_first(result.by_urgency)
+  claim route.loses_none_to_a_doubt(result.by_urgency)
+  claim route.has_same_beds(result.route + result.safe, result.by_urgency)
+  claim only_reorders_stops(result)
+  claim if bog.round.is_empty() { result.route + result.safe == result.by_urgency }
   claim gives_longest_wait(result, look_ahead)
   claim counts_late_beds(result)
   claim sets_safe_beds_apart(result, look_ahead)
