@@ -140,6 +140,13 @@ fn FarmFile.checked_beds(self) -> List<Bed> {
 }
 
 fn checked_round(beds: [Bed], names: [Name]) -> List<Size> {
+  claim succeeds
+    == (names.all_distinct(name => name) and names.all(name => beds.any(bed => bed.name == name)))
+  claim if succeeds {
+    result.size == names.size
+      and every at, bed in result { bed < beds.size and beds[bed].name == names[at] }
+  }
+
   var round = List<Size>()
   for name in names {
     position = beds.find_where(bed => bed.name == name)

@@ -65,6 +65,25 @@ pub spec fn loses_none_to_a_doubt(stops: [Stop]) -> Bool {
   }
 }
 
+// A stop that the round names only ever follows those that it names earlier.
+pub spec fn keeps_to_round(stops: [Stop], round: [Size]) -> Bool {
+  every later in 0..stops.size {
+    every earlier in 0..later {
+      if round.has(stops[later].bed) { appears_before(round, stops[earlier].bed, stops[later].bed) }
+    }
+  }
+}
+
+// The stops that the round leaves out are in the same order as in `original`.
+pub spec fn keeps_others_in_order(stops: [Stop], original: [Stop], round: [Size]) -> Bool {
+  order = original.map(stop => stop.bed)
+  every later in 0..stops.size {
+    every earlier in 0..later {
+      round.has(stops[earlier].bed) or appears_before(order, stops[earlier].bed, stops[later].bed)
+    }
+  }
+}
+
 // Only `beds` are visited. One that can't be projected may be freezing, so it goes first. But it
 // gives way to any bed that would be late behind it, since that one is known to be.
 pub fn plan(bog: Farm, start: Size, beds: [Size], outlooks: [Outlook]) -> List<Stop> {
@@ -135,6 +154,8 @@ pub fn follow_round(
   proved require stops.all(stop => stop.bed < outlooks.size and stop.outlook == outlooks[stop.bed])
   proved require stops.all_distinct(stop => stop.bed), allows_for_earlier_stops(stops, bog, start)
   claim result.size == stops.size and result.all_distinct(stop => stop.bed)
+  claim keeps_to_round(result[..count], bog.round)
+  claim keeps_others_in_order(result[..count], stops, bog.round)
   claim has_same_beds(result[..count], stops[..count])
   claim every at in count..stops.size { result[at].bed == stops[at].bed }
   claim has_same_beds(result, stops)
@@ -161,6 +182,14 @@ fn in_round_order(beds: [Size], round: [Size]) -> List<Size> {
   claim result.size == beds.size and result.all_distinct(bed => bed)
   claim result.all(bed => beds.has(bed)) and beds.all(bed => result.has(bed))
   claim if round.is_empty() { result == beds }
+  claim every later in 0..result.size {
+    every earlier in 0..later {
+      a = result[earlier]
+      b = result[later]
+      (round.has(a) or appears_before(beds, a, b))
+        and if round.has(b) { appears_before(round, a, b) }
+    }
+  }
 
   beds.sorted_by(bed => round.find(bed) else round.size)
 }

@@ -162,6 +162,8 @@ pub fn judge(bog: Farm, start: Size, findings: [Findings], marks: [Size?], now: 
   claim route.loses_none_to_a_doubt(result.by_urgency)
   claim route.has_same_beds(result.route + result.safe, result.by_urgency)
   claim only_reorders_stops(result)
+  claim route.keeps_to_round(result.route, bog.round)
+  claim route.keeps_others_in_order(result.route, result.by_urgency, bog.round)
   claim if bog.round.is_empty() { result.route + result.safe == result.by_urgency }
   claim gives_longest_wait(result, bog.caution.look_ahead_minutes)
   claim counts_late_beds(result)
@@ -173,6 +175,17 @@ pub fn judge(bog: Farm, start: Size, findings: [Findings], marks: [Size?], now: 
       water_in = result.wait_minutes + stop.water_after
       holds_out(water_in, findings[stop.bed], bog.beds[stop.bed].limit, bog, now)
     }
+  }
+
+  // Whatever the round, a bed that's called safe outlasts the look-ahead.
+  claim every stop in result.safe {
+    holds_out(
+      bog.caution.look_ahead_minutes,
+      findings[stop.bed],
+      bog.beds[stop.bed].limit,
+      bog,
+      now,
+    )
   }
 
   // She waits past the end of a mark only if she could then go to that bed, and start its pump in
@@ -242,6 +255,8 @@ fn decide(bog: Farm, start: Size, outlooks: [Outlook], marks: [Size?]) -> Verdic
   claim route.loses_none_to_a_doubt(result.by_urgency)
   claim route.has_same_beds(result.route + result.safe, result.by_urgency)
   claim only_reorders_stops(result)
+  claim route.keeps_to_round(result.route, bog.round)
+  claim route.keeps_others_in_order(result.route, result.by_urgency, bog.round)
   claim if bog.round.is_empty() { result.route + result.safe == result.by_urgency }
   claim gives_longest_wait(result, look_ahead)
   claim counts_late_beds(result)
