@@ -87,7 +87,7 @@ test "the reply names the beds at risk, their order and when to leave" {
 }
 
 // `place` is the bed where she is, if she isn't at home.
-fn check_night(beds: [BedNight], place: Int?) {
+fn check_night(beds: [BedNight], place: Int?, round: [Int] = []) {
   with_server(() => {
     write_file("bog/farm.json", nights.farm_file(beds))
     marked =
@@ -101,11 +101,12 @@ fn check_night(beds: [BedNight], place: Int?) {
       write_file("bog/loggers/bed{at}/tonight.csv", bed.log_file())
     }
 
-    nights.check_reply(
-      beds,
-      place,
-      verdict_at(5, if place is some(at) { " bed{at}" } else { "" }).lines(),
-    )
+    last_words: Text = if place is some(at) { " bed{at}" } else { "" }
+    plain = verdict_at(5, last_words)
+    nights.check_reply(beds, place, plain.lines())
+
+    write_file("bog/farm.json", nights.farm_file_with_round(beds, round))
+    expect verdict_at(5, last_words) == nights.reply_with_round(beds, place, round, plain.lines())
   })
 }
 
@@ -124,6 +125,18 @@ test "with any marks and from any place, every number in the reply is the model'
 ) {
   beds = [first] + others.first_items(3)
   check_night(beds, place.map(at => Int(at) % beds.size))
+}
+
+test "with any round, every number in the reply is the model's" (
+  first: [BedNight; 3],
+  others: [BedNight],
+  place: u8?,
+  picks: [u8],
+) {
+  var beds: List<BedNight> = first + others.first_items(2), round = List<Int>()
+  for pick in picks { round.push_unique(Int(pick) % beds.size) }
+  if each(false, true) { beds = beds.map(bed => BedNight { ..bed, marked_ago: none }) }
+  check_night(beds, place.map(at => Int(at) % beds.size), round)
 }
 
 test "the reply says how many beds are late" {

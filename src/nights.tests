@@ -41,6 +41,11 @@ pub fn farm_file(beds: [BedNight]) -> Text {
     """
 }
 
+pub fn farm_file_with_round(beds: [BedNight], round: [Int]) -> Text {
+  names = round.map(at => "\"bed{at}\"").join(",")
+  farm_file(beds).replace(`"beds"`, "\"round\": [{names}], \"beds\"")
+}
+
 // The pager asks at 09:05, and this is the time that many minutes later.
 fn clock(minutes: Int) -> Text {
   of_day = 9 * 60 + 5 + minutes
@@ -123,28 +128,48 @@ fn bed_number(name: Str) -> Int {
   name.trim_prefix("bed").to_int() else panic("{name} isn't a bed")
 }
 
-// Checks each line after the first. The order of the beds is taken from the reply.
-pub fn check_reply(beds: [BedNight], place: Int?, lines: [Str]) {
+// Returns the beds that a reply gives as stops, and those that it calls safe.
+fn beds_in(lines: [Str]) -> (List<Int>, List<Int>) {
   stops = lines.filter(line => line.starts_with("STOP "))
-  route = stops.map(line => bed_number(line.words().list()[2]))
   safe_words =
     lines.filter(line => line.starts_with("SAFE ")).flat_map(line => line.words().list()[1..])
-  order = route + safe_words.map(word => bed_number(word))
-  all = List.filled_by(beds.size, at => at)
-  expect order.sorted() == all.filter(at => beds[at].mark() is none)
+  (stops.map(line => bed_number(line.words().list()[2])), safe_words.map(word => bed_number(word)))
+}
 
-  watered = all.filter_map(at => {
-    spare = (beds[at].minutes_left() else 0) - drive(beds, place, [at])[0]
-    (at, max(try beds[at].mark(), spare))
-  })
+fn spare_minutes(beds: [BedNight], place: Int?, order: [Int]) -> List<Int> {
+  waters = drive(beds, place, order)
+  List.filled_by(order.size, stop => (beds[order[stop]].minutes_left() else 0) - waters[stop])
+}
 
-  lefts = order.map(at => beds[at].minutes_left())
+// Checks each line after the first, for a farm with no round. The order of the beds is taken from
+// the reply.
+pub fn check_reply(beds: [BedNight], place: Int?, lines: [Str]) {
+  (route, safe) = beds_in(lines)
+  order = route + safe
+  expect order.sorted() == List.filled_by(beds.size, at => at).filter(at => beds[at].mark() is none)
   expect order.filter_map(at => (try beds[at].minutes_left(), beds[at].low(), at)).is_sorted()
 
-  waters = drive(beds, place, order)
-  spares = List.filled_by(order.size, stop => (lefts[stop] else 0) - waters[stop])
-  wait = ((spares + watered.map(one => one.1)).min() else panic("there's a bed")).clamp(0, 480)
+  spares = spare_minutes(beds, place, order)
   expect route.size == (spares.find_last_where(spare => spare < 480) else -1) + 1
+  expect lines.join("\n") == reply_for(beds, place, route, safe)
+}
+
+// `plain` is the lines that she gets with no round.
+pub fn reply_with_round(beds: [BedNight], place: Int?, round: [Int], plain: [Str]) -> Text {
+  (route, safe) = beds_in(plain)
+  named = round.filter(at => route.has(at))
+  reply_for(beds, place, named + route.filter(at => not round.has(at)), safe)
+}
+
+fn reply_for(beds: [BedNight], place: Int?, route: [Int], safe: [Int]) -> Text {
+  watered = List.filled_by(beds.size, at => at).filter_map(at => {
+    (at, max(try beds[at].mark(), spare_minutes(beds, place, [at])[0]))
+  })
+
+  order = route + safe
+  waters = drive(beds, place, order)
+  spares = spare_minutes(beds, place, order)
+  wait = ((spares + watered.map(one => one.1)).min() else panic("there's a bed")).clamp(0, 480)
 
   var expected = List<Text>()
   expected.push(match wait {
@@ -153,12 +178,11 @@ pub fn check_reply(beds: [BedNight], place: Int?, lines: [Str]) {
     else => "LEAVE in {wait} min at {clock(wait)}"
   })
 
-  if lefts.find_where(left => left is not none) is some(stop) and lefts[stop] is some(left) {
-    expected.push("FIRST bed{order[stop]} in {left} min")
-  }
+  projected = order.filter_map(at => (try beds[at].minutes_left(), beds[at].low(), at))
+  if projected.min() is some((left, _, at)) { expected.push("FIRST bed{at} in {left} min") }
 
-  unknown = lefts.count(left => left is none)
-  expected.push("LATE {spares.count(spare => spare < 0) - unknown}")
+  unknown = order.count(at => beds[at].minutes_left() is none)
+  expected.push("LATE {spares[..route.size].count(spare => spare < 0) - unknown}")
   expected.push("UNKNOWN {unknown}")
   for stop, at in route {
     expected.push("STOP {stop + 1} bed{at} {beds[at].status(wait + waters[stop])}")
@@ -168,8 +192,8 @@ pub fn check_reply(beds: [BedNight], place: Int?, lines: [Str]) {
     expected.push("WATERED bed{at}, look again in {minutes} min, {beds[at].ending()}")
   }
 
-  if not safe_words.is_empty() { expected.push("SAFE {safe_words.join(" ")}") }
-  expect lines.join("\n") == expected.join("\n")
+  if not safe.is_empty() { expected.push("SAFE {safe.map(at => "bed{at}").join(" ")}") }
+  expected.join("\n")
 }
 
 fn BedNight.status(self, water: Int) -> Text {

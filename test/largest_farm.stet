@@ -5,6 +5,7 @@
 // It's run in an empty folder, with the program's path in PROGRAM and a free port in PORT.
 import exec
 import io
+import json
 import net
 import settings
 import tasks
@@ -18,7 +19,7 @@ fn name(bed: Int) -> Text { "bed{bed.zero_pad(29)}" }
 fn road(from: Str, to: Str) -> Text { "\{\"from\": \"{from}\", \"to\": \"{to}\", \"minutes\": 2}" }
 
 // The farm has the beds from `first` up to `end`.
-fn write_farm(first: Int = 0, end: Int = bed_count) {
+fn write_farm(first: Int = 0, end: Int = bed_count, round: [Text] = []) {
   var beds = List<Text>(), roads = List<Text>()
   for bed in first..end {
     beds.push("\{\"name\": \"{name(bed)}\", \"stage\": \"bloom\", \"pump_minutes\": 8}")
@@ -30,7 +31,8 @@ fn write_farm(first: Int = 0, end: Int = bed_count) {
   io.save(
     "bog/farm.json",
     """
-      \{"stages": \{"bloom": 29.5}, "beds": [{beds.join(",")}], "roads": [{roads.join(",")}]}
+      \{"stages": \{"bloom": 29.5}, "beds": [{beds.join(",")}], "roads": [{roads.join(",")}],
+      "round": {json.encode(round)}}
       """,
   )
 }
@@ -60,12 +62,12 @@ fn ask(port: net.Port, request: Str) -> Text {
 }
 
 // Each stop takes 10 minutes, so the first 102 are in time.
-fn check_verdict(reply: Str) {
+fn check_verdict(reply: Str, order: [Text]) {
   if not reply.contains("\nLATE 98\nUNKNOWN 0\n") { panic("it's wrong: {reply.first_bytes(200)}") }
   if reply.count(", now 100.25F, low 46.65F\n") != bed_count { panic("a stop lacks its low") }
-  for bed in 0..bed_count {
-    status = if bed < 102 { "in time" } else { "LATE" }
-    stop = "\nSTOP {bed + 1} {name(bed)} {status}, water in {10 * (bed + 1)} min"
+  for at, bed in order {
+    status = if at < 102 { "in time" } else { "LATE" }
+    stop = "\nSTOP {at + 1} {bed} {status}, water in {10 * (at + 1)} min"
     if not reply.contains(stop) { panic("the reply lacks {stop}") }
   }
 }
@@ -100,12 +102,18 @@ fn main() {
   :started(server) = exec.start(command, start) else panic("the server didn't start")
   if Exec.stream(server, :output)?.next() is none { panic("the server didn't start") }
 
+  listed = List.filled_by(bed_count, bed => name(bed))
   asked = Clock.monotonic()
-  check_verdict(ask(port, "CHECK 1 {key}"))
+  check_verdict(ask(port, "CHECK 1 {key}"), listed)
   Console.print("one request took {Clock.monotonic() - asked}")
 
   // Requests that come together mustn't use up each other's time for reading.
-  for reply in tasks.map_index(8, _ => ask(port, "CHECK 1 {key}")) { check_verdict(reply) }
+  for reply in tasks.map_index(8, _ => ask(port, "CHECK 1 {key}")) { check_verdict(reply, listed) }
+
+  write_farm(round: listed.reversed())
+  reordered = Clock.monotonic()
+  check_verdict(ask(port, "CHECK 1 {key}"), listed.reversed())
+  Console.print("with every bed in a round, one took {Clock.monotonic() - reordered}")
 
   mark_every_bed(port)
   marked = Clock.monotonic()
