@@ -55,8 +55,8 @@ verdict only knows how the beds have cooled so far.
 |-|-|
 | `VERDICT TAG TIME` | Every "in N min" counts from this time, which is in UTC. |
 | `LEAVE now`, `LEAVE in N min at TIME` or `SLEEP N min until TIME` | The latest leaving time. `SLEEP` means that every bed is safe. |
-| `FIRST BED in N min` | The first to reach its limit, of the beds that can be projected and aren't watered. It's left out if there are none. |
-| `LATE N` | How many beds will pass their limits before their water is on. |
+| `FIRST BED in N min` | The first to reach its limit, of the beds that can be projected and aren't watered, wherever it comes in the route. It's left out if there are none. |
+| `LATE N` | How many of the stops will pass their limits before their water is on. |
 | `UNKNOWN N` | How many can't be projected, as when their readings are stale. Any at all means `LEAVE now`. |
 | `STOP N BED …` | A bed at risk, in visiting order. It's `in time`, `LATE`, or `UNKNOWN` with the reason. `now` is its newest reading, and a colder low follows that, as in `now 45F, low 27F`. |
 | `WATERED BED, look again in N min, …` | A bed with a mark, in the farm's order. `LATE` and `UNKNOWN` leave it out. It ends as its `STOP` line would, with `now` and any low, or with the reason. |
@@ -81,18 +81,39 @@ of these and what the other beds allow, and it's never `SLEEP`.
 Datagrams get repeated. So an `ON` with the same key, tag and bed as one of the last 1,000 that made
 a mark since the server started changes nothing, and just gets a verdict.
 
+## A round
+
+The stops come in the order that the beds reach their limits, unless farm.json lists the order that
+she drives them:
+
+```json
+"round": ["pond", "north", "east"]
+```
+
+The stops that it names come first, in its order, whether they're in time, late or unknown. Any
+others follow, in the order that they'd have without it. The drives still start at PLACE and take
+the quickest roads, and the round starts from its top wherever she is.
+
+The leaving time, each `water in` and `LATE` are worked out for that order, which is kept even if it
+makes a bed late. As always, the leaving time also allows for going on to the safe beds afterward.
+The same beds are stops, watered and safe as without a round, and the `FIRST`, `WATERED` and `SAFE`
+lines are the same too.
+
+A round needn't name every bed, and an empty one is the same as none. If it isn't a list of the
+farm's beds, or names one twice, farm.json can't be used. `home` isn't a bed.
+
 ## The files
 
 **FOLDER/farm.json** is like [example/farm.json](example/farm.json), and an edit counts from the next
 request. `stages` gives the temperature in °F that each growth stage can bear. The example's numbers
 are only examples, and the server adds no margin to yours. There can be 200 `beds`, whose names are
-spelled as tags are. `roads` run both ways, and have to join every bed to `home`. `caution` is
-optional, and the example shows its defaults:
+spelled as tags are. `roads` run both ways, and have to join every bed to `home`. A
+[`round`](#a-round) is optional. So is `caution`, and the example shows its defaults:
 
 - `stale_minutes`: a reading is stale once it's older than this. A bed is unknown if its newest is.
 - `min_fall_per_hour`: every bed is taken to cool at least this fast, even if it's steady or warming.
 - `look_ahead_minutes`: a bed is safe if she could wait this long, drive the route, go on to it and
-  still be in time.
+  still be in time. That's the route without a round.
 - `trust_minutes`, from 1 to 240: how long a mark lasts.
 - `settle_minutes`, from 1 to 60: how long the water has to lift a marked bed above its limit.
 
@@ -117,7 +138,9 @@ through a frost.
 - Water that fails is only noticed by a verdict that's asked for while the cold reading is fresh. If
   the bed's logger is dead, it isn't noticed at all.
 - A wait from a PLACE only holds if she sets off from there.
-- Damage that leaves half an hour of readings can hide an earlier fall.
+- A slow round and a short look-ahead can leave no time to go on to a safe bed. She's told to
+  `LEAVE now`, but the bed is still `SAFE`, and `LATE` doesn't count it.
+ an hour of readings can hide an earlier fall.
 - If the newest file is deleted, emptied or cut short, the readings before it count until they're
   stale. A last line that lacks its line ending isn't read either.
 - A stuck sensor is believed. So is a jump, once the colder readings are stale.
@@ -163,12 +186,15 @@ Where the rest of these speak of the wait, the route or the counts, they mean be
   from that low, at its steepest fall or at the minimum if that's faster, and no more. That's never
   more than its newest reading would give it. Falls are measured over 10 to 60 minutes, so one that
   began less than 10 minutes ago is understated. Times count in whole seconds.
-- The projected beds come in the order that they reach their limits, and no late bed comes after an
-  unknown one. The order of ties is only tested.
+- Without a round, the projected beds come in the order that they reach their limits, and no late
+  bed comes after an unknown one. The order of ties is only tested.
+- The stops that a round names come first, in its order, and the others keep theirs. The same beds
+  are stops and safe as without it, and an empty one changes no stop's order or time. Whatever the
+  round, a safe bed that keeps cooling as it has been doesn't pass its limit within the look-ahead.
 - Each stop's time includes every drive and pump from her place up to it. If she's told to wait, no
   bed that keeps cooling as it has been passes its limit before its water is on. The wait is the
-  longest that this order, the look-ahead and the watered beds allow.
-- The count of late beds is exact, leaving aside the unknown ones, and working out the verdict
+  longest that this order, going on to the safe beds, the look-ahead and the watered beds allow.
+- The count of late stops is exact, leaving aside the unknown ones, and working out the verdict
   always ends.
 - No road is quicker than the times that are found between places, and each time is that of a place
   one road away, plus that road's. That makes them the quickest drives, provided that no road takes
@@ -201,6 +227,7 @@ The spelling of times and temperatures is only tested. So are reading the clock,
 bed's own readings on to the verdict. For those, the whole server is compared with a plain model on
 generated nights, marks and places.
 
-Reading farm.json and the keys, and coping with a disk that hangs or fails, are only tested too. So
-is the largest farm, which takes under a second. Indexes and sums are checked at run time, where a
-failure would lose that one reply.
+A round's names are proved to be accepted exactly when each is a different one of the farm's beds,
+and to keep their order. The rest of reading farm.json is only tested. So are reading the keys,
+coping with a disk that hangs or fails, and the largest farm, which takes under a second. Indexes
+and sums are checked at run time, where a failure would lose that one reply.
