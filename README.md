@@ -140,94 +140,105 @@ through a frost.
 - A wait from a PLACE only holds if she sets off from there.
 - A slow round and a short look-ahead can leave no time to go on to a safe bed. She's told to
   `LEAVE now`, but the bed is still `SAFE`, and `LATE` doesn't count it.
- an hour of readings can hide an earlier fall.
+- Damage that leaves half an hour of readings can hide an earlier fall.
 - If the newest file is deleted, emptied or cut short, the readings before it count until they're
   stale. A last line that lacks its line ending isn't read either.
 - A stuck sensor is believed. So is a jump, once the colder readings are stale.
 - A second probe whose files aren't reached goes unseen. Reading stops at the first file, counting
-  back, whose readings are all over an hour older than the newest.
-- If two probes take turns and the warmer writes last, the colder gives the low, but the fall is
-  measured to the warmer. So the bed may be cooling faster than the reply allows for.
+  back, whose readings are all over an hour older than the newest. It also stops after 256 KiB, which
+  is about a week of readings a minute apart.
+- A last reading that's too warm hides the fall before it, whether it's one stray line or the warmer
+  of two probes that take turns. The low still counts, but the fall is measured to the warm reading.
+  So a bed with an hour left can be called safe.
 
 ## What's proved, and what's only tested
 
-These are proved for any farm, files and time.
+The rules below are proved for any farm, files and time. They go by the readings that were found, and
+[Limits](#limits) says when those can mislead. A reading is *fresh* if it's neither stale nor dated
+over two minutes ahead.
 
 **From the files to the readings**
 
-- Every reading from the hour up to a bed's last reading is kept, if it's in the text that's read,
-  whatever other lines lie among them. So is any other that could be fresh along with that last
-  one. That text is a file's contents, or the whole lines at its end that fit in the limit.
-- A bed is never called safe if a file that's opened can't be read. Nor is it if the last whole line
-  that isn't blank is neither a reading nor a header at the top of its file.
+- Of the lines that are read, no reading is dropped that's from the hour up to the bed's last one,
+  or that could be fresh at the same time as it.
+- A file is read whole, or else as many whole lines from its end as fit in the bed's 256 KiB.
+- A bed is never called safe if a file that's opened can't be read. Nor is it if its last whole line,
+  skipping blank ones, is neither a reading nor a header at the top of its file.
 
-These proofs stop in three places, which are only tested: which files are read, in what order, and
-when the limit has cut the hour short; what counts as a reading or a header; and whether an
-unfinished line looks like the start of one. Readings that are damaged or never read can hide a
-fall, and [Limits](#limits) says when that goes unnoticed.
+Only tested: which files are read and in what order, noticing that the 256 KiB didn't cover the hour,
+what counts as a reading or a header, and whether an unfinished line looks like the start of one.
 
 **From the readings to the verdict**
 
-- A bed with a mark is watered, and any other is on the route or safe. Each is there once.
-- A watered bed's minutes are as [Marks](#marks) says, and she never waits longer. She only waits
-  past the end of its mark if she could then drive straight there and start its pump before it
-  passes its limit, if it keeps cooling as it has been.
+"In time" and "lasts" assume that a bed keeps cooling as [The files](#the-files) describes: at its
+steepest fall *to its newest reading*, over 10 to 60 minutes. So a fall that began under 10 minutes
+ago is understated, and one that's followed by a warm reading can be missed altogether.
 
-Where the rest of these speak of the wait, the route or the counts, they mean beds with no mark.
+- Every bed is there once. One with a mark is watered, and any other is a stop or safe.
+- A watered bed's minutes are as [Marks](#marks) says, and she never waits longer. She only waits
+  past the end of its mark if she could then drive straight there and be in time. That allows for no
+  other bed on the way.
+
+The rest are about beds with no mark.
 
 - A bed with a fresh reading at or below its limit is never called safe or in time, whatever its
-  other readings say, and the wait is then zero. The same goes for a bed that has no reading from 30
-  to 60 minutes before its newest.
-- A bed whose last reading is stale, or dated over two minutes ahead, is never called safe, and the
-  wait is then zero. The same goes for a bed with no readings, or whose hour is found to be cut
-  short, or whose log goes back by over two minutes from a fresh reading to another of the last
-  hour that isn't a repeat.
-- A projected bed's low is its coldest fresh reading. It's given the whole minutes that it has left
-  from that low, at its steepest fall or at the minimum if that's faster, and no more. That's never
-  more than its newest reading would give it. Falls are measured over 10 to 60 minutes, so one that
-  began less than 10 minutes ago is understated. Times count in whole seconds.
-- Without a round, the projected beds come in the order that they reach their limits, and no late
-  bed comes after an unknown one. The order of ties is only tested.
+  other readings say, and the wait is then zero.
+- The same goes for a bed:
+  - with no readings, or none from 30 to 60 minutes before its newest;
+  - whose last reading isn't fresh;
+  - whose hour is found to be cut short;
+  - whose log goes back by over two minutes, from a fresh reading to another of the last hour that
+    isn't a repeat.
+- A projected bed gets exactly the whole minutes that it lasts from its low, and never more than any
+  of its fresh readings would give it. Times count in whole seconds.
+- Without a round, the projected beds come in order of those minutes, and no late bed comes after an
+  unknown one.
 - The stops that a round names come first, in its order, and the others keep theirs. The same beds
-  are stops and safe as without it, and an empty one changes no stop's order or time. Whatever the
-  round, a safe bed that keeps cooling as it has been doesn't pass its limit within the look-ahead.
-- Each stop's time includes every drive and pump from her place up to it. If she's told to wait, no
-  bed that keeps cooling as it has been passes its limit before its water is on. The wait is the
-  longest that this order, going on to the safe beds, the look-ahead and the watered beds allow.
-- The count of late stops is exact, leaving aside the unknown ones, and working out the verdict
-  always ends.
-- No road is quicker than the times that are found between places, and each time is that of a place
-  one road away, plus that road's. That makes them the quickest drives, provided that no road takes
-  0 minutes. Such roads are only tested, and so is getting from farm.json to the table of drives.
+  are stops and safe as without it, and an empty one changes no stop's order or time.
+- Whatever the round, a safe bed lasts for the whole look-ahead.
+- Each stop's time includes every drive and pump from her place up to it.
+- If she's told to wait, she's still in time for every stop, and to go on to the safe beds afterward.
+  It's the longest such wait that the look-ahead and the watered beds allow.
+- The count of late stops is exact. It leaves out unknown beds, and any safe bed that a slow round
+  leaves no time to reach.
+- The drives are the quickest that the roads allow, provided that no road takes 0 minutes.
+- Working out the verdict always ends.
+
+Only tested: the order of beds with the same whole minutes, roads of 0 minutes, and handing the
+verdict her PLACE, the table of drives and each bed's own readings.
 
 **From the requests to the marks**
 
-- Only an `ON` makes a mark or changes its date, and only for its own bed. One that's among the
-  last 1,000 to have made a mark changes nothing, and nor does one that gets an `ERROR`.
+- A request is accepted only if its key passes the library's check.
+- Only an `ON` makes a mark or changes its date, and only for its own bed. It changes nothing if it
+  gets an `ERROR`, or repeats one of the last 1,000 that made a mark.
 - An `OFF` ends its bed's mark and no other, whatever its reply.
-- Otherwise a mark ends exactly when a verdict finds that its time has run out, or is given a frost
-  that's dated `settle_minutes` or more after it. The frost that's picked from a bed's readings is
-  the latest fresh one at or below its limit.
-- A bed is given the whole minutes left on its mark, and none once that has ended.
+- Otherwise a mark ends exactly when a verdict finds that its time has run out, or finds a frost
+  that's dated `settle_minutes` or more after it. A frost is a fresh reading at or below the limit.
+- A mark's minutes are the whole minutes left on it, and it has none once it has ended.
 
-Handing each bed's own frost to its mark is only tested, and so is handing PLACE on to the verdict.
-A request is proved to be accepted only if its key passes the library's check. Reading its words,
-and passing it on to be answered, are only tested.
+Only tested: reading a request's words and passing it on to be answered, and matching each mark with
+the right bed. That's both checking it against that bed's own frosts, and handing it to the verdict
+as that bed's.
 
 **From the verdict to the pager**
 
-- A reply is the text of that verdict, or else an `ERROR` that says `LEAVE now`.
-- The lines come in the order above, with the verdict's own beds, minutes and counts. The time in
-  `LEAVE` or `SLEEP` is the reply's time plus the wait. `FIRST` names a bed that no other projected
-  one beats to its limit, and a `STOP` is `LATE` exactly when its own two times say so. Its line,
-  like a `WATERED` one, ends with the low exactly when that's colder than the newest reading. She's
-  never told to `SLEEP` while a bed is watered.
+- Any reply is the text of the verdict, or else an `ERROR` that says `LEAVE now`.
+- The lines come in the order that [The protocol](#the-protocol) gives, with the verdict's own beds,
+  minutes and counts. The time in `LEAVE` or `SLEEP` is the reply's time plus the wait.
+- `FIRST` names a bed with the fewest whole minutes left, of those that are projected and aren't
+  watered.
+- A `STOP` is `LATE` exactly when its own two times say so.
+- A `STOP` or `WATERED` line ends with the low exactly when that's colder than the newest reading.
+- She's never told to `SLEEP` while a bed is watered.
 
-The spelling of times and temperatures is only tested. So are reading the clock, and handing each
-bed's own readings on to the verdict. For those, the whole server is compared with a plain model on
-generated nights, marks and places.
+Only tested: that a good request gets a reply at all, and a verdict rather than an `ERROR`; and the
+spelling of times and temperatures.
 
-A round's names are proved to be accepted exactly when each is a different one of the farm's beds,
-and to keep their order. The rest of reading farm.json is only tested. So are reading the keys,
-coping with a disk that hangs or fails, and the largest farm, which takes under a second. Indexes
-and sums are checked at run time, where a failure would lose that one reply.
+**Everything else**
+
+A round is proved to be accepted exactly when each name is a different one of the farm's beds, and to
+keep its order. The rest of reading farm.json is only tested. So are reading the keys and the clock,
+coping with a disk that hangs or fails, and the largest farm, which takes under a second. The tests
+also compare the whole server with a plain model, on generated nights, marks, places and rounds.
+Indexes and sums are checked at run time, where a failure would lose that one reply.
