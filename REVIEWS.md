@@ -54,3 +54,62 @@ in bloom.
 The limits that you've already accepted behave as README.md says, and each gave `SLEEP 480 min`:
 damage that leaves half an hour, an emptied newest file, a last line of 27 with no line ending, a
 stuck sensor, and a jump once the colder readings are stale.
+
+## 2027-01-07, a second look, at f3f99c7
+
+**One bug was found.** The farm below is the example one, with pond in bloom. A bed that isn't
+mentioned is steady at 50 °F.
+
+### The bug: a stranger with no key can make the server lose most of the pager's requests
+- **Input.** North read 30 half an hour ago and 27 now, and has a mark. From another socket, send the
+  one-byte datagram `x` about 3,000 times a second, at random intervals, for 8 seconds. A request with
+  a wrong key does as well. Three seconds in, send `OFF a KEY north`. Once it's quiet, send a `CHECK`.
+- **The right answer** to both is `LEAVE now` and `LATE 1`. README.md says that anything but a
+  pager's request "gets no reply and changes nothing". This is no overload either: at the same rate
+  of *good* requests, each of which reads the files, a pager got 100 replies out of 100.
+- **What it did.** In three runs of four, the `OFF` was lost, and the `CHECK` then got
+  `LEAVE in 59 min` and `WATERED north, look again in 59 min, now 27F`. Of 100 `CHECK`s, 28 were
+  answered at 3,000 stray datagrams a second, and 10 at 10,000. All were at 500. The server used
+  about 3% of a core, logged nothing, and recovered when the stream stopped.
+- **A quick way to see it.** A `CHECK` behind a burst of 2,000 `x`s waits 2.2 s. Behind 2,000 good
+  requests it waits 0.4 s, and behind 2,000 datagrams of 600 bytes, 1 ms.
+
+A pager that sounds when it gets no reply would wake her, so the likely cost is false alarms, and no
+verdict when she needs one.
+
+### What else was tried
+All of it was on the built server, over UDP, and none of it showed a bug.
+
+- A disk that hangs or gives one of six errors, at each step of reading farm.json, a bed's folder and
+  a logger's file, by `strace`. Each gave an `ERROR` or an unknown bed in about 5 s at most. The other
+  beds were still judged, and `ON` and `OFF` worked while one hung.
+- The date that the server sees put back and forward, from 1970 to a century on, with marks running.
+- 150,000 requests while a logger appended a byte at a time, or rotated, replaced or rewrote its file.
+- 4,000 random logs, each as one plain file, and again split into many, with mixed time zones,
+  headers, quotes and spellings of numbers. The replies were the same.
+- 200 beds with 256 KiB each of blank lines or awkward numbers took under a second, and one bed with
+  260,000 files 0.2 s. A hundred such beds ran out of time and were unknown, and took 1.6 GB.
+- 80,000 requests in a row, which stayed under 5 MB and left no file open. Few file descriptors, odd
+  keys, IPv6, relative folders, names that aren't UTF-8, and a second server on the same port.
+
+### More gaps for the owner to decide
+The worst is first.
+
+1. **An undamaged file can give `SLEEP` while it's being copied over.** North's a.csv is at 50 up to
+   5 minutes ago, and b.csv reads 27 now. With b.csv rewritten in place every 2 ms, 6% of the replies
+   were `SLEEP 480 min`. This is the emptied file that you've accepted, but an ordinary copy empties
+   it too, for a moment. It never happened when the new file was renamed into place.
+2. **Putting the server's clock back hides a failed pump.** `settle_minutes` is 1. Send `ON` for north
+   while the clock is an hour fast, and then correct it. A reading of 27, 65 seconds later, gives
+   `LEAVE in 58 min`, where a true clock gives `LEAVE now`. The mark gains no time, but no frost
+   is dated late enough to end it. A clock that's an hour slow also gives `SLEEP 480 min` on loggers
+   that died an hour ago. Limits in README.md doesn't mention the server's clock.
+3. **One hung bed delays every verdict, and retries make it worse.** North's file hangs and east is at
+   27. Each request takes its own 5 s in turn, so after 12 tries a second apart, the next reply took
+   53 s. README.md doesn't say that a pager has to wait over 5 s before it tries again.
+4. **A short key is soon guessed.** With `PAGER_KEYS=a:4821`, trying every four digits took 12 s, and
+   marked north at 27 as watered. The server warns of a short key when it starts, but logs no guesses.
+   Mending the bug above may make guessing quicker. Should it refuse to start?
+5. **The server starts with keys that can never work,** and then answers nobody. These all print
+   `listening` and no warning: `a:cold night on the bog`, `a:KEY1 b:KEY2` with a space for the comma,
+   a key of 512 bytes, and `{}`. Should it refuse them, as it does a missing `PAGER_KEYS`?
