@@ -1147,3 +1147,85 @@ test "the server doesn't start with a bad round" {
     }
   })
 }
+
+// Gives each bed the same reading half an hour ago and now.
+fn log_steady(beds: [(Str, Str)]) {
+  for (bed, degrees) in beds { log_at(0m, bed, [(30m, degrees), (0m, degrees)]) }
+}
+
+fn farm_looking_ahead(minutes: Int, round: Str) -> Text {
+  farm_with_round(round).replace(`"look_ahead_minutes": 480`, "\"look_ahead_minutes\": {minutes}")
+}
+
+test "a bed that she'd miss after her round is a late stop, and is safe without the round" {
+  with_example_farm(() => {
+    write_file("bog/farm.json", farm_looking_ahead(10, `["north"]`))
+    log_steady([("pond", "30.08"), ("north", "30.09"), ("east", "30.34")])
+    expect ask(0m, "CHECK a KEY") == """
+      VERDICT a 2027-03-01T10:00:00Z
+      LEAVE now
+      FIRST pond in 34 min
+      LATE 1
+      UNKNOWN 0
+      STOP 1 north in time, water in 15 min, limit 29.5F in 35 min, now 30.09F
+      STOP 2 pond in time, water in 33 min, limit 29.5F in 34 min, now 30.08F
+      STOP 3 east LATE, water in 58 min, limit 29.5F in 50 min, now 30.34F
+      """
+
+    write_file("bog/farm.json", farm_looking_ahead(10, "[]"))
+    expect_lines(ask(0m, "CHECK a KEY"), ["LEAVE in 9 min at 2027-03-01T10:09:00Z", "SAFE east"])
+  })
+}
+
+test "a bed that cuts her wait is a stop" {
+  with_example_farm(() => {
+    write_file("bog/farm.json", farm_looking_ahead(60, `["north", "pond"]`))
+    log_steady([("pond", "30.9"), ("north", "30.92"), ("east", "31.14")])
+    expect ask(0m, "CHECK a KEY") == """
+      VERDICT a 2027-03-01T10:00:00Z
+      LEAVE in 40 min at 2027-03-01T10:40:00Z
+      FIRST pond in 84 min
+      LATE 0
+      UNKNOWN 0
+      STOP 1 north in time, water in 55 min, limit 29.5F in 85 min, now 30.92F
+      STOP 2 pond in time, water in 73 min, limit 29.5F in 84 min, now 30.9F
+      STOP 3 east in time, water in 98 min, limit 29.5F in 98 min, now 31.14F
+      """
+  })
+}
+
+test "a bed stays safe if its water would be on in the very minute of its limit" {
+  with_example_farm(() => {
+    write_file("bog/farm.json", farm_looking_ahead(10, `["north"]`))
+    log_steady([("pond", "30.08"), ("north", "30.09"), ("east", "30.47")])
+    expect_lines(ask(0m, "CHECK a KEY"), [
+      "LEAVE now",
+      "LATE 0",
+      "STOP 3 east in time, water in 58 min, limit 29.5F in 58 min, now 30.47F",
+    ])
+
+    log_steady([("east", "30.49")])
+    expect_lines(ask(0m, "CHECK a KEY"), ["LEAVE in 1 min at 2027-03-01T10:01:00Z", "SAFE east"])
+  })
+}
+
+test "a new stop takes its turn in the round, which can make another bed a stop" {
+  with_example_farm(() => {
+    with_west = farm_looking_ahead(10, `["north", "east"]`)
+      .replace(`"beds": [`, `"beds": [{"name": "west", "stage": "bloom", "pump_minutes": 5},`)
+      .replace(`"roads": [`, `"roads": [{"from": "east", "to": "west", "minutes": 5},`)
+    write_file("bog/farm.json", with_west)
+    log_steady([("pond", "29.8"), ("north", "29.9"), ("east", "30.4"), ("west", "30.7")])
+    expect ask(0m, "CHECK a KEY") == """
+      VERDICT a 2027-03-01T10:00:00Z
+      LEAVE now
+      FIRST pond in 18 min
+      LATE 2
+      UNKNOWN 0
+      STOP 1 north in time, water in 15 min, limit 29.5F in 24 min, now 29.9F
+      STOP 2 east in time, water in 27 min, limit 29.5F in 54 min, now 30.4F
+      STOP 3 pond LATE, water in 49 min, limit 29.5F in 18 min, now 29.8F
+      STOP 4 west LATE, water in 76 min, limit 29.5F in 72 min, now 30.7F
+      """
+  })
+}
