@@ -87,9 +87,9 @@ test "the reply names the beds at risk, their order and when to leave" {
 }
 
 // `place` is the bed where she is, if she isn't at home.
-fn check_night(beds: [BedNight], place: Int?, round: [Int] = []) {
+fn check_night(beds: [BedNight], place: Int?, round: [Int] = [], look_ahead: Int = 480) {
   with_server(() => {
-    write_file("bog/farm.json", nights.farm_file(beds))
+    write_file("bog/farm.json", nights.farm_file(beds, look_ahead))
     marked =
       List.filled_by(beds.size, at => at).filter_map(at => (5 - (try beds[at].marked_ago), at))
     for (minute, at) in marked.sorted() {
@@ -103,10 +103,11 @@ fn check_night(beds: [BedNight], place: Int?, round: [Int] = []) {
 
     last_words: Text = if place is some(at) { " bed{at}" } else { "" }
     plain = verdict_at(5, last_words)
-    nights.check_reply(beds, place, plain.lines())
+    nights.check_reply(beds, place, look_ahead, plain.lines())
 
-    write_file("bog/farm.json", nights.farm_file_with_round(beds, round))
-    expect verdict_at(5, last_words) == nights.reply_with_round(beds, place, round, plain.lines())
+    write_file("bog/farm.json", nights.farm_file_with_round(beds, look_ahead, round))
+    expect verdict_at(5, last_words)
+      == nights.reply_with_round(beds, place, look_ahead, round, plain.lines())
   })
 }
 
@@ -137,6 +138,30 @@ test "with any round, every number in the reply is the model's" (
   for pick in picks { round.push_unique(Int(pick) % beds.size) }
   if each(false, true) { beds = beds.map(bed => BedNight { ..bed, marked_ago: none }) }
   check_night(beds, place.map(at => Int(at) % beds.size), round)
+}
+
+// A steady bed has six minutes for each tenth of a degree above its limit.
+type Margin = Int where 4 <= it <= 15
+type Trip = Int where 1 <= it <= 6
+type ShortLookAhead = Int where 1 <= it <= 30
+data CloseBed { road: Trip, pump: Trip, margin: Margin, turn: u8? }
+
+// The beds are close together in place and time, so a round often leaves no time for a safe one.
+test "with a short look-ahead, the beds that become stops are the model's" (
+  close: [CloseBed; 6],
+  look_ahead: ShortLookAhead,
+  marked_ago: nights.MarkAge?,
+) {
+  var beds: List<BedNight> = close[..].map(bed => BedNight {
+    ..freezing,
+    road: bed.road,
+    pump: bed.pump,
+    margin: bed.margin,
+  })
+
+  beds[0].marked_ago = marked_ago
+  turns = List.filled_by(close.size, at => at).filter_map(at => (try close[at].turn, -at))
+  check_night(beds, none, turns.sorted().map(turn => -turn.1), look_ahead)
 }
 
 test "the reply says how many beds are late" {

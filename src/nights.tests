@@ -7,7 +7,7 @@ type Span = Int where 10 <= it <= 60
 type Gap = Int where 0 <= it <= 60
 type Dip = Int where -30 <= it <= 30
 type Tenths = Int where -10 <= it <= 150
-type MarkAge = Int where 0 <= it <= 62
+pub type MarkAge = Int where 0 <= it <= 62
 type Degrees = Int where 20 <= it <= 30
 
 // The beds lie along one road. A bed's newest reading is `margin` tenths of a degree above its
@@ -27,7 +27,7 @@ pub data BedNight {
   marked_ago: MarkAge?,
 }
 
-pub fn farm_file(beds: [BedNight]) -> Text {
+pub fn farm_file(beds: [BedNight], look_ahead: Int = 480) -> Text {
   var stages = List<Text>(), entries = List<Text>(), roads = List<Text>()
   for at, bed in beds {
     from: Text = if at == 0 { "home" } else { "bed{at - 1}" }
@@ -37,13 +37,14 @@ pub fn farm_file(beds: [BedNight]) -> Text {
   }
 
   """
-    \{"stages": \{{stages.join(",")}}, "beds": [{entries.join(",")}], "roads": [{roads.join(",")}]}
+    \{"stages": \{{stages.join(",")}}, "beds": [{entries.join(",")}], "roads": [{roads.join(",")}],
+    "caution": \{"look_ahead_minutes": {look_ahead}}}
     """
 }
 
-pub fn farm_file_with_round(beds: [BedNight], round: [Int]) -> Text {
+pub fn farm_file_with_round(beds: [BedNight], look_ahead: Int, round: [Int]) -> Text {
   names = round.map(at => "\"bed{at}\"").join(",")
-  farm_file(beds).replace(`"beds"`, "\"round\": [{names}], \"beds\"")
+  farm_file(beds, look_ahead).replace(`"beds"`, "\"round\": [{names}], \"beds\"")
 }
 
 // The pager asks at 09:05, and this is the time that many minutes later.
@@ -143,38 +144,60 @@ fn spare_minutes(beds: [BedNight], place: Int?, order: [Int]) -> List<Int> {
 
 // Checks each line after the first, for a farm with no round. The order of the beds is taken from
 // the reply.
-pub fn check_reply(beds: [BedNight], place: Int?, lines: [Str]) {
+pub fn check_reply(beds: [BedNight], place: Int?, look_ahead: Int, lines: [Str]) {
   (route, safe) = beds_in(lines)
   order = route + safe
   expect order.sorted() == List.filled_by(beds.size, at => at).filter(at => beds[at].mark() is none)
   expect order.filter_map(at => (try beds[at].minutes_left(), beds[at].low(), at)).is_sorted()
 
   spares = spare_minutes(beds, place, order)
-  expect route.size == (spares.find_last_where(spare => spare < 480) else -1) + 1
-  expect lines.join("\n") == reply_for(beds, place, route, safe)
+  expect route.size == (spares.find_last_where(spare => spare < look_ahead) else -1) + 1
+  expect lines.join("\n") == reply_for(beds, place, look_ahead, route, safe)
 }
 
 // `plain` is the lines that she gets with no round.
-pub fn reply_with_round(beds: [BedNight], place: Int?, round: [Int], plain: [Str]) -> Text {
-  (route, safe) = beds_in(plain)
-  named = round.filter(at => route.has(at))
-  reply_for(beds, place, named + route.filter(at => not round.has(at)), safe)
+pub fn reply_with_round(
+  beds: [BedNight],
+  place: Int?,
+  look_ahead: Int,
+  round: [Int],
+  plain: [Str],
+) -> Text {
+  (plain_route, plain_safe) = beds_in(plain)
+  var stops = plain_route, safe = plain_safe
+  loop {
+    route = round.filter(at => stops.has(at)) + stops.filter(at => not round.has(at))
+    wait = wait_for(beds, place, look_ahead, route)
+    spares = spare_minutes(beds, place, route + safe)[route.size..]
+    last_late = spares.find_last_where(spare => spare < wait)
+      else return reply_for(beds, place, look_ahead, route, safe)
+    for _ in 0..=last_late { stops.push(safe.remove(0)) }
+  }
 }
 
-fn reply_for(beds: [BedNight], place: Int?, route: [Int], safe: [Int]) -> Text {
-  watered = List.filled_by(beds.size, at => at).filter_map(at => {
+// Each watered bed, and the minutes until she should look at it again.
+fn watered_beds(beds: [BedNight], place: Int?) -> List<(Int, Int)> {
+  List.filled_by(beds.size, at => at).filter_map(at => {
     (at, max(try beds[at].mark(), spare_minutes(beds, place, [at])[0]))
   })
+}
 
+fn wait_for(beds: [BedNight], place: Int?, look_ahead: Int, route: [Int]) -> Int {
+  allowed = spare_minutes(beds, place, route) + watered_beds(beds, place).map(one => one.1)
+  (allowed.min() else look_ahead).clamp(0, look_ahead)
+}
+
+fn reply_for(beds: [BedNight], place: Int?, look_ahead: Int, route: [Int], safe: [Int]) -> Text {
+  watered = watered_beds(beds, place)
   order = route + safe
   waters = drive(beds, place, order)
   spares = spare_minutes(beds, place, order)
-  wait = ((spares + watered.map(one => one.1)).min() else panic("there's a bed")).clamp(0, 480)
+  wait = wait_for(beds, place, look_ahead, route)
 
   var expected = List<Text>()
   expected.push(match wait {
     0 => "LEAVE now"
-    480 if watered.is_empty() => "SLEEP 480 min until {clock(480)}"
+    _ if route.is_empty() and watered.is_empty() => "SLEEP {wait} min until {clock(wait)}"
     else => "LEAVE in {wait} min at {clock(wait)}"
   })
 
@@ -182,7 +205,7 @@ fn reply_for(beds: [BedNight], place: Int?, route: [Int], safe: [Int]) -> Text {
   if projected.min() is some((left, _, at)) { expected.push("FIRST bed{at} in {left} min") }
 
   unknown = order.count(at => beds[at].minutes_left() is none)
-  expected.push("LATE {spares[..route.size].count(spare => spare < 0) - unknown}")
+  expected.push("LATE {spares.count(spare => spare < wait) - unknown}")
   expected.push("UNKNOWN {unknown}")
   for stop, at in route {
     expected.push("STOP {stop + 1} bed{at} {beds[at].status(wait + waters[stop])}")

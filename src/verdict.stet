@@ -114,7 +114,7 @@ spec fn is_own_outlook(
 }
 
 // If she's told to wait, she's then in time for every stop, and to look again at every watered bed.
-// Another minute wouldn't be sure to do.
+// Another minute wouldn't be sure to do, and that's never for the sake of a bed that's called safe.
 pub spec fn gives_longest_wait(decided: Verdict, look_ahead: Int) -> Bool {
   wait = decided.wait_minutes
   wait <= look_ahead
@@ -122,12 +122,12 @@ pub spec fn gives_longest_wait(decided: Verdict, look_ahead: Int) -> Bool {
     and decided.watered.all(one => wait <= one.look_again_minutes)
     and (wait == look_ahead
       or decided.watered.any(one => wait == one.look_again_minutes)
-      or any stop in decided.route + decided.safe { not is_in_time(stop, wait + 1) })
+      or any stop in decided.route { not is_in_time(stop, wait + 1) })
 }
 
-// The late beds are those that she'd miss by leaving when she's told to.
+// The late beds are all those that she'd miss by leaving when she's told to.
 spec fn counts_late_beds(decided: Verdict) -> Bool {
-  decided.late_count == decided.route.count(stop => {
+  decided.late_count == (decided.route + decided.safe).count(stop => {
     stop.outlook is :projected(_) and not is_in_time(stop, decided.wait_minutes)
   })
 }
@@ -175,6 +175,12 @@ pub fn judge(bog: Farm, start: Size, findings: [Findings], marks: [Size?], now: 
       water_in = result.wait_minutes + stop.water_after
       holds_out(water_in, findings[stop.bed], bog.beds[stop.bed].limit, bog, now)
     }
+  }
+
+  // Even if she's told to leave now, she can drive the route and go on to every safe bed in time.
+  claim every stop in result.safe {
+    water_in = result.wait_minutes + stop.water_after
+    holds_out(water_in, findings[stop.bed], bog.beds[stop.bed].limit, bog, now)
   }
 
   // Whatever the round, a bed that's called safe outlasts the look-ahead.
@@ -259,6 +265,7 @@ fn decide(bog: Farm, start: Size, outlooks: [Outlook], marks: [Size?]) -> Verdic
   claim route.keeps_others_in_order(result.route, result.by_urgency, bog.round)
   claim if bog.round.is_empty() { result.route + result.safe == result.by_urgency }
   claim gives_longest_wait(result, look_ahead)
+  claim result.safe.all(stop => is_in_time(stop, result.wait_minutes))
   claim counts_late_beds(result)
   claim sets_safe_beds_apart(result, look_ahead)
 
