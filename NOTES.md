@@ -1,10 +1,7 @@
 # Notes
 
 ## Open questions about the spec
-- Should a safe bed become a stop when the round leaves too little time to go on to it? That takes a
-  round that adds more driving than `look_ahead_minutes` less the wait. The ticket keeps the same
-  beds safe, so it stays `SAFE`, and `LATE` doesn't count it. But rule 2 still holds for it: the wait
-  is cut until it could be reached after the round, or to `LEAVE now` if it can't be.
+None.
 
 ## Rules that must always hold
 1. A bed with stale readings is never reported as safe.
@@ -25,8 +22,10 @@
 11. I'm never told to wait past the end of a bed's mark, unless its own readings allow that wait.
 12. The stops that my round names always come in its order.
 13. `FIRST` names the bed that reaches its limit first, wherever it comes in the route.
-14. A round only reorders the stops. The same beds are stops, watered and safe as without it, and an
-    empty one changes nothing.
+14. If I leave when I'm told, and drive the route, I can go on to every safe bed in time. `LATE`
+    counts every bed that I'd miss, unless it's watered or unknown.
+15. A round never makes a stop safe, or changes `FIRST` or a `WATERED` line. An empty one changes
+    nothing.
 
 My word stands in for a watered bed's readings, so rules 2 and 9, and rule 6 for its logger files,
 give way for that bed alone.

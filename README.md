@@ -95,9 +95,13 @@ others follow, in the order that they'd have without it. The drives still start 
 the quickest roads, and the round starts from its top wherever she is.
 
 The leaving time, each `water in` and `LATE` are worked out for that order, which is kept even if it
-makes a bed late. As always, the leaving time also allows for going on to the safe beds afterward.
-The same beds are stops, watered and safe as without a round, and the `FIRST`, `WATERED` and `SAFE`
-lines are the same too.
+makes a bed late. The `FIRST` and `WATERED` lines are the same as without a round.
+
+A slow round can make stops of beds that would be safe without it. Suppose that she waits as long as
+the stops, the watered beds and the look-ahead allow, drives the route, and goes on through the safe
+beds in the order of the `SAFE` line. The last one that would be late becomes a stop, and so does
+every safe bed before it. The round then orders all of the stops, and this is repeated until no safe
+bed would be late. A stop never goes back to being safe.
 
 A round needn't name every bed, and an empty one is the same as none. If it isn't a list of the
 farm's beds, or names one twice, farm.json can't be used. `home` isn't a bed.
@@ -113,7 +117,7 @@ spelled as tags are. `roads` run both ways, and have to join every bed to `home`
 - `stale_minutes`: a reading is stale once it's older than this. A bed is unknown if its newest is.
 - `min_fall_per_hour`: every bed is taken to cool at least this fast, even if it's steady or warming.
 - `look_ahead_minutes`: a bed is safe if she could wait this long, drive the route, go on to it and
-  still be in time. That's the route without a round.
+  still be in time. That's the route without a round, and a round can make more stops.
 - `trust_minutes`, from 1 to 240: how long a mark lasts.
 - `settle_minutes`, from 1 to 60: how long the water has to lift a marked bed above its limit.
 
@@ -138,8 +142,6 @@ through a frost.
 - Water that fails is only noticed by a verdict that's asked for while the cold reading is fresh. If
   the bed's logger is dead, it isn't noticed at all.
 - A wait from a PLACE only holds if she sets off from there.
-- A slow round and a short look-ahead can leave no time to go on to a safe bed. She's told to
-  `LEAVE now`, but the bed is still `SAFE`, and `LATE` doesn't count it.
 - Damage that leaves half an hour of readings can hide an earlier fall.
 - If the newest file is deleted, emptied or cut short, the readings before it count until they're
   stale. A last line that lacks its line ending isn't read either.
@@ -193,19 +195,21 @@ The rest are about beds with no mark.
   of its fresh readings would give it. Times count in whole seconds.
 - Without a round, the projected beds come in order of those minutes, and no late bed comes after an
   unknown one.
-- The stops that a round names come first, in its order, and the others keep theirs. The same beds
-  are stops and safe as without it, and an empty one changes no stop's order or time.
+- The stops that a round names come first, in its order, and the others keep theirs. A round never
+  makes a stop safe or reorders the safe beds, and an empty one changes no stop's order or time.
 - Whatever the round, a safe bed lasts for the whole look-ahead.
 - Each stop's time includes every drive and pump from her place up to it.
-- If she's told to wait, she's still in time for every stop, and to go on to the safe beds afterward.
-  It's the longest such wait that the look-ahead and the watered beds allow.
-- The count of late stops is exact. It leaves out unknown beds, and any safe bed that a slow round
-  leaves no time to reach.
+- If she leaves when she's told to, even if that's now, she can drive the route and go on to every
+  safe bed in time.
+- If she's told to wait, she's still in time for every stop. It's the longest such wait that the
+  look-ahead and the watered beds allow, so it's never cut for a safe bed.
+- `LATE` counts exactly the beds that she'd miss, leaving out unknown ones.
 - The drives are the quickest that the roads allow, provided that no road takes 0 minutes.
 - Working out the verdict always ends.
 
-Only tested: the order of beds with the same whole minutes, roads of 0 minutes, and handing the
-verdict her PLACE, the table of drives and each bed's own readings.
+Only tested: that a round makes no more stops than [A round](#a-round) says, the order of beds with
+the same whole minutes, roads of 0 minutes, and handing the verdict her PLACE, the table of drives
+and each bed's own readings.
 
 **From the requests to the marks**
 

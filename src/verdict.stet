@@ -132,16 +132,22 @@ spec fn counts_late_beds(decided: Verdict) -> Bool {
   })
 }
 
-// Without a round, a safe bed can be left for the whole look-ahead, and the route ends at the last
-// one that can't.
-spec fn sets_safe_beds_apart(decided: Verdict, look_ahead: Int) -> Bool {
+// In order of urgency, a safe bed can be left for the whole look-ahead. Without a round, the route
+// ends at the last one that can't.
+spec fn sets_safe_beds_apart(decided: Verdict, round: [Size], look_ahead: Int) -> Bool {
   every at, stop in decided.by_urgency {
-    if at >= decided.route.size - 1 { is_in_time(stop, look_ahead) == (at >= decided.route.size) }
+    if at >= decided.route.size {
+      is_in_time(stop, look_ahead)
+    } else if at == decided.route.size - 1 and round.is_empty() {
+      not is_in_time(stop, look_ahead)
+    } else {
+      true
+    }
   }
 }
 
-// The same beds are stops as without a round, and the same ones are safe, in the same order.
-spec fn only_reorders_stops(decided: Verdict) -> Bool {
+// The stops are the first beds in order of urgency, and the safe ones are the rest, in that order.
+spec fn stops_at_most_urgent(decided: Verdict) -> Bool {
   count = decided.route.size
   decided.by_urgency.size == count + decided.safe.size
     and route.has_same_beds(decided.route, decided.by_urgency[..count])
@@ -161,13 +167,13 @@ pub fn judge(bog: Farm, start: Size, findings: [Findings], marks: [Size?], now: 
   claim route.is_most_urgent_first(result.by_urgency)
   claim route.loses_none_to_a_doubt(result.by_urgency)
   claim route.has_same_beds(result.route + result.safe, result.by_urgency)
-  claim only_reorders_stops(result)
+  claim stops_at_most_urgent(result)
   claim route.keeps_to_round(result.route, bog.round)
   claim route.keeps_others_in_order(result.route, result.by_urgency, bog.round)
   claim if bog.round.is_empty() { result.route + result.safe == result.by_urgency }
   claim gives_longest_wait(result, bog.caution.look_ahead_minutes)
   claim counts_late_beds(result)
-  claim sets_safe_beds_apart(result, bog.caution.look_ahead_minutes)
+  claim sets_safe_beds_apart(result, bog.round, bog.caution.look_ahead_minutes)
 
   // Waiting as she's told never lets a bed with no mark pass its limit before its water is on.
   claim if result.wait_minutes > 0 {
@@ -260,45 +266,73 @@ fn decide(bog: Farm, start: Size, outlooks: [Outlook], marks: [Size?]) -> Verdic
   claim route.is_most_urgent_first(result.by_urgency)
   claim route.loses_none_to_a_doubt(result.by_urgency)
   claim route.has_same_beds(result.route + result.safe, result.by_urgency)
-  claim only_reorders_stops(result)
+  claim stops_at_most_urgent(result)
   claim route.keeps_to_round(result.route, bog.round)
   claim route.keeps_others_in_order(result.route, result.by_urgency, bog.round)
   claim if bog.round.is_empty() { result.route + result.safe == result.by_urgency }
   claim gives_longest_wait(result, look_ahead)
   claim result.safe.all(stop => is_in_time(stop, result.wait_minutes))
   claim counts_late_beds(result)
-  claim sets_safe_beds_apart(result, look_ahead)
+  claim sets_safe_beds_apart(result, bog.round, look_ahead)
 
   dry = List.filled_by(marks.size, bed => Size(bed)).filter(bed => marks[bed] is none)
   by_urgency = route.plan(bog, start, dry, outlooks)
-  route_size = count_at_risk(by_urgency, bog.caution.look_ahead_minutes)
-  stops = route.follow_round(bog, start, outlooks, by_urgency, route_size)
-
-  // The safe beds count too, since a long round can leave too little time to go on to one.
-  var wait_minutes: Size = bog.caution.look_ahead_minutes
-  if stops.min_by(stop => longest_wait(stop)) is some(tightest) {
-    wait_minutes = min(wait_minutes, longest_wait(tightest))
-  }
-
   watered = watered_beds(bog, start, outlooks, marks)
-  if watered.min_by(one => one.look_again_minutes) is some(soonest) {
-    wait_minutes = min(wait_minutes, soonest.look_again_minutes)
-  }
+  var route_size = count_at_risk(by_urgency, bog.caution.look_ahead_minutes)
 
-  Verdict {
-    route: stops[..route_size],
-    safe: stops[route_size..],
-    by_urgency,
-    watered,
-    wait_minutes,
-    late_count: stops[..route_size].count(stop => stop.is_late()),
+  // A slow round can leave too little time to go on to a safe bed. That one becomes a stop, which
+  // can change the route and the wait.
+  loop {
+    invariant route_size <= by_urgency.size
+    invariant every at in route_size..by_urgency.size { is_in_time(by_urgency[at], look_ahead) }
+    invariant if bog.round.is_empty() and route_size > 0 {
+      not is_in_time(by_urgency[route_size - 1], look_ahead)
+    }
+
+    decreases by_urgency.size - route_size
+
+    stops = route.follow_round(bog, start, outlooks, by_urgency, route_size)
+    wait_minutes = wait_allowed(stops[..route_size], watered, bog.caution.look_ahead_minutes)
+    more_at_risk = count_at_risk(stops[route_size..], wait_minutes)
+    if more_at_risk == 0 {
+      return Verdict {
+        route: stops[..route_size],
+        safe: stops[route_size..],
+        by_urgency,
+        watered,
+        wait_minutes,
+        late_count: stops.count(stop => stop.is_late()),
+      }
+    }
+
+    route_size += more_at_risk
   }
 }
 
-// The route ends at the last stop that can't be left for the whole look-ahead.
-fn count_at_risk(stops: [Stop], look_ahead: Int) -> Size {
-  last = stops.find_last_where(stop => longest_wait(stop) < look_ahead) else return 0
+// Counts up to the last of these beds that can't be left for `wait` minutes.
+fn count_at_risk(stops: [Stop], wait: Size) -> Size {
+  claim result <= stops.size and (result == 0 or not is_in_time(stops[result - 1], wait))
+  claim every at in result..stops.size { is_in_time(stops[at], wait) }
+
+  last = stops.find_last_where(stop => not can_wait(stop, wait)) else return 0
   last + 1
+}
+
+fn can_wait(stop: Stop, minutes: Size) -> Bool {
+  stop.spare_minutes() is some(spare) and spare >= minutes
+}
+
+fn wait_allowed(stops: [Stop], watered: [Watered], look_ahead: Size) -> Size {
+  var wait = look_ahead
+  if stops.min_by(stop => longest_wait(stop)) is some(tightest) {
+    wait = min(wait, longest_wait(tightest))
+  }
+
+  if watered.min_by(one => one.look_again_minutes) is some(soonest) {
+    wait = min(wait, soonest.look_again_minutes)
+  }
+
+  wait
 }
 
 fn watered_beds(bog: Farm, start: Size, outlooks: [Outlook], marks: [Size?]) -> List<Watered> {

@@ -93,19 +93,42 @@ test "a quicker round makes no bed safe, and no wait longer than the look-ahead"
   expect verdict.wait_minutes == 480 and beds(verdict.route) == [0, 1]
 }
 
-test "a slower round leaves a bed safe, and leaves time to go on to it" {
+test "a slower round leaves a bed safe only if there's time to go on to it" {
   // Without it, the water would be on after 15, 30 and 45 minutes. With it, that's 40, 25 and 65.
-  for (minutes_left, wait) in [(525, 460), (526, 461), (534, 469), (900, 469)] {
+  for (minutes_left, wait) in [(525, 460), (526, 461), (533, 468), (534, 469), (900, 469)] {
     verdict = verdict_of([freezes_in(509), freezes_in(509), freezes_in(minutes_left)], round: [1])
-    expect beds(verdict.route) == [1, 0] and beds(verdict.safe) == [2]
+    expect beds(verdict.route + verdict.safe) == [1, 0, 2]
+    expect verdict.safe.size == if minutes_left >= 534 { 1 } else { 0 }
     expect verdict.wait_minutes == wait
   }
 }
 
-test "a safe bed that can't be reached after the round means leaving now" {
+test "a bed that can't be reached after the round is a late stop" {
   verdict = verdict_of([freezes_in(44), freezes_in(44), freezes_in(60)], round: [1], look_ahead: 15)
-  expect beds(verdict.route) == [1, 0] and beds(verdict.safe) == [2]
-  expect verdict.wait_minutes == 0 and verdict.late_count == 0
+  expect beds(verdict.route) == [1, 0, 2] and verdict.safe.is_empty()
+  expect verdict.wait_minutes == 0 and verdict.late_count == 1
+}
+
+test "the safe beds before a late one become stops too, and those after it don't" {
+  // The first two allow a wait of 4, and the others' water would be on 65, 80 and 95 minutes later.
+  verdict =
+    verdict_of([44, 44, 75, 79, 99].map(left => freezes_in(left)), round: [1], look_ahead: 15)
+  expect beds(verdict.route) == [1, 0, 2, 3] and beds(verdict.safe) == [4]
+  expect verdict.wait_minutes == 0 and verdict.late_count == 1
+}
+
+test "a new stop stays one, though its turn in the round leaves it time to spare" {
+  // Its water would be on after 65 minutes as a safe bed, and is after 35 as the first stop.
+  outlooks = [freezes_in(509), freezes_in(509), freezes_in(525)]
+  verdict = verdict_of(outlooks, round: [2, 1])
+  expect beds(verdict.route) == [2, 1, 0] and verdict.wait_minutes == 444
+}
+
+test "a bed stays safe if a watered one has her leave soon enough to reach it" {
+  bog = Farm { ..row_of_beds(4), round: [1] }
+  outlooks = [freezes_in(509), freezes_in(509), freezes_in(525), stale]
+  verdict = decide(bog, bog.home(), outlooks, [none, none, none, 60])
+  expect beds(verdict.safe) == [2] and verdict.wait_minutes == 60
 }
 
 test "an unknown bed that a round leaves out keeps its turn, though a bed is now late behind it" {
