@@ -1254,3 +1254,46 @@ test "a new stop takes its turn in the round, which can make another bed a stop"
       """
   })
 }
+
+// Puts the server's clock to this time, and lets `passing` go by on both of its clocks.
+fn run_clock_from(since: Duration, passing: Duration) {
+  move_clock(clock(since) - Moment.from_ms(checkpoint().at))
+  scenarios.wait(passing, jumps: 1)
+}
+
+fn with_warm_beds(scene: fn()) {
+  with_round("[]", () => {
+    log_steady([("pond", "50"), ("north", "50"), ("east", "50")])
+    scene()
+  })
+}
+
+test "a frost ends a mark that was made while the clock was fast" {
+  with_warm_beds(() => {
+    _ = ask(1h, "ON a KEY north")
+    run_clock_from(0m, 15m)
+    log_at(15m, "north", [(30m, "30"), (1s, "27")])
+    expect_lines(ask(15m, "CHECK b KEY"), [
+      "LEAVE in 45 min at 2027-03-01T11:00:00Z",
+      "WATERED north, look again in 45 min, now 27F",
+    ])
+
+    log_at(15m, "north", [(30m, "30"), (0m, "27")])
+    expect_lines(ask(15m, "CHECK c KEY"), [
+      "LEAVE now",
+      "LATE 1",
+      "STOP 1 north LATE, water in 15 min, limit 29.5F in 0 min, now 27F",
+    ])
+  })
+}
+
+test "a mark's date goes back with the clock, even if the clock stays past it" {
+  with_warm_beds(() => {
+    _ = ask(0m, "ON a KEY north")
+    run_clock_from(0m, 20m)
+    log_at(5m, "north", [(1s, "27")])
+    expect_lines(ask(10m, "CHECK b KEY"), ["WATERED north, look again in 40 min, now 27F"])
+    log_at(5m, "north", [(0m, "27")])
+    expect_lines(ask(10m, "CHECK c KEY"), ["LEAVE now", "LATE 1"])
+  })
+}
