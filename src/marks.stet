@@ -37,6 +37,12 @@ spec fn has_left(seconds: Int, made: Time, minutes: Int, now: Time) -> Bool {
     and (now.steady - made.steady).seconds() + seconds <= 60 * minutes
 }
 
+// How long the water had been on when a reading was taken. That's the mark's age by the steady
+// clock, less the reading's age by today's date.
+spec fn micros_running(made: Time, read_at: Moment, now: Time) -> Int {
+  (now.steady - made.steady).micros() - (now.date.micros() - 1_000_000 * read_at.seconds())
+}
+
 pub fn Book.new() -> Book {
   claim result.marks.is_empty() and result.recent.is_empty()
 
@@ -80,6 +86,14 @@ pub fn Book.review(edit self, reports: [Report], caution: Caution, now: Time) ->
             at.seconds() < made.date.seconds() + 60 * caution.settle_minutes
           }
         })
+  }
+
+  // However the clock was set, no mark outlives a frost that came once its water had really had
+  // time to settle.
+  claim every report in reports {
+    if @marks.get(report.bed) is some(made) and report.last_frost is some(at) {
+      micros_running(made, at, now) < 60_000_000 * caution.settle_minutes
+    }
   }
 
   claim @trust_minutes == caution.trust_minutes

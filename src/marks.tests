@@ -1,6 +1,7 @@
-fn after(since: Duration) -> Time {
+// `fast` is how far the date has been put forward, or back if it's negative.
+fn after(since: Duration, fast: Duration = 0s) -> Time {
   Time {
-    date: Moment.from_seconds(1_800_000_000) + since,
+    date: Moment.from_seconds(1_800_000_000) + since + fast,
     steady: MonotonicTime.distant_past() + since,
   }
 }
@@ -39,27 +40,49 @@ test "a mark is dated at its reply's whole second" {
   expect book.minutes_on_north(60m) is none
 }
 
+// The two clocks aren't read in the same instant, so they never quite keep step.
+test "the water has just as long to settle, however far the clock is put back" {
+  back = each(0s, 1s, 59s, 10m, 15m, 1h, 48h)
+  now = after(20m, each(-1ms, 0s, 1ms) - back)
+  var book = Book()
+  book.put(north(0), after(each(0s, 500ms, 999ms)))
+  for (running, is_watered) in [(15m - 1s, true), (15m, false)] {
+    report = Report { bed: "north", last_frost: after(running, -back).date }
+    expect (book.review([report], Caution {}, now)[0] is not none) == is_watered
+  }
+}
+
 // With so few values, steps often repeat an ON, or land on the minute that a mark ends.
 type Few = Int where 0 <= it <= 1
 type Minutes = Int where 1 <= it <= 4
 
-type Step = on(Few, Few, Few) | off(Few) | wait(Minutes) | frost(Few, Minutes) | trust(Minutes)
+type Offset = Int where -3 <= it <= 3
+
+type Step =
+  | on(Few, Few, Few)
+  | off(Few)
+  | wait(Minutes)
+  | frost(Few, Minutes)
+  | trust(Minutes)
+  | set_clock(Offset)
 
 test "the marks agree with a model that counts down each one's minutes" (steps: [Step]) {
   var book = Book(), caution = Caution { trust_minutes: 4, settle_minutes: 2 }, minute = 0
   var left = [0, 0], dates = [0, 0], sent = List<(Int, Int, Int)>()
+  var fast = 0, fast_when_made = [0, 0]
   for step in steps {
     var reports = List.filled_by(2, bed => Report { bed: Name("{bed}"), last_frost: none })
     match step {
       :on(bed, tag, key) => {
         book.put(
           Sighting { tag: Name("{tag}"), bed: Name("{bed}"), key: "{key}" },
-          after(1m * minute),
+          after(1m * minute, 1m * fast),
         )
         if not sent.has((bed, tag, key)) {
           sent.push((bed, tag, key))
           left[bed] = caution.trust_minutes
           dates[bed] = minute
+          fast_when_made[bed] = fast
         }
       }
       :off(bed) => {
@@ -72,8 +95,8 @@ test "the marks agree with a model that counts down each one's minutes" (steps: 
       }
       :frost(bed, minutes) => {
         dated = minute + 2 - minutes
-        reports[bed].last_frost = after(1m * dated).date
-        if dated >= dates[bed] + 2 { left[bed] = 0 }
+        reports[bed].last_frost = after(1m * dated, 1m * fast).date
+        if dated + max(fast - fast_when_made[bed], 0) >= dates[bed] + 2 { left[bed] = 0 }
       }
       :trust(minutes) => {
         for edit each in left {
@@ -82,11 +105,15 @@ test "the marks agree with a model that counts down each one's minutes" (steps: 
 
         caution.trust_minutes = minutes
       }
+      :set_clock(offset) => fast = offset
     }
 
-    found = book.review(reports, caution, after(1m * minute))
+    // Putting the clock forward skips minutes, and putting it back gives none.
+    found = book.review(reports, caution, after(1m * minute, 1m * fast))
     for bed in 0..2 {
-      expect found[bed] == if left[bed] > 0 { Size.of(left[bed]) } else { none }
+      shown = left[bed] - max(fast - fast_when_made[bed], 0)
+      if shown <= 0 { left[bed] = 0 }
+      expect found[bed] == if shown > 0 { Size.of(shown) } else { none }
     }
   }
 }
