@@ -26,6 +26,7 @@ None.
     counts every bed that I'd miss, unless it's watered or unknown.
 15. A round never makes a stop safe, or changes `FIRST` or a `WATERED` line. An empty one changes
     nothing.
+16. Putting the server's clock back never lengthens a mark, or the time that its water has to settle.
 
 My word stands in for a watered bed's readings, so rules 2 and 9, and rule 6 for its logger files,
 give way for that bed alone.
@@ -43,7 +44,8 @@ give way for that bed alone.
 - An edit to `trust_minutes` counts from the next verdict, for the marks that are still running
   then. It never brings back one that has run out.
 - A mark belongs to a bed's name. It goes on running while farm.json is broken or lacks that bed.
-- Putting the server's clock back never lengthens a mark. Putting it forward shortens one.
+- Putting the server's clock forward shortens a mark. Only the overall change since the mark counts,
+  so putting it back again as far undoes that, unless a verdict has ended the mark meanwhile.
 - A cold reading ends a mark even if the bed can't be projected, as when its readings are out of
   order, its last line is dated ahead, or its hour is cut short.
 - An `OFF` is obeyed every time, so a delayed one can end a newer mark.

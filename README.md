@@ -74,6 +74,9 @@ restart forgets them. A mark is dated at its reply's time. It ends for good with
 that's dated `settle_minutes` or more after it. An unreadable file or a bad last line yields no
 readings for that.
 
+If the server's clock has gone back overall since a mark was made, the mark's date goes back as far,
+to the nearest second. So the mark lasts no longer, and nor does the time for its water to settle.
+
 She's told to look again in the whole minutes left on the mark. If the bed's minutes to its limit,
 less the drive from PLACE and its pump's time, come to more, she's told those. Her wait is the least
 of these and what the other beds allow, and it's never `SLEEP`.
@@ -219,6 +222,8 @@ and each bed's own readings.
 - An `OFF` ends its bed's mark and no other, whatever its reply.
 - Otherwise a mark ends exactly when a verdict finds that its time has run out, or finds a frost
   that's dated `settle_minutes` or more after it. A frost is a fresh reading at or below the limit.
+- Putting the clock back moves a mark's date as [Marks](#marks) says. It never lengthens the mark, or
+  lets it outlive a frost that came once the water had really been on for `settle_minutes`.
 - A mark's minutes are the whole minutes left on it, and it has none once it has ended.
 
 Only tested: reading a request's words and passing it on to be answered, and matching each mark with

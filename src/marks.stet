@@ -83,7 +83,8 @@ pub fn Book.review(edit self, reports: [Report], caution: Caution, now: Time) ->
         and has_left(1, made, caution.trust_minutes, now)
         and every report in reports {
           if report.bed == bed and report.last_frost is some(at) {
-            at.seconds() < made.date.seconds() + 60 * caution.settle_minutes
+            at.seconds()
+              < made.date.seconds() - seconds_put_back(made, now) + 60 * caution.settle_minutes
           }
         })
   }
@@ -114,15 +115,26 @@ pub fn Book.review(edit self, reports: [Report], caution: Caution, now: Time) ->
   @trust_minutes = caution.trust_minutes
   @marks.retain((bed, made) => {
     age_seconds(made, now) < 60 * trusted
-      and not reports.any(report => report.bed == bed and shows_failure(report, made, caution))
+      and not reports.any(report => report.bed == bed and shows_failure(report, made, caution, now))
   })
 
   reports.map(report => minutes_left(try @marks.get(report.bed), caution, now))
 }
 
-fn shows_failure(report: Report, made: Time, caution: Caution) -> Bool {
-  report.last_frost is some(at)
-    and at.seconds() - made.date.seconds() >= 60 * caution.settle_minutes
+// If the clock has been put back, the mark's date goes back as far.
+fn shows_failure(report: Report, made: Time, caution: Caution, now: Time) -> Bool {
+  date = made.date.seconds() - seconds_put_back(made, now)
+  report.last_frost is some(at) and at.seconds() - date >= 60 * caution.settle_minutes
+}
+
+// How far the clock has gone back overall. It's to the nearest second, since the two clocks aren't
+// read in the same instant.
+fn seconds_put_back(since: Time, now: Time) -> Int {
+  spec behind = (now.steady - since.steady).micros() - (now.date.micros() - since.date.micros())
+  claim -500_000 < 1_000_000 * result - max(behind, 0) <= 500_000
+
+  lost = (now.steady - since.steady).micros() - (now.date - since.date).micros()
+  max((lost + 500_000) / 1_000_000, 0)
 }
 
 fn minutes_left(made: Time, caution: Caution, now: Time) -> Size? {
