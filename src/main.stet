@@ -174,6 +174,9 @@ fn next_call(socket: net.Socket, keys: config.Tokens) -> tasks.Next<Call> {
     }
   }
 
+  // The pool pauses after `:not_yet`. If strays caused that, they'd soon fill the socket's buffer.
+  claim if result is :not_yet { last Udp.receive returned :refused | :timed_out }
+
   var datagram = List<u8>()
   match Udp.receive(socket, edit datagram, protocol.max_request_bytes) {
     :ok(_, sender) => {

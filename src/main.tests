@@ -598,6 +598,41 @@ test "a request without a pager's key gets no reply" {
   })
 }
 
+type Stray = bytes(List<u8>) | wrong_key(Text) | wrong_verb | bad_tag | extra_word | too_long
+
+fn Stray.datagram(self) -> List<u8> {
+  match self {
+    :bytes(bytes) => bytes
+    :wrong_key(ending) => concat(["OFF 1 0{key}{ending} north"])
+    :wrong_verb => concat(["HELLO 1 {key}"])
+    :bad_tag => concat(["OFF a/b {key} north"])
+    :extra_word => concat(["OFF 1 {key} north home 2"])
+    :too_long => concat(["OFF 1 {key} north".pad_end(600)])
+  }
+}
+
+// Work takes no time in a scene, so any delay is time that the server spent idle.
+test "no strays hold up the request behind them, get a reply or end a mark" (strays: [Stray]) {
+  with_example_farm(() => {
+    expected = ask(0m, "ON a KEY north")
+    :ok(stranger) = Udp.connect("127.0.0.1", 8090) else panic("there's no socket")
+    for stray in strays.first_items(10) {
+      for _ in 0..10 { expect Udp.write(stranger, stray.datagram()) is :sent }
+    }
+
+    asked = Clock.monotonic()
+    expect ask(0m, "CHECK a KEY") == expected
+    behind_strays = Clock.monotonic() - asked
+
+    asked_again = Clock.monotonic()
+    expect ask(0m, "CHECK a KEY") == expected
+    expect behind_strays == Clock.monotonic() - asked_again
+
+    var reply = List<u8>()
+    expect Udp.receive_now(stranger, edit reply, 65_507) is :empty
+  })
+}
+
 test "the server doesn't start without a key" {
   scenarios.run(main, autostart: false, files: [("bog/farm.json", farm_json)], () => {
     result = run_command("--listen 127.0.0.1:8090 --farm bog")
