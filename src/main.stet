@@ -177,15 +177,17 @@ fn next_call(socket: net.Socket, keys: config.Tokens) -> tasks.Next<Call> {
   // The pool pauses after `:not_yet`. If strays caused that, they'd soon fill the socket's buffer.
   claim if result is :not_yet { last Udp.receive returned :refused | :timed_out }
 
-  var datagram = List<u8>()
-  match Udp.receive(socket, edit datagram, protocol.max_request_bytes) {
-    :ok(_, sender) => {
-      request = protocol.parse_request(datagram) else return :not_yet
-      if auth.verify_token_text(request.key, keys) is none { return :not_yet }
-      :ok(Call { sender, request })
+  loop {
+    var datagram = List<u8>()
+    match Udp.receive(socket, edit datagram, protocol.max_request_bytes) {
+      :ok(_, sender) => {
+        request = protocol.parse_request(datagram) else continue
+        if auth.verify_token_text(request.key, keys) is none { continue }
+        return :ok(Call { sender, request })
+      }
+      :refused | :timed_out => return :not_yet
+      :closed | :canceled | :malformed => return :done
     }
-    :refused | :timed_out => :not_yet
-    :closed | :canceled | :malformed => :done
   }
 }
 
