@@ -1,6 +1,7 @@
 // These tests run the real main on a simulated network, disk and clock. Each begins just after
 // 09:00 UTC on 2027-03-01.
 import file_details
+import shlex
 import time
 import server/scenarios {
   checkpoint, move_clock, run_command, send_sigterm, set_disk_fault, udp_connect_to, write_bytes,
@@ -639,6 +640,49 @@ test "the server doesn't start without a key" {
     expect result.exit_code == 2
     expect result.stderr.contains("PAGER_KEYS")
   })
+}
+
+const key_rule = "16 to 400 bytes with no white space"
+
+// `setting` is the value of PAGER_KEYS, and `keys` are what the message mustn't show.
+fn expect_keys_refused(setting: Str, keys: [Text]) {
+  scenarios.run(main, autostart: false, files: [("bog/farm.json", farm_json)], () => {
+    command = scenarios.start_command(
+      "PAGER_KEYS={shlex.quote(setting)} --listen 127.0.0.1:8090 --farm bog"
+    )
+    expect command.wait_for_exit(10s) == 2
+    expect command.stdout() == ""
+    expect command.stderr().contains("PAGER_KEYS") and command.stderr().contains(key_rule)
+    for secret in keys { expect not command.stderr().contains(secret) }
+  })
+}
+
+test "the server doesn't start with a key that can never work, or with none" {
+  setting =
+    each("a:cold night on the bog", "a:{key} b:{other_key}", "\{}", "a:{key.pad_end(401, '0')}", "")
+
+  expect_keys_refused(setting, ["cold night", key, other_key])
+}
+
+test "the server doesn't start with a key that's soon guessed" {
+  expect_keys_refused(each("a:4821", "a:{key},b:4821", "a:{key[..15]}"), ["4821", key[..15]])
+}
+
+// Each of the keys has to end a mark, in a request whose other words are as long as they can be.
+fn expect_keys_work(setting: Str, keys: [Text]) {
+  name = "n".repeat(32)
+  with_beds([name], () => {
+    scenarios.start(["PAGER_KEYS={setting}"])
+    for one in keys {
+      expect send("ON {name} {one} {name} {name}\r\n").contains("\nWATERED {name},")
+      expect send("OFF {name} {one} {name} {name}\r\n").contains("\nSTOP 1 {name} ")
+    }
+  })
+}
+
+test "the shortest key and the longest both work in the longest request" {
+  one = each(key[..16], key.pad_end(400, '0'))
+  expect_keys_work("a:{one}", [one])
 }
 
 test "a farm file that breaks in the night wakes the watcher, until it's mended" {
