@@ -1,6 +1,7 @@
 // These tests run the real main on a simulated network, disk and clock. Each begins just after
 // 09:00 UTC on 2027-03-01.
 import file_details
+import json
 import shlex
 import time
 import server/scenarios {
@@ -683,6 +684,48 @@ fn expect_keys_work(setting: Str, keys: [Text]) {
 test "the shortest key and the longest both work in the longest request" {
   one = each(key[..16], key.pad_end(400, '0'))
   expect_keys_work("a:{one}", [one])
+}
+
+table Filling    | text: Str | is_space: Bool {
+  plain          | "k"       | false
+  colon          | ":"       | false
+  brace          | "}"       | false
+  accent         | "é"       | false
+  space          | " "       | true
+  tab            | "\t"      | true
+  no_break_space | "\u{a0}"  | true
+}
+
+// A key's size is at one of its limits or a little past it, and one character may be odd.
+type Excess = Int where 0 <= it <= 2
+data DrawnKey { is_long: Bool, excess: Excess, filling: Filling }
+
+fn DrawnKey.text(self, number: Int) -> Text {
+  size = if @is_long { 400 + @excess } else { 16 - @excess }
+  start = "key{number}{@filling.text}"
+  start + "z".repeat(size - start.size)
+}
+
+fn DrawnKey.is_good(self) -> Bool { @excess == 0 and not @filling.is_space }
+
+test "the server starts only if all of its keys keep the rule, and then each of them works" (
+  drawn: [DrawnKey],
+) {
+  only_good = each(false, true)
+  kept = drawn.filter(one => one.is_good() or not only_good)
+  chosen = kept.first_items(3)
+  keys = List.filled_by(chosen.size, at => chosen[at].text(at))
+  setting = if each(false, true) {
+    json.encode(Map.of(keys, one => (one, Text("a pager"))))
+  } else {
+    keys.map(one => "a pager:{one}").join(",")
+  }
+
+  if not chosen.is_empty() and chosen.all(one => one.is_good()) {
+    expect_keys_work(setting, keys)
+  } else {
+    expect_keys_refused(setting, keys)
+  }
 }
 
 test "a farm file that breaks in the night wakes the watcher, until it's mended" {
