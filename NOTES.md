@@ -27,6 +27,7 @@ None.
 15. A round never makes a stop safe, or changes `FIRST` or a `WATERED` line. An empty one changes
     nothing.
 16. Putting the server's clock back never lengthens a mark, or the time that its water has to settle.
+17. Every key that the server starts with works in the longest request.
 
 My word stands in for a watered bed's readings, so rules 2 and 9, and rule 6 for its logger files,
 give way for that bed alone.
@@ -86,4 +87,6 @@ give way for that bed alone.
   `stale_minutes` is 1 to 60, `min_fall_per_hour` 0.1 to 20, and `look_ahead_minutes` 1 to 1,440.
 - No two beds' names differ only in case, and none is `home`. farm.json is at most 4 MiB, and an
   unknown field in it is an error.
-- The server won't start, and exits with 2, without `PAGER_KEYS` or a usable farm.json.
+- The server won't start, and exits with 2, without a usable farm.json, or if a key is listed twice.
+- White space in a key is any that Unicode counts, such as a no-break space. `PAGER_KEYS` may also be
+  a JSON object that maps each key to its name, and the same rule holds for those keys.

@@ -48,6 +48,9 @@ PLACE is where she is: a bed, or `home`, which is the default. That reply's driv
 it's never remembered. Anything else gets no reply and changes nothing. Nothing is encrypted, so use
 a network that you trust.
 
+There has to be at least one key, and each has to be 16 to 400 bytes with no white space. Otherwise
+the server gives that rule, without showing any key, and exits with 2.
+
 **The pager should ask every few minutes, and sound if it gets no reply after a few tries.** A
 verdict only knows how the beds have cooled so far.
 

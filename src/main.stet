@@ -16,6 +16,7 @@ import ./farm { Bed, Farm, InvalidFarm }
 import ./forecast { Doubt, Reading }
 import ./logger
 import ./marks
+import ./pager_keys
 import ./protocol { Request }
 import ./verdict { Findings }
 
@@ -217,7 +218,7 @@ fn serve(socket: net.Socket, keys: config.Tokens, folder: Path) -> Bool {
 // The exit code is 2 for a bad option, key or farm file, and 1 for any other failure.
 fn main() -> u8 {
   options = cli.read<Options>("frost") catch e { return cli.report(e) }
-  keys = config.tokens_from_env("PAGER_KEYS") catch e { return io.report(2, "frost: {e}") }
+  keys = pager_keys.from_env() catch e { return io.report(2, "frost: {e}") }
   folder = options.farm.path()
 
   // The grower should hear of a mistake now, and not in the night.
