@@ -117,6 +117,15 @@ test "the safe beds before a late one become stops too, and those after it don't
   expect verdict.wait_minutes == 0 and verdict.late_count == 1
 }
 
+test "the largest farm's beds can become stops one at a time" {
+  // The round runs back along the row, so each new stop leaves the next bed a minute short.
+  count = farm.max_beds
+  outlooks = List.filled_by(count, bed => freezes_in(if bed < 2 { 0 } else { 35 * bed - 6 }))
+  round = List.filled_by(count, bed => Size(bed)).reversed()
+  verdict = verdict_of(outlooks, round, look_ahead: 1)
+  expect beds(verdict.route) == round and verdict.safe.is_empty()
+}
+
 test "a new stop stays one, though its turn in the round leaves it time to spare" {
   // Its water would be on after 65 minutes as a safe bed, and is after 35 as the first stop.
   outlooks = [freezes_in(509), freezes_in(509), freezes_in(525)]
