@@ -148,6 +148,8 @@ through a frost.
 - Water that fails is only noticed by a verdict that's asked for while the cold reading is fresh. If
   the bed's logger is dead, it isn't noticed at all.
 - A wait from a PLACE only holds if she sets off from there.
+- A slow server clock can make a dead logger look fresh.
+- A file that's copied over in place is empty for a moment, so rename it into place.
 - Damage that leaves half an hour of readings can hide an earlier fall.
 - If the newest file is deleted, emptied or cut short, the readings before it count until they're
   stale. A last line that lacks its line ending isn't read either.
@@ -158,6 +160,12 @@ through a frost.
 - A last reading that's too warm hides the fall before it, whether it's one stray line or the warmer
   of two probes that take turns. The low still counts, but the fall is measured to the warm reading.
   So a bed with an hour left can be called safe.
+
+These can delay a reply, or lose it.
+
+- A hung file costs each request 5 seconds in turn, so a pager should wait 10 between tries.
+- A heavy enough flood can still lose requests. It takes less while a file is hung, since datagrams
+  pile up until each request has been answered.
 
 ## What's proved, and what's only tested
 
@@ -225,13 +233,14 @@ and each bed's own readings.
 - An `OFF` ends its bed's mark and no other, whatever its reply.
 - Otherwise a mark ends exactly when a verdict finds that its time has run out, or finds a frost
   that's dated `settle_minutes` or more after it. A frost is a fresh reading at or below the limit.
-- Putting the clock back moves a mark's date as [Marks](#marks) says. It never lengthens the mark, or
-  lets it outlive a frost that came once the water had really been on for `settle_minutes`.
+- Putting the clock back moves a mark's date as [Marks](#marks) says. No mark outlasts
+  `trust_minutes`, or a frost that came `settle_minutes` after it, by a second clock that can't be
+  set. That clock stops while the machine sleeps.
 - A mark's minutes are the whole minutes left on it, and it has none once it has ended.
 
-Only tested: reading a request's words and passing it on to be answered, and matching each mark with
-the right bed. That's both checking it against that bed's own frosts, and handing it to the verdict
-as that bed's.
+Only tested: that 10,000 strays a second lose no request, reading a request's words and passing it on
+to be answered, and matching each mark with the right bed. That's both checking it against that bed's
+own frosts, and handing it to the verdict as that bed's.
 
 **From the verdict to the pager**
 
@@ -250,7 +259,8 @@ spelling of times and temperatures.
 **Everything else**
 
 A round is proved to be accepted exactly when each name is a different one of the farm's beds, and to
-keep its order. The rest of reading farm.json is only tested. So are reading the keys and the clock,
-coping with a disk that hangs or fails, and the largest farm, which takes under a second. The tests
-also compare the whole server with a plain model, on generated nights, marks, places and rounds.
-Indexes and sums are checked at run time, where a failure would lose that one reply.
+keep its order. The rest of reading farm.json is only tested. So are reading and checking the keys,
+that each works in the longest request, reading the clock, coping with a disk that hangs or fails,
+and the largest farm, which takes under a second. The tests also compare the whole server with a
+plain model, on generated nights, marks, places and rounds. Indexes and sums are checked at run time,
+where a failure would lose that one reply.
