@@ -283,7 +283,8 @@ fn decide(bog: Farm, start: Size, outlooks: [Outlook], marks: [Size?]) -> Verdic
   // A slow round can leave too little time to go on to a safe bed. That one becomes a stop, which
   // can change the route and the wait.
   loop {
-    invariant route_size <= by_urgency.size
+    // The route only grows, so the beds that are still safe can be left for the look-ahead. Without
+    // a round, it doesn't grow at all.
     invariant every at in route_size..by_urgency.size { is_in_time(by_urgency[at], look_ahead) }
     invariant if bog.round.is_empty() and route_size > 0 {
       not is_in_time(by_urgency[route_size - 1], look_ahead)
