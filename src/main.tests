@@ -1,5 +1,5 @@
-// These tests run the real main on a simulated network, disk and clock. Each begins just after
-// 09:00 UTC on 2027-03-01.
+// These tests run the real main on a simulated network, disk and clock. Each scene begins at 10:00
+// UTC on 2027-03-01, and `since` is always the time since then.
 import file_details
 import json
 import shlex
@@ -42,6 +42,7 @@ fn with_server(scene: fn()) {
     files: [("bog/farm.json", farm_json)],
     () => {
       udp_connect_to("pager", 8090)
+      set_clock(0m)
       scene()
     },
   )
@@ -49,26 +50,46 @@ fn with_server(scene: fn()) {
 
 fn send(datagram: [u8]) -> Text { write_bytes("pager", datagram, 10s).bytes().utf8_lossy() }
 
+// Asks without setting the clock, and returns the whole reply.
 fn check(last_words: Str = "") -> Text { send("CHECK 17 {key}{last_words}\n") }
 
+fn clock(since: Duration) -> Moment {
+  (time.parse("2027-03-01T10:00:00Z") else panic("that's a time")) + since
+}
+
+// Sets the server's date, and lets no time pass.
+fn set_clock(since: Duration) { move_clock(clock(since) - Moment.from_ms(checkpoint().at)) }
+
+// A logger's line, for a reading that was taken `ago` before `since`.
+fn line(ago: Duration, degrees: Str, since: Duration = 0m) -> Text {
+  "{time.format(clock(since - ago))},{degrees}\n"
+}
+
+// Replaces a bed's a.csv. Each reading is how long before `since` it was taken, and its
+// temperature.
+fn log_at(since: Duration, bed: Str, readings: [(Duration, Str)]) {
+  lines = readings.map(((ago, degrees)) => line(ago, degrees, since))
+  write_file("bog/loggers/{bed}/a.csv", "time,temp_f\n{lines.join("")}")
+}
+
 // Gives a bed one reading from half an hour before the scene began, and one from its start.
-fn log(bed: Str, earlier: Str, newest: Str) {
-  write_file(
-    "bog/loggers/{bed}/2027-03-01.csv",
-    "time,temp_f\n2027-03-01T08:30:00Z,{earlier}\n2027-03-01T09:00:00Z,{newest}\n",
-  )
+fn log(bed: Str, earlier: Str, newest: Str) { log_at(0m, bed, [(30m, earlier), (0m, newest)]) }
+
+fn log_steady(beds: [(Str, Str)]) {
+  for (bed, degrees) in beds { log(bed, degrees, degrees) }
 }
 
-fn move_clock_to(minute: Int) {
-  asked = (time.parse("2027-03-01T09:00:00Z") else panic("that's a time")) + 1m * minute
-  move_clock(asked - Moment.from_ms(checkpoint().at))
+// Sends a request at exactly this time, with the key in place of KEY.
+fn ask(since: Duration, request: Str) -> Text {
+  set_clock(since)
+  send(request.replace("KEY", key)).trim_suffix("\n")
 }
 
-// Asks at exactly this many minutes past nine, and returns the reply after its first line.
-fn verdict_at(minute: Int, last_words: Str = "") -> Text {
-  move_clock_to(minute)
+// Asks at exactly this time, and returns the verdict after its first line.
+fn verdict_at(since: Duration, last_words: Str = "") -> Text {
+  set_clock(since)
   reply = check(last_words)
-  heading = "VERDICT 17 2027-03-01T09:{minute.zero_pad(2)}:00Z\n"
+  heading = "VERDICT 17 {time.Timestamp.of(clock(since))}\n"
   expect reply.starts_with(heading)
   reply.trim_prefix(heading).trim_suffix("\n")
 }
@@ -77,8 +98,8 @@ test "the reply names the beds at risk, their order and when to leave" {
   with_server(() => {
     log("north", "35.5", "33.5")
     log("east", "28", "25.5")
-    expect verdict_at(5) == """
-      LEAVE in 34 min at 2027-03-01T09:39:00Z
+    expect verdict_at(5m) == """
+      LEAVE in 34 min at 2027-03-01T10:39:00Z
       FIRST north in 55 min
       LATE 0
       UNKNOWN 0
@@ -92,10 +113,9 @@ test "the reply names the beds at risk, their order and when to leave" {
 fn check_night(beds: [BedNight], place: Int?, round: [Int] = [], look_ahead: Int = 480) {
   with_server(() => {
     write_file("bog/farm.json", nights.farm_file(beds, look_ahead))
-    marked =
-      List.filled_by(beds.size, at => at).filter_map(at => (5 - (try beds[at].marked_ago), at))
+    marked = List.filled_by(beds.size, at => at).filter_map(at => (-(try beds[at].marked_ago), at))
     for (minute, at) in marked.sorted() {
-      move_clock_to(minute)
+      set_clock(1m * minute)
       expect send("ON 1 {key} bed{at}").starts_with("VERDICT")
     }
 
@@ -104,11 +124,11 @@ fn check_night(beds: [BedNight], place: Int?, round: [Int] = [], look_ahead: Int
     }
 
     last_words: Text = if place is some(at) { " bed{at}" } else { "" }
-    plain = verdict_at(5, last_words)
+    plain = verdict_at(0m, last_words)
     nights.check_reply(beds, place, look_ahead, plain.lines())
 
     write_file("bog/farm.json", nights.farm_file_with_round(beds, look_ahead, round))
-    expect verdict_at(5, last_words)
+    expect verdict_at(0m, last_words)
       == nights.reply_with_round(beds, place, look_ahead, round, plain.lines())
   })
 }
@@ -170,7 +190,7 @@ test "the reply says how many beds are late" {
   with_server(() => {
     log("north", "33.5", "31")
     log("east", "24.5", "22")
-    expect verdict_at(1) == """
+    expect verdict_at(1m) == """
       LEAVE now
       FIRST north in 17 min
       LATE 1
@@ -185,14 +205,14 @@ test "warm beds are safe, until their loggers fall silent" {
   with_server(() => {
     log("north", "50", "50")
     log("east", "50", "50")
-    expect verdict_at(20) == """
-      SLEEP 480 min until 2027-03-01T17:20:00Z
+    expect verdict_at(20m) == """
+      SLEEP 480 min until 2027-03-01T18:20:00Z
       FIRST north in 1210 min
       LATE 0
       UNKNOWN 0
       SAFE north east
       """
-    expect verdict_at(21) == """
+    expect verdict_at(21m) == """
       LEAVE now
       LATE 0
       UNKNOWN 2
@@ -205,7 +225,7 @@ test "warm beds are safe, until their loggers fall silent" {
 test "one bed's missing or damaged files don't hide the others" {
   with_server(() => {
     log("north", "50", "50")
-    expect verdict_at(1) == """
+    expect verdict_at(1m) == """
       LEAVE now
       FIRST north in 1229 min
       LATE 0
@@ -215,7 +235,7 @@ test "one bed's missing or damaged files don't hide the others" {
       """
 
     log("east", "50", "-999")
-    expect verdict_at(2).contains("\nSTOP 1 east UNKNOWN, water in 22 min, last reading is bad\n")
+    expect verdict_at(2m).contains("\nSTOP 1 east UNKNOWN, water in 22 min, last reading is bad\n")
   })
 }
 
@@ -223,23 +243,20 @@ test "a newest file that a power cut filled with zeros wakes the watcher" {
   with_server(() => {
     log("north", "50", "50")
     log("east", "50", "50")
-    write_file("bog/loggers/east/2027-03-01b.csv", "\u{0}".repeat(512))
-    expect verdict_at(1).starts_with("LEAVE now\n")
-    expect verdict_at(2).contains("\nSTOP 1 east UNKNOWN, water in 22 min, last reading is bad\n")
+    write_file("bog/loggers/east/b.csv", "\u{0}".repeat(512))
+    expect verdict_at(1m).starts_with("LEAVE now\n")
+    expect verdict_at(2m).contains("\nSTOP 1 east UNKNOWN, water in 22 min, last reading is bad\n")
   })
 }
 
 test "a bed whose hour can't all be read is unknown, unless it's at its limit" {
   with_server(() => {
     for (bed, degrees) in [("north", 29), ("east", 50)] {
-      write_file(
-        "bog/loggers/{bed}/2027-02-28.csv",
-        "2027-03-01T08:10:00Z,70\n" + "#".repeat(300_000) + "\n",
-      )
+      write_file("bog/loggers/{bed}/0.csv", line(50m, "70") + "#".repeat(300_000) + "\n")
       log(bed, "{degrees}", "{degrees}")
     }
 
-    expect verdict_at(1) == """
+    expect verdict_at(1m) == """
       LEAVE now
       FIRST north in 0 min
       LATE 1
@@ -254,12 +271,9 @@ test "a second probe's file doesn't hide a freezing bed" {
   with_server(() => {
     log("north", "50", "50")
     log("east", "19", "18")
-    write_file(
-      "bog/loggers/east/2027-03-01_mast.csv",
-      "2027-03-01T08:30:00Z,45\n2027-03-01T09:00:00Z,45\n",
-    )
-    expect verdict_at(1).starts_with("LEAVE now\n")
-    expect verdict_at(2)
+    write_file("bog/loggers/east/mast.csv", line(30m, "45") + line(0m, "45"))
+    expect verdict_at(1m).starts_with("LEAVE now\n")
+    expect verdict_at(2m)
       .contains("\nSTOP 1 east LATE, water in 22 min, limit 20F in 0 min, now 45F, low 18F\n")
   })
 }
@@ -267,11 +281,10 @@ test "a second probe's file doesn't hide a freezing bed" {
 test "a backlog that's written after a freezing reading doesn't hide it" {
   with_server(() => {
     log("north", "50", "50")
-    log("east", "50", "50")
-    lines = ["09:01:00Z,18", "07:30:00Z,45", "08:30:00Z,45", "08:50:00Z,45"]
-    write_file("bog/loggers/east/2027-03-01.csv", lines.map(line => "2027-03-01T{line}\n").join(""))
-    expect verdict_at(1).starts_with("LEAVE now\n")
-    expect verdict_at(2).contains("\nSTOP 1 east UNKNOWN, water in 22 min, readings out of order\n")
+    log_at(0m, "east", [(-1m, "18"), (90m, "45"), (30m, "45"), (10m, "45")])
+    expect verdict_at(1m).starts_with("LEAVE now\n")
+    expect verdict_at(2m)
+      .contains("\nSTOP 1 east UNKNOWN, water in 22 min, readings out of order\n")
   })
 }
 
@@ -290,12 +303,6 @@ fn with_beds(names: [Str], scene: fn()) {
   })
 }
 
-// A line that was logged this long before `verdict_at(5)` asks.
-fn line(ago: Duration, degrees: Str) -> Text {
-  asked = time.parse("2027-03-01T09:05:00Z") else panic("that's a time")
-  "{time.format(asked - ago)},{degrees}\n"
-}
-
 // An hour of lines, in which the probes take turns every five minutes.
 fn hour_of(probes: [Str]) -> Text {
   var text: Text = ""
@@ -310,7 +317,7 @@ fn hour_of(probes: [Str]) -> Text {
 fn expect_verdict(files: [Text], expected: Str) {
   with_beds(["x"], () => {
     for at, text in files { write_file("bog/loggers/x/{at}.csv", text) }
-    expect verdict_at(5) == expected
+    expect verdict_at(0m) == expected
   })
 }
 
@@ -332,7 +339,7 @@ test "a warm probe doesn't hide a freezing one, in one file or in two" {
 
 test "of two probes that take turns, the colder sets the time" {
   expect_verdict([hour_of(["31", "45"])], """
-    LEAVE in 80 min at 2027-03-01T10:25:00Z
+    LEAVE in 80 min at 2027-03-01T11:20:00Z
     FIRST x in 90 min
     LATE 0
     UNKNOWN 0
@@ -361,7 +368,7 @@ test "a jump doesn't hide a freezing reading that's still fresh" {
 
 test "a jump is believed once the colder readings are stale" {
   expect_verdict([line(40m, "31") + line(20m + 1s, "29") + line(0m, "60")], """
-    SLEEP 480 min until 2027-03-01T17:05:00Z
+    SLEEP 480 min until 2027-03-01T18:00:00Z
     FIRST x in 1830 min
     LATE 0
     UNKNOWN 0
@@ -371,7 +378,7 @@ test "a jump is believed once the colder readings are stale" {
 
 test "the degrees left count from the low, and the fall is measured to the newest reading" {
   expect_verdict([line(30m, "40") + line(5m, "35.5") + line(0m, "36")], """
-    LEAVE in 35 min at 2027-03-01T09:40:00Z
+    LEAVE in 35 min at 2027-03-01T10:35:00Z
     FIRST x in 45 min
     LATE 0
     UNKNOWN 0
@@ -386,11 +393,8 @@ test "a fresh reading counts though a fast clock puts it over an hour before the
       farm_json.replace(`"roads"`, `"caution": {"stale_minutes": 60}, "roads"`),
     )
     log("east", "50", "50")
-    write_file(
-      "bog/loggers/north/tonight.csv",
-      line(60m, "29") + line(59m, "45") + line(30m, "45") + line(-2m, "45"),
-    )
-    expect verdict_at(5) == """
+    log_at(0m, "north", [(60m, "29"), (59m, "45"), (30m, "45"), (-2m, "45")])
+    expect verdict_at(0m) == """
       LEAVE now
       FIRST north in 0 min
       LATE 1
@@ -403,9 +407,9 @@ test "a fresh reading counts though a fast clock puts it over an hour before the
 
 test "of two freezing beds, the one with the colder low goes first" {
   with_beds(["x", "y"], () => {
-    write_file("bog/loggers/x/tonight.csv", line(0m, "29"))
-    write_file("bog/loggers/y/tonight.csv", line(5m, "28") + line(0m, "33"))
-    expect verdict_at(5) == """
+    log_at(0m, "x", [(0m, "29")])
+    log_at(0m, "y", [(5m, "28"), (0m, "33")])
+    expect verdict_at(0m) == """
       LEAVE now
       FIRST y in 0 min
       LATE 2
@@ -418,7 +422,7 @@ test "of two freezing beds, the one with the colder low goes first" {
 
 test "a fall at the start of the hour counts through a pause" {
   expect_verdict([line(50m, "50") + line(10m, "39") + line(0m, "39")], """
-    LEAVE in 33 min at 2027-03-01T09:38:00Z
+    LEAVE in 33 min at 2027-03-01T10:33:00Z
     FIRST x in 43 min
     LATE 0
     UNKNOWN 0
@@ -448,7 +452,7 @@ test "damage to the start of the hour wakes the watcher" {
 
 test "half an hour of readings is enough to sleep on" {
   expect_verdict([line(30m, "40") + line(0m, "40")], """
-    SLEEP 480 min until 2027-03-01T17:05:00Z
+    SLEEP 480 min until 2027-03-01T18:00:00Z
     FIRST x in 630 min
     LATE 0
     UNKNOWN 0
@@ -463,7 +467,7 @@ test "a second less isn't enough, even after a reading from before the hour" {
 
 test "given half an hour of readings, a ten-minute fall counts" {
   expect_verdict([line(30m, "36") + line(10m, "37") + line(0m, "36")], """
-    LEAVE in 55 min at 2027-03-01T10:00:00Z
+    LEAVE in 55 min at 2027-03-01T10:55:00Z
     FIRST x in 65 min
     LATE 0
     UNKNOWN 0
@@ -475,9 +479,9 @@ test "a new growth stage counts from the next request" {
   with_server(() => {
     log("north", "50", "50")
     log("east", "29", "29")
-    expect verdict_at(1).starts_with("SLEEP")
+    expect verdict_at(1m).starts_with("SLEEP")
     write_file("bog/farm.json", farm_json.replace(`"stage": "white bud"`, `"stage": "bloom"`))
-    expect verdict_at(2).starts_with("LEAVE now\nFIRST east in 0 min\nLATE 1\n")
+    expect verdict_at(2m).starts_with("LEAVE now\nFIRST east in 0 min\nLATE 1\n")
   })
 }
 
@@ -756,18 +760,7 @@ test "the server stops cleanly when it's told to" {
   })
 }
 
-// The rest of these tests use the example farm, and give the time since ten o'clock.
 const example_farm: [u8] = embed "../example/farm.json"
-
-fn clock(since: Duration) -> Moment {
-  (time.parse("2027-03-01T10:00:00Z") else panic("that's a time")) + since
-}
-
-// Replaces a bed's readings. Each is how long before `since` it was taken, and its temperature.
-fn log_at(since: Duration, bed: Str, readings: [(Duration, Str)]) {
-  lines = readings.map(((ago, degrees)) => "{time.format(clock(since - ago))},{degrees}\n")
-  write_file("bog/loggers/{bed}/tonight.csv", lines.join(""))
-}
 
 // These give north 60 minutes, east 62 and pond 960.
 fn log_usual(since: Duration) {
@@ -782,12 +775,6 @@ fn with_example_farm(scene: fn()) {
     log_usual(0m)
     scene()
   })
-}
-
-// Sends a request at exactly this time, with the key in place of KEY.
-fn ask(since: Duration, request: Str) -> Text {
-  move_clock(clock(since) - Moment.from_ms(checkpoint().at))
-  send(request.replace("KEY", key)).trim_suffix("\n")
 }
 
 fn expect_lines(reply: Str, expected: [Str]) {
@@ -1116,12 +1103,12 @@ test "a fresh frost ends a mark, whatever the date of the last line" {
 
 test "a frost ends a mark if the hour is cut short, and not if a file can't be read" {
   with_example_farm(() => {
-    write_file("bog/loggers/north/earlier.csv", "#".repeat(300_000) + "\n")
+    write_file("bog/loggers/north/0.csv", "#".repeat(300_000) + "\n")
     expect not survives([(0m, "28")])
   })
 
   with_example_farm(() => {
-    write_file("bog/loggers/north/a_folder.csv/x", "")
+    write_file("bog/loggers/north/0_folder.csv/x", "")
     expect survives([(0m, "28")])
     expect_lines(ask(40m, "CHECK b KEY"), [
       "WATERED north, look again in 20 min, logger files unreadable",
@@ -1142,7 +1129,7 @@ fn farm_with_round(round: Str) -> Text {
 fn with_round(round: Str, scene: fn()) {
   with_example_farm(() => {
     write_file("bog/farm.json", farm_with_round(round))
-    log_at(0m, "pond", [(30m, "35.6"), (0m, "33.6")])
+    log("pond", "35.6", "33.6")
     scene()
   })
 }
@@ -1187,7 +1174,7 @@ test "the stops that a round leaves out come after those that it names" {
 
 test "a round that makes a bed late is kept, and the reply says so" {
   with_round(usual_round, () => {
-    log_at(0m, "north", [(30m, "33"), (0m, "31")])
+    log("north", "33", "31")
     expect_lines(ask(0m, "CHECK a KEY"), [
       "LEAVE now",
       "FIRST north in 22 min",
@@ -1215,7 +1202,7 @@ test "an unknown bed keeps its turn in the round" {
 
 test "a round drives past safe beds, and doesn't reorder them" {
   with_round(`["pond", "east", "north"]`, () => {
-    log_at(0m, "pond", [(30m, "50"), (0m, "50")])
+    log("pond", "50", "50")
     expect_lines(ask(0m, "CHECK a KEY"), [
       "LEAVE in 29 min at 2027-03-01T10:29:00Z",
       "STOP 1 east in time, water in 51 min, limit 29.5F in 62 min, now 33.9F",
@@ -1223,8 +1210,8 @@ test "a round drives past safe beds, and doesn't reorder them" {
       "SAFE pond",
     ])
 
-    log_at(0m, "north", [(30m, "45"), (0m, "45")])
-    log_at(0m, "east", [(30m, "48"), (0m, "48")])
+    log("north", "45", "45")
+    log("east", "48", "48")
     expect_lines(ask(0m, "CHECK a KEY"), [
       "SLEEP 480 min until 2027-03-01T18:00:00Z",
       "FIRST north in 930 min",
@@ -1252,7 +1239,7 @@ test "a round starts from its top wherever she is, and drives past watered beds"
 
 test "a round doesn't break a tie for FIRST" {
   with_round(`["pond", "east", "north"]`, () => {
-    log_at(0m, "pond", [(30m, "35.5"), (0m, "33.5")])
+    log("pond", "35.5", "33.5")
     expect_lines(ask(0m, "CHECK a KEY"), [
       "LEAVE in 18 min at 2027-03-01T10:18:00Z",
       "FIRST north in 60 min",
@@ -1293,11 +1280,6 @@ test "the server doesn't start with a bad round" {
       expect result.exit_code == 2 and result.stderr.contains("round")
     }
   })
-}
-
-// Gives each bed the same reading half an hour ago and now.
-fn log_steady(beds: [(Str, Str)]) {
-  for (bed, degrees) in beds { log_at(0m, bed, [(30m, degrees), (0m, degrees)]) }
 }
 
 fn farm_looking_ahead(minutes: Int, round: Str) -> Text {
@@ -1377,12 +1359,6 @@ test "a new stop takes its turn in the round, which can make another bed a stop"
   })
 }
 
-// Puts the server's clock to this time, and lets `passing` go by on both of its clocks.
-fn run_clock_from(since: Duration, passing: Duration) {
-  move_clock(clock(since) - Moment.from_ms(checkpoint().at))
-  scenarios.wait(passing, jumps: 1)
-}
-
 fn with_warm_beds(scene: fn()) {
   with_round("[]", () => {
     log_steady([("pond", "50"), ("north", "50"), ("east", "50")])
@@ -1393,7 +1369,8 @@ fn with_warm_beds(scene: fn()) {
 test "a frost ends a mark that was made while the clock was fast" {
   with_warm_beds(() => {
     _ = ask(1h, "ON a KEY north")
-    run_clock_from(0m, 15m)
+    set_clock(0m)
+    scenarios.wait(15m, jumps: 1)
     log_at(15m, "north", [(30m, "30"), (1s, "27")])
     expect_lines(ask(15m, "CHECK b KEY"), [
       "LEAVE in 45 min at 2027-03-01T11:00:00Z",
@@ -1412,7 +1389,8 @@ test "a frost ends a mark that was made while the clock was fast" {
 test "a mark's date goes back with the clock, even if the clock stays past it" {
   with_warm_beds(() => {
     _ = ask(0m, "ON a KEY north")
-    run_clock_from(0m, 20m)
+    set_clock(0m)
+    scenarios.wait(20m, jumps: 1)
     log_at(5m, "north", [(1s, "27")])
     expect_lines(ask(10m, "CHECK b KEY"), ["WATERED north, look again in 40 min, now 27F"])
     log_at(5m, "north", [(0m, "27")])

@@ -47,9 +47,9 @@ pub fn farm_file_with_round(beds: [BedNight], look_ahead: Int, round: [Int]) -> 
   farm_file(beds, look_ahead).replace(`"beds"`, "\"round\": [{names}], \"beds\"")
 }
 
-// The pager asks at 09:05, and this is the time that many minutes later.
+// The pager asks at 10:00, and this is the time that many minutes later.
 fn clock(minutes: Int) -> Text {
-  of_day = 9 * 60 + 5 + minutes
+  of_day = 10 * 60 + minutes
   "2027-03-01T{(of_day / 60).zero_pad(2)}:{(of_day % 60).zero_pad(2)}:00Z"
 }
 
