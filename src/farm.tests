@@ -1,25 +1,14 @@
-const two_beds = """
-  \{
-    "stages": \{"white bud": 20, "bloom": 29.5},
-    "beds": [
-      \{"name": "north", "stage": "bloom", "pump_minutes": 5},
-      \{"name": "east", "stage": "white bud", "pump_minutes": 8}
-    ],
-    "roads": [
-      \{"from": "home", "to": "north", "minutes": 10},
-      \{"from": "east", "to": "north", "minutes": 4}
-    ]
-  }
-  """
+import ./farm_files { two_beds }
 
 // Returns why the farm is refused once `from` is changed to `to`.
 fn refusal(from: Str, to: Str) -> Text {
-  _ = parse(two_beds.replace(from, to)) catch e { return e.reason }
+  _ = parse(two_beds.edited(from, to).json) catch e { return e.reason }
   "accepted"
 }
 
 test "each bed gets the limit of its growth stage" {
-  expect parse(two_beds).beds.map(bed => "{bed.name} {bed.limit}") == ["north 29.50", "east 20.00"]
+  expect parse(two_beds.json).beds.map(bed => "{bed.name} {bed.limit}")
+    == ["north 29.50", "east 20.00"]
 }
 
 test "a stage has exactly one limit, in Fahrenheit" {
@@ -46,14 +35,14 @@ test "a misspelled field is refused" {
 }
 
 test "a setting that's left out has its default, and one that's out of range is refused" {
-  bog = parse(two_beds.replace(`"beds"`, `"caution": {"stale_minutes": 5}, "beds"`))
+  bog = parse(two_beds.with_caution("stale_minutes", 5).json)
   expect bog.caution == Caution { stale_minutes: 5, min_fall_per_hour: 1 }
   expect refusal(`"beds"`, `"caution": {"stale_minutes": 61}, "beds"`).contains("must be 1 to 60")
   expect refusal(`"beds"`, `"caution": {"min_fall_per_hour": 0}, "beds"`).contains("must be 0.1")
 }
 
 test "a mark is trusted for 1 to 240 whole minutes, or else for 60" {
-  expect parse(two_beds).caution.trust_minutes == 60
+  expect parse(two_beds.json).caution.trust_minutes == 60
   for minutes in ["0", "1", "1.5", "240", "241"] {
     reason = refusal(`"beds"`, "\"caution\": \{\"trust_minutes\": {minutes}}, \"beds\"")
     expect (reason == "accepted") == (minutes is "1" | "240")
@@ -61,7 +50,7 @@ test "a mark is trusted for 1 to 240 whole minutes, or else for 60" {
 }
 
 test "water has 1 to 60 whole minutes to settle, or else 15" {
-  expect parse(two_beds).caution.settle_minutes == 15
+  expect parse(two_beds.json).caution.settle_minutes == 15
   for minutes in ["0", "1", "1.5", "60", "61"] {
     reason = refusal(`"beds"`, "\"caution\": \{\"settle_minutes\": {minutes}}, \"beds\"")
     expect (reason == "accepted") == (minutes is "1" | "60")
@@ -69,10 +58,10 @@ test "water has 1 to 60 whole minutes to settle, or else 15" {
 }
 
 test "a drive takes the quickest roads, in either direction and past other beds" {
-  expect parse(two_beds).drives == [[0, 4], [4, 0], [10, 14]]
+  expect parse(two_beds.json).drives == [[0, 4], [4, 0], [10, 14]]
 
   shortcut = `"roads": [{"from": "home", "to": "east", "minutes": 3},`
-  expect parse(two_beds.replace(`"roads": [`, shortcut)).drives == [[0, 4], [4, 0], [7, 3]]
+  expect parse(two_beds.edited(`"roads": [`, shortcut).json).drives == [[0, 4], [4, 0], [7, 3]]
 }
 
 test "the roads reach every bed from home, and nothing else" {
@@ -90,10 +79,10 @@ test "a pump's time has to be given, and no time is negative" {
 fn round_refusal(round: Str) -> Text { refusal(`"beds"`, "\"round\": {round}, \"beds\"") }
 
 test "a round keeps its order, and needn't name every bed, or any" {
-  expect parse(two_beds).round == []
-  expect parse(two_beds.replace(`"beds"`, `"round": [], "beds"`)) == parse(two_beds)
-  expect parse(two_beds.replace(`"beds"`, `"round": ["east"], "beds"`)).round == [1]
-  expect parse(two_beds.replace(`"beds"`, `"round": ["east", "north"], "beds"`)).round == [1, 0]
+  expect parse(two_beds.json).round == []
+  expect parse(two_beds.with_round(`[]`).json) == parse(two_beds.json)
+  expect parse(two_beds.with_round(`["east"]`).json).round == [1]
+  expect parse(two_beds.with_round(`["east", "north"]`).json).round == [1, 0]
 }
 
 test "a round names only the farm's beds, and each just once" {
@@ -110,7 +99,7 @@ test "a round that isn't a list of names is refused, in one line that says where
 }
 
 test "a farm file that's cut short anywhere is refused" {
-  for size in 0..two_beds.size { expect parse(two_beds[..size]) fails InvalidFarm { .. } }
+  for size in 0..two_beds.json.size { expect parse(two_beds.json[..size]) fails InvalidFarm { .. } }
 }
 
 // Place 0 is home. Roads may repeat, loop back to their own start, or take no time.

@@ -8,28 +8,15 @@ import server/scenarios {
   checkpoint, move_clock, run_command, send_sigterm, set_disk_fault, udp_connect_to, write_bytes,
   write_file,
 }
+import ./farm_files { FarmText, beds_near_home, blooming_farm, example_farm, two_beds }
 import ./nights { BedNight }
 
 with scenarios
 
-const farm_json = """
-  \{
-    "stages": \{"white bud": 20, "bloom": 29.5},
-    "beds": [
-      \{"name": "north", "stage": "bloom", "pump_minutes": 5},
-      \{"name": "east", "stage": "white bud", "pump_minutes": 8}
-    ],
-    "roads": [
-      \{"from": "home", "to": "north", "minutes": 10},
-      \{"from": "east", "to": "north", "minutes": 4}
-    ]
-  }
-  """
-
 const key = "5f1c9a7e03b84d62a1e7c4f09b3d8e25"
 const other_key = "c04e7b19a6d2483f95be10a7d3c6f482"
 
-fn with_server(scene: fn()) {
+fn with_server(farm_text: FarmText, scene: fn()) {
   scenarios.run(
     main,
     settings: [
@@ -39,7 +26,7 @@ fn with_server(scene: fn()) {
       "--farm",
       "bog",
     ],
-    files: [("bog/farm.json", farm_json)],
+    files: [("bog/farm.json", farm_text.json)],
     () => {
       udp_connect_to("pager", 8090)
       set_clock(0m)
@@ -47,6 +34,8 @@ fn with_server(scene: fn()) {
     },
   )
 }
+
+fn write_farm(farm_text: FarmText) { write_file("bog/farm.json", farm_text.json) }
 
 fn send(datagram: [u8]) -> Text { write_bytes("pager", datagram, 10s).bytes().utf8_lossy() }
 
@@ -95,7 +84,7 @@ fn verdict_at(since: Duration, last_words: Str = "") -> Text {
 }
 
 test "the reply names the beds at risk, their order and when to leave" {
-  with_server(() => {
+  with_server(two_beds, () => {
     log("north", "35.5", "33.5")
     log("east", "28", "25.5")
     expect verdict_at(5m) == """
@@ -111,8 +100,7 @@ test "the reply names the beds at risk, their order and when to leave" {
 
 // `place` is the bed where she is, if she isn't at home.
 fn check_night(beds: [BedNight], place: Int?, round: [Int] = [], look_ahead: Int = 480) {
-  with_server(() => {
-    write_file("bog/farm.json", nights.farm_file(beds, look_ahead))
+  with_server(nights.farm_file(beds, look_ahead), () => {
     marked = List.filled_by(beds.size, at => at).filter_map(at => (-(try beds[at].marked_ago), at))
     for (minute, at) in marked.sorted() {
       set_clock(1m * minute)
@@ -127,7 +115,7 @@ fn check_night(beds: [BedNight], place: Int?, round: [Int] = [], look_ahead: Int
     plain = verdict_at(0m, last_words)
     nights.check_reply(beds, place, look_ahead, plain.lines())
 
-    write_file("bog/farm.json", nights.farm_file_with_round(beds, look_ahead, round))
+    write_farm(nights.farm_file(beds, look_ahead).with_round(nights.round_json(round)))
     expect verdict_at(0m, last_words)
       == nights.reply_with_round(beds, place, look_ahead, round, plain.lines())
   })
@@ -187,7 +175,7 @@ test "with a short look-ahead, the beds that become stops are the model's" (
 }
 
 test "the reply says how many beds are late" {
-  with_server(() => {
+  with_server(two_beds, () => {
     log("north", "33.5", "31")
     log("east", "24.5", "22")
     expect verdict_at(1m) == """
@@ -202,7 +190,7 @@ test "the reply says how many beds are late" {
 }
 
 test "warm beds are safe, until their loggers fall silent" {
-  with_server(() => {
+  with_server(two_beds, () => {
     log("north", "50", "50")
     log("east", "50", "50")
     expect verdict_at(20m) == """
@@ -223,7 +211,7 @@ test "warm beds are safe, until their loggers fall silent" {
 }
 
 test "one bed's missing or damaged files don't hide the others" {
-  with_server(() => {
+  with_server(two_beds, () => {
     log("north", "50", "50")
     expect verdict_at(1m) == """
       LEAVE now
@@ -240,7 +228,7 @@ test "one bed's missing or damaged files don't hide the others" {
 }
 
 test "a newest file that a power cut filled with zeros wakes the watcher" {
-  with_server(() => {
+  with_server(two_beds, () => {
     log("north", "50", "50")
     log("east", "50", "50")
     write_file("bog/loggers/east/b.csv", "\u{0}".repeat(512))
@@ -250,7 +238,7 @@ test "a newest file that a power cut filled with zeros wakes the watcher" {
 }
 
 test "a bed whose hour can't all be read is unknown, unless it's at its limit" {
-  with_server(() => {
+  with_server(two_beds, () => {
     for (bed, degrees) in [("north", 29), ("east", 50)] {
       write_file("bog/loggers/{bed}/0.csv", line(50m, "70") + "#".repeat(300_000) + "\n")
       log(bed, "{degrees}", "{degrees}")
@@ -268,7 +256,7 @@ test "a bed whose hour can't all be read is unknown, unless it's at its limit" {
 }
 
 test "a second probe's file doesn't hide a freezing bed" {
-  with_server(() => {
+  with_server(two_beds, () => {
     log("north", "50", "50")
     log("east", "19", "18")
     write_file("bog/loggers/east/mast.csv", line(30m, "45") + line(0m, "45"))
@@ -279,27 +267,12 @@ test "a second probe's file doesn't hide a freezing bed" {
 }
 
 test "a backlog that's written after a freezing reading doesn't hide it" {
-  with_server(() => {
+  with_server(two_beds, () => {
     log("north", "50", "50")
     log_at(0m, "east", [(-1m, "18"), (90m, "45"), (30m, "45"), (10m, "45")])
     expect verdict_at(1m).starts_with("LEAVE now\n")
     expect verdict_at(2m)
       .contains("\nSTOP 1 east UNKNOWN, water in 22 min, readings out of order\n")
-  })
-}
-
-// These beds have a limit of 29.5, a 5-minute pump, and their own 5-minute road from home.
-fn with_beds(names: [Str], scene: fn()) {
-  beds = names.map(name => "\{\"name\": \"{name}\", \"stage\": \"bloom\", \"pump_minutes\": 5}")
-  roads = names.map(name => "\{\"from\": \"home\", \"to\": \"{name}\", \"minutes\": 5}")
-  with_server(() => {
-    write_file(
-      "bog/farm.json",
-      """
-        \{"stages": \{"bloom": 29.5}, "beds": [{beds.join(",")}], "roads": [{roads.join(",")}]}
-        """,
-    )
-    scene()
   })
 }
 
@@ -315,7 +288,7 @@ fn hour_of(probes: [Str]) -> Text {
 
 // Gives the only bed, x, these files from oldest to newest, and checks the reply.
 fn expect_verdict(files: [Text], expected: Str) {
-  with_beds(["x"], () => {
+  with_server(beds_near_home(["x"]), () => {
     for at, text in files { write_file("bog/loggers/x/{at}.csv", text) }
     expect verdict_at(0m) == expected
   })
@@ -387,11 +360,7 @@ test "the degrees left count from the low, and the fall is measured to the newes
 }
 
 test "a fresh reading counts though a fast clock puts it over an hour before the newest" {
-  with_server(() => {
-    write_file(
-      "bog/farm.json",
-      farm_json.replace(`"roads"`, `"caution": {"stale_minutes": 60}, "roads"`),
-    )
+  with_server(two_beds.with_caution("stale_minutes", 60), () => {
     log("east", "50", "50")
     log_at(0m, "north", [(60m, "29"), (59m, "45"), (30m, "45"), (-2m, "45")])
     expect verdict_at(0m) == """
@@ -406,7 +375,7 @@ test "a fresh reading counts though a fast clock puts it over an hour before the
 }
 
 test "of two freezing beds, the one with the colder low goes first" {
-  with_beds(["x", "y"], () => {
+  with_server(beds_near_home(["x", "y"]), () => {
     log_at(0m, "x", [(0m, "29")])
     log_at(0m, "y", [(5m, "28"), (0m, "33")])
     expect verdict_at(0m) == """
@@ -476,17 +445,17 @@ test "given half an hour of readings, a ten-minute fall counts" {
 }
 
 test "a new growth stage counts from the next request" {
-  with_server(() => {
+  with_server(two_beds, () => {
     log("north", "50", "50")
     log("east", "29", "29")
     expect verdict_at(1m).starts_with("SLEEP")
-    write_file("bog/farm.json", farm_json.replace(`"stage": "white bud"`, `"stage": "bloom"`))
+    write_farm(two_beds.all_in_bloom())
     expect verdict_at(2m).starts_with("LEAVE now\nFIRST east in 0 min\nLATE 1\n")
   })
 }
 
 test "a disk that hangs wakes the watcher, and doesn't silence the server" {
-  with_server(() => {
+  with_server(two_beds, () => {
     log("north", "50", "50")
     log("east", "50", "50")
 
@@ -517,7 +486,7 @@ const freezing = BedNight {
 
 // Every bed is freezing, but those that are marked log to a mount that has hung.
 fn check_with_hung(is_hung: [Bool]) -> Text {
-  write_file("bog/farm.json", nights.farm_file(List.filled(is_hung.size, freezing)))
+  write_farm(nights.farm_file(List.filled(is_hung.size, freezing)))
   write_file("bog/loggers/mount/tonight.csv", freezing.log_file())
   for at, hangs in is_hung {
     folder: Path = "bog/loggers/bed{at}"
@@ -533,14 +502,14 @@ fn check_with_hung(is_hung: [Bool]) -> Text {
 }
 
 test "four beds on a disk that hangs don't hide a freezing one" {
-  with_server(() => {
+  with_server(two_beds, () => {
     reply = check_with_hung([true, true, true, true, false])
     expect reply.contains("\nFIRST bed4 in 0 min\nLATE 1\nUNKNOWN 4\nSTOP 1 bed4 LATE,")
   })
 }
 
 fn expect_only_hung_beds_unknown(is_hung: [Bool]) {
-  with_server(() => {
+  with_server(two_beds, () => {
     reply = check_with_hung(is_hung)
     for at, hangs in is_hung {
       expect reply.contains(if hangs { " bed{at} UNKNOWN," } else { " bed{at} LATE," })
@@ -557,7 +526,7 @@ test "the largest farm's last bed is judged, though all the others hang" {
 }
 
 test "whatever fails, a freezing bed is never slept through" {
-  with_server(() => {
+  with_server(two_beds, () => {
     log("north", "31", "29")
     log("east", "50", "50")
     simulate(() => {
@@ -572,7 +541,7 @@ test "whatever fails, a freezing bed is never slept through" {
 }
 
 test "pagers that ask at once each get their own reply" {
-  with_server(() => {
+  with_server(two_beds, () => {
     log("north", "50", "50")
     log("east", "50", "50")
     replies = simulate(only: [], () => tasks.map_index(10, tag => {
@@ -587,7 +556,7 @@ test "pagers that ask at once each get their own reply" {
 }
 
 test "a datagram that isn't a request gets no reply" {
-  with_server(() => {
+  with_server(two_beds, () => {
     for text in ["CHECK", "CHECK 1 {key} home 2", "CHECK a/b {key}", "HELLO 17 {key}", check()] {
       expect send(text) == ""
     }
@@ -598,7 +567,7 @@ test "a datagram that isn't a request gets no reply" {
 }
 
 test "a request without a pager's key gets no reply" {
-  with_server(() => {
+  with_server(two_beds, () => {
     for wrong in ["", "bedside", key[1..], "{key}0"] { expect send("CHECK 17 {wrong}") == "" }
     expect check().starts_with("VERDICT")
   })
@@ -640,7 +609,7 @@ test "no strays hold up the request behind them, get a reply or end a mark" (str
 }
 
 test "the server doesn't start without a key" {
-  scenarios.run(main, autostart: false, files: [("bog/farm.json", farm_json)], () => {
+  scenarios.run(main, autostart: false, files: [("bog/farm.json", two_beds.json)], () => {
     result = run_command("--listen 127.0.0.1:8090 --farm bog")
     expect result.exit_code == 2
     expect result.stderr.contains("PAGER_KEYS")
@@ -651,7 +620,7 @@ const key_rule = "16 to 400 bytes with no white space"
 
 // `setting` is the value of PAGER_KEYS, and `keys` are what the message mustn't show.
 fn expect_keys_refused(setting: Str, keys: [Text]) {
-  scenarios.run(main, autostart: false, files: [("bog/farm.json", farm_json)], () => {
+  scenarios.run(main, autostart: false, files: [("bog/farm.json", two_beds.json)], () => {
     command = scenarios.start_command(
       "PAGER_KEYS={shlex.quote(setting)} --listen 127.0.0.1:8090 --farm bog"
     )
@@ -676,7 +645,7 @@ test "the server doesn't start with a key that's soon guessed" {
 // Each of the keys has to end a mark, in a request whose other words are as long as they can be.
 fn expect_keys_work(setting: Str, keys: [Text]) {
   name = "n".repeat(32)
-  with_beds([name], () => {
+  with_server(beds_near_home([name]), () => {
     scenarios.start(["PAGER_KEYS={setting}"])
     for one in keys {
       expect send("ON {name} {one} {name} {name}\r\n").contains("\nWATERED {name},")
@@ -733,13 +702,13 @@ test "the server starts only if all of its keys keep the rule, and then each of 
 }
 
 test "a farm file that breaks in the night wakes the watcher, until it's mended" {
-  with_server(() => {
-    write_file("bog/farm.json", farm_json.replace(`"bloom": 29.5`, `"hook": 29.5`))
+  with_server(two_beds, () => {
+    write_farm(two_beds.edited(`"bloom": 29.5`, `"hook": 29.5`))
     reply = check()
     expect reply.starts_with("ERROR 17 ")
     expect reply.ends_with("\nLEAVE now\nWHY farm.json: north's stage isn't in stages\n")
 
-    write_file("bog/farm.json", farm_json)
+    write_farm(two_beds)
     expect check().starts_with("VERDICT")
   })
 }
@@ -753,14 +722,12 @@ test "the server doesn't start without its farm file" {
 }
 
 test "the server stops cleanly when it's told to" {
-  with_server(() => {
+  with_server(two_beds, () => {
     since = checkpoint()
     send_sigterm()
     expect since.exit_codes() == [0]
   })
 }
-
-const example_farm: [u8] = embed "../example/farm.json"
 
 // These give north 60 minutes, east 62 and pond 960.
 fn log_usual(since: Duration) {
@@ -770,8 +737,7 @@ fn log_usual(since: Duration) {
 }
 
 fn with_example_farm(scene: fn()) {
-  with_server(() => {
-    write_file("bog/farm.json", example_farm)
+  with_server(example_farm, () => {
     log_usual(0m)
     scene()
   })
@@ -950,7 +916,7 @@ test "an ON that's refused makes no mark, and an OFF ends one whatever else is w
     write_file("bog/farm.json", "")
     expect ask(0m, "OFF g KEY north").starts_with("ERROR g ")
     expect ask(0m, "ON h KEY east").starts_with("ERROR h ")
-    write_file("bog/farm.json", example_farm)
+    write_farm(example_farm)
     expect watered_at(0m) == []
 
     _ = ask(0m, "ON i KEY north")
@@ -959,18 +925,16 @@ test "an ON that's refused makes no mark, and an OFF ends one whatever else is w
   })
 }
 
-fn edit_farm(from: Str, to: Str) { write_file("bog/farm.json", example_farm.replace(from, to)) }
-
 test "more trust lengthens a mark that's running, and brings back none that has run out" {
   with_example_farm(() => {
     _ = ask(0m, "ON a KEY north")
     _ = ask(30m, "ON a KEY east")
-    edit_farm(`"trust_minutes": 60`, `"trust_minutes": 240`)
+    write_farm(example_farm.with_caution("trust_minutes", 240))
     expect watered_at(60m) == ["east"]
     expect watered_at(200m) == ["east"]
-    edit_farm(`"trust_minutes": 60`, `"trust_minutes": 170`)
+    write_farm(example_farm.with_caution("trust_minutes", 170))
     expect watered_at(200m) == []
-    edit_farm(`"trust_minutes": 60`, `"trust_minutes": 240`)
+    write_farm(example_farm.with_caution("trust_minutes", 240))
     expect watered_at(200m) == []
   })
 }
@@ -978,11 +942,11 @@ test "more trust lengthens a mark that's running, and brings back none that has 
 test "a mark stays with its bed when the farm's list changes" {
   with_example_farm(() => {
     _ = ask(0m, "ON a KEY north")
-    write_file("bog/farm.json", example_farm.replace("north", "x").replace("pond", "north"))
+    write_farm(example_farm.edited("north", "x").edited("pond", "north"))
     expect watered_at(1m) == ["north"]
-    edit_farm("north", "x")
+    write_farm(example_farm.edited("north", "x"))
     expect watered_at(2m) == []
-    write_file("bog/farm.json", example_farm)
+    write_farm(example_farm)
     expect watered_at(3m) == ["north"]
   })
 }
@@ -1066,7 +1030,7 @@ test "a frost ends a mark for good, once the water has had time to settle" {
 
 test "a new ON gives the water new time to settle, which the grower can set" {
   with_example_farm(() => {
-    edit_farm(`"settle_minutes": 15`, `"settle_minutes": 5`)
+    write_farm(example_farm.with_caution("settle_minutes", 5))
     _ = ask(0m, "ON a KEY north")
     log_at(10m, "north", [(0m, "28")])
     expect_lines(ask(10m, "ON b KEY north"), ["WATERED north, look again in 60 min, now 28F"])
@@ -1116,19 +1080,12 @@ test "a frost ends a mark if the hour is cut short, and not if a file can't be r
   })
 }
 
-// The tests of rounds put pond in bloom, so that all three beds are due within minutes.
 const usual_round = `["pond", "north", "east"]`
 
-fn farm_with_round(round: Str) -> Text {
-  example_farm.utf8_lossy()
-    .replace(`"stage": "white bud"`, `"stage": "bloom"`)
-    .replace(`"beds"`, "\"round\": {round}, \"beds\"")
-}
-
-// North has 60 minutes, pond 61 and east 62.
-fn with_round(round: Str, scene: fn()) {
-  with_example_farm(() => {
-    write_file("bog/farm.json", farm_with_round(round))
+// With pond in bloom too, north has 60 minutes, pond 61 and east 62.
+fn with_beds_due_together(round: Str, scene: fn()) {
+  with_server(blooming_farm.with_round(round), () => {
+    log_usual(0m)
     log("pond", "35.6", "33.6")
     scene()
   })
@@ -1146,11 +1103,10 @@ const usual_round_reply = """
   """
 
 test "the stops follow the round, and go by their limits if it's empty or missing" {
-  with_round(usual_round, () => {
+  with_beds_due_together(usual_round, () => {
     expect ask(0m, "CHECK a KEY") == usual_round_reply
-    empty = farm_with_round("[]")
-    for file in [empty, empty.replace(`"round": [],`, "")] {
-      write_file("bog/farm.json", file)
+    for file in [blooming_farm.with_round("[]"), blooming_farm] {
+      write_farm(file)
       expect_lines(ask(0m, "CHECK a KEY"), [
         "LEAVE in 4 min at 2027-03-01T10:04:00Z",
         "STOP 1 north in time, water in 19 min, limit 29.5F in 60 min, now 33.5F",
@@ -1162,7 +1118,7 @@ test "the stops follow the round, and go by their limits if it's empty or missin
 }
 
 test "the stops that a round leaves out come after those that it names" {
-  with_round(`["east"]`, () => {
+  with_beds_due_together(`["east"]`, () => {
     expect_lines(ask(0m, "CHECK a KEY"), [
       "LEAVE in 12 min at 2027-03-01T10:12:00Z",
       "STOP 1 east in time, water in 34 min, limit 29.5F in 62 min, now 33.9F",
@@ -1173,7 +1129,7 @@ test "the stops that a round leaves out come after those that it names" {
 }
 
 test "a round that makes a bed late is kept, and the reply says so" {
-  with_round(usual_round, () => {
+  with_beds_due_together(usual_round, () => {
     log("north", "33", "31")
     expect_lines(ask(0m, "CHECK a KEY"), [
       "LEAVE now",
@@ -1187,7 +1143,7 @@ test "a round that makes a bed late is kept, and the reply says so" {
 }
 
 test "an unknown bed keeps its turn in the round" {
-  with_round(usual_round, () => {
+  with_beds_due_together(usual_round, () => {
     log_at(0m, "east", [(60m, "36"), (30m, "33.9")])
     expect_lines(ask(0m, "CHECK a KEY"), [
       "LEAVE now",
@@ -1201,7 +1157,7 @@ test "an unknown bed keeps its turn in the round" {
 }
 
 test "a round drives past safe beds, and doesn't reorder them" {
-  with_round(`["pond", "east", "north"]`, () => {
+  with_beds_due_together(`["pond", "east", "north"]`, () => {
     log("pond", "50", "50")
     expect_lines(ask(0m, "CHECK a KEY"), [
       "LEAVE in 29 min at 2027-03-01T10:29:00Z",
@@ -1221,7 +1177,7 @@ test "a round drives past safe beds, and doesn't reorder them" {
 }
 
 test "a round starts from its top wherever she is, and drives past watered beds" {
-  with_round(usual_round, () => {
+  with_beds_due_together(usual_round, () => {
     expect_lines(ask(0m, "CHECK a KEY east"), [
       "LEAVE in 10 min at 2027-03-01T10:10:00Z",
       "STOP 1 pond in time, water in 32 min, limit 29.5F in 61 min, now 33.6F",
@@ -1238,7 +1194,7 @@ test "a round starts from its top wherever she is, and drives past watered beds"
 }
 
 test "a round doesn't break a tie for FIRST" {
-  with_round(`["pond", "east", "north"]`, () => {
+  with_beds_due_together(`["pond", "east", "north"]`, () => {
     log("pond", "35.5", "33.5")
     expect_lines(ask(0m, "CHECK a KEY"), [
       "LEAVE in 18 min at 2027-03-01T10:18:00Z",
@@ -1259,14 +1215,14 @@ const bad_rounds: List<Text> = [
 ]
 
 test "a bad round wakes the watcher, until it's mended" {
-  with_round(usual_round, () => {
+  with_beds_due_together(usual_round, () => {
     for round in bad_rounds {
-      write_file("bog/farm.json", farm_with_round(round))
+      write_farm(blooming_farm.with_round(round))
       lines = ask(0m, "CHECK a KEY").lines()
       expect lines is ["ERROR a 2027-03-01T10:00:00Z", "LEAVE now", _]
       expect lines[2].starts_with("WHY ") and lines[2].contains("round")
 
-      write_file("bog/farm.json", farm_with_round(usual_round))
+      write_farm(blooming_farm.with_round(usual_round))
       expect ask(0m, "CHECK a KEY") == usual_round_reply
     }
   })
@@ -1275,20 +1231,16 @@ test "a bad round wakes the watcher, until it's mended" {
 test "the server doesn't start with a bad round" {
   scenarios.run(main, autostart: false, settings: ["PAGER_KEYS=bedside:{key}"], () => {
     for round in bad_rounds {
-      write_file("bog/farm.json", farm_with_round(round))
+      write_farm(blooming_farm.with_round(round))
       result = run_command("--listen 127.0.0.1:8090 --farm bog")
       expect result.exit_code == 2 and result.stderr.contains("round")
     }
   })
 }
 
-fn farm_looking_ahead(minutes: Int, round: Str) -> Text {
-  farm_with_round(round).replace(`"look_ahead_minutes": 480`, "\"look_ahead_minutes\": {minutes}")
-}
-
 test "a bed that she'd miss after her round is a late stop, and is safe without the round" {
-  with_example_farm(() => {
-    write_file("bog/farm.json", farm_looking_ahead(10, `["north"]`))
+  bog = blooming_farm.with_caution("look_ahead_minutes", 10)
+  with_server(bog.with_round(`["north"]`), () => {
     log_steady([("pond", "30.08"), ("north", "30.09"), ("east", "30.34")])
     expect ask(0m, "CHECK a KEY") == """
       VERDICT a 2027-03-01T10:00:00Z
@@ -1301,14 +1253,14 @@ test "a bed that she'd miss after her round is a late stop, and is safe without 
       STOP 3 east LATE, water in 58 min, limit 29.5F in 50 min, now 30.34F
       """
 
-    write_file("bog/farm.json", farm_looking_ahead(10, "[]"))
+    write_farm(bog.with_round("[]"))
     expect_lines(ask(0m, "CHECK a KEY"), ["LEAVE in 9 min at 2027-03-01T10:09:00Z", "SAFE east"])
   })
 }
 
 test "a bed that cuts her wait is a stop" {
-  with_example_farm(() => {
-    write_file("bog/farm.json", farm_looking_ahead(60, `["north", "pond"]`))
+  bog = blooming_farm.with_caution("look_ahead_minutes", 60)
+  with_server(bog.with_round(`["north", "pond"]`), () => {
     log_steady([("pond", "30.9"), ("north", "30.92"), ("east", "31.14")])
     expect ask(0m, "CHECK a KEY") == """
       VERDICT a 2027-03-01T10:00:00Z
@@ -1324,8 +1276,8 @@ test "a bed that cuts her wait is a stop" {
 }
 
 test "a bed stays safe if its water would be on in the very minute of its limit" {
-  with_example_farm(() => {
-    write_file("bog/farm.json", farm_looking_ahead(10, `["north"]`))
+  bog = blooming_farm.with_caution("look_ahead_minutes", 10)
+  with_server(bog.with_round(`["north"]`), () => {
     log_steady([("pond", "30.08"), ("north", "30.09"), ("east", "30.47")])
     expect_lines(ask(0m, "CHECK a KEY"), [
       "LEAVE now",
@@ -1339,11 +1291,8 @@ test "a bed stays safe if its water would be on in the very minute of its limit"
 }
 
 test "a new stop takes its turn in the round, which can make another bed a stop" {
-  with_example_farm(() => {
-    with_west = farm_looking_ahead(10, `["north", "east"]`)
-      .replace(`"beds": [`, `"beds": [{"name": "west", "stage": "bloom", "pump_minutes": 5},`)
-      .replace(`"roads": [`, `"roads": [{"from": "east", "to": "west", "minutes": 5},`)
-    write_file("bog/farm.json", with_west)
+  four_beds = blooming_farm.with_bed("west", "east").with_round(`["north", "east"]`)
+  with_server(four_beds.with_caution("look_ahead_minutes", 10), () => {
     log_steady([("pond", "29.8"), ("north", "29.9"), ("east", "30.4"), ("west", "30.7")])
     expect ask(0m, "CHECK a KEY") == """
       VERDICT a 2027-03-01T10:00:00Z
@@ -1359,8 +1308,9 @@ test "a new stop takes its turn in the round, which can make another bed a stop"
   })
 }
 
+// The example farm's beds are all in bloom, and steady at 50.
 fn with_warm_beds(scene: fn()) {
-  with_round("[]", () => {
+  with_server(blooming_farm, () => {
     log_steady([("pond", "50"), ("north", "50"), ("east", "50")])
     scene()
   })

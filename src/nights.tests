@@ -1,5 +1,6 @@
 // Generated nights, and a plain model of what the pager should be told about them. The model is
 // written from README.md, and calls none of the server's code.
+import ./farm_files { FarmText }
 
 type Minutes = Int where 1 <= it <= 40
 type Age = Int where 0 <= it <= 22
@@ -27,7 +28,7 @@ pub data BedNight {
   marked_ago: MarkAge?,
 }
 
-pub fn farm_file(beds: [BedNight], look_ahead: Int = 480) -> Text {
+pub fn farm_file(beds: [BedNight], look_ahead: Int = 480) -> FarmText {
   var stages = List<Text>(), entries = List<Text>(), roads = List<Text>()
   for at, bed in beds {
     from: Text = if at == 0 { "home" } else { "bed{at - 1}" }
@@ -36,15 +37,16 @@ pub fn farm_file(beds: [BedNight], look_ahead: Int = 480) -> Text {
     roads.push("\{\"from\": \"{from}\", \"to\": \"bed{at}\", \"minutes\": {bed.road}}")
   }
 
-  """
+  json = """
     \{"stages": \{{stages.join(",")}}, "beds": [{entries.join(",")}], "roads": [{roads.join(",")}],
     "caution": \{"look_ahead_minutes": {look_ahead}}}
     """
+  FarmText { json }
 }
 
-pub fn farm_file_with_round(beds: [BedNight], look_ahead: Int, round: [Int]) -> Text {
+pub fn round_json(round: [Int]) -> Text {
   names = round.map(at => "\"bed{at}\"").join(",")
-  farm_file(beds, look_ahead).replace(`"beds"`, "\"round\": [{names}], \"beds\"")
+  "[{names}]"
 }
 
 // The pager asks at 10:00, and this is the time that many minutes later.
