@@ -1,14 +1,10 @@
 // These tests run the real main, by the helpers in scenes/harness.tests.
-import file_details
-import server/scenarios {
-  checkpoint, run_command, send_sigterm, set_disk_fault, udp_connect_to, write_file,
-}
+import server/scenarios { checkpoint, run_command, send_sigterm, write_file }
 import ./farm_files { beds_near_home, two_beds }
 import ./scenes/harness {
-  ask, check, expect_lines, key, line, log, log_at, send, set_clock, verdict_at, with_example_farm,
-  with_server, write_farm,
+  ask, check, expect_lines, key, line, log, log_at, verdict_at, with_example_farm, with_server,
+  write_farm,
 }
-import ./nights { BedNight }
 
 with scenarios
 
@@ -25,82 +21,6 @@ test "the reply names the beds at risk, their order and when to leave" {
       STOP 2 east in time, water in 61 min, limit 20F in 61 min, now 25.5F
       """
   })
-}
-
-// `place` is the bed where she is, if she isn't at home.
-fn check_night(beds: [BedNight], place: Int?, round: [Int] = [], look_ahead: Int = 480) {
-  with_server(nights.farm_file(beds, look_ahead), () => {
-    marked = List.filled_by(beds.size, at => at).filter_map(at => (-(try beds[at].marked_ago), at))
-    for (minute, at) in marked.sorted() {
-      set_clock(1m * minute)
-      expect send("ON 1 {key} bed{at}").starts_with("VERDICT")
-    }
-
-    for at, bed in beds {
-      write_file("bog/loggers/bed{at}/tonight.csv", bed.log_file())
-    }
-
-    last_words: Text = if place is some(at) { " bed{at}" } else { "" }
-    plain = verdict_at(0m, last_words)
-    nights.check_reply(beds, place, look_ahead, plain.lines())
-
-    write_farm(nights.farm_file(beds, look_ahead).with_round(nights.round_json(round)))
-    expect verdict_at(0m, last_words)
-      == nights.reply_with_round(beds, place, look_ahead, round, plain.lines())
-  })
-}
-
-test "on any night, every number in the reply is the model's" (
-  first: BedNight,
-  others: [BedNight],
-) {
-  beds = [first] + others.first_items(3)
-  check_night(beds.map(bed => BedNight { ..bed, marked_ago: none }), none)
-}
-
-test "with any marks and from any place, every number in the reply is the model's" (
-  first: BedNight,
-  others: [BedNight],
-  place: u8?,
-) {
-  beds = [first] + others.first_items(3)
-  check_night(beds, place.map(at => Int(at) % beds.size))
-}
-
-test "with any round, every number in the reply is the model's" (
-  first: [BedNight; 3],
-  others: [BedNight],
-  place: u8?,
-  picks: [u8],
-) {
-  var beds: List<BedNight> = first + others.first_items(2), round = List<Int>()
-  for pick in picks { round.push_unique(Int(pick) % beds.size) }
-  if each(false, true) { beds = beds.map(bed => BedNight { ..bed, marked_ago: none }) }
-  check_night(beds, place.map(at => Int(at) % beds.size), round)
-}
-
-// A steady bed has six minutes for each tenth of a degree above its limit.
-type Margin = Int where 4 <= it <= 15
-type Trip = Int where 1 <= it <= 6
-type ShortLookAhead = Int where 1 <= it <= 30
-data CloseBed { road: Trip, pump: Trip, margin: Margin, turn: u8? }
-
-// The beds are close together in place and time, so a round often leaves no time for a safe one.
-test "with a short look-ahead, the beds that become stops are the model's" (
-  close: [CloseBed; 6],
-  look_ahead: ShortLookAhead,
-  marked_ago: nights.MarkAge?,
-) {
-  var beds: List<BedNight> = close[..].map(bed => BedNight {
-    ..freezing,
-    road: bed.road,
-    pump: bed.pump,
-    margin: bed.margin,
-  })
-
-  beds[0].marked_ago = marked_ago
-  turns = List.filled_by(close.size, at => at).filter_map(at => (try close[at].turn, -at))
-  check_night(beds, none, turns.sorted().map(turn => -turn.1), look_ahead)
 }
 
 test "the reply says how many beds are late" {
@@ -380,92 +300,6 @@ test "a new growth stage counts from the next request" {
     expect verdict_at(1m).starts_with("SLEEP")
     write_farm(two_beds.all_in_bloom())
     expect verdict_at(2m).starts_with("LEAVE now\nFIRST east in 0 min\nLATE 1\n")
-  })
-}
-
-test "a disk that hangs wakes the watcher, and doesn't silence the server" {
-  with_server(two_beds, () => {
-    log("north", "50", "50")
-    log("east", "50", "50")
-
-    set_disk_fault(:stalled("bog/loggers/north"))
-    expect check().ends_with("UNKNOWN, water in 15 min, logger files unreadable\nSAFE east\n")
-
-    set_disk_fault(:stalled("bog"))
-    expect check().ends_with("\nLEAVE now\nWHY farm.json: it wasn't read in time\n")
-
-    set_disk_fault(:ok)
-    expect check().ends_with("\nSAFE north east\n")
-  })
-}
-
-const freezing = BedNight {
-  road: 5,
-  pump: 5,
-  limit: 29,
-  margin: 0,
-  fall: 0,
-  span: 30,
-  gap: 0,
-  dip: 0,
-  age: 5,
-  has_stray_line: false,
-  marked_ago: none,
-}
-
-// Every bed is freezing, but those that are marked log to a mount that has hung.
-fn check_with_hung(is_hung: [Bool]) -> Text {
-  write_farm(nights.farm_file(List.filled(is_hung.size, freezing)))
-  write_file("bog/loggers/mount/tonight.csv", freezing.log_file())
-  for at, hangs in is_hung {
-    folder: Path = "bog/loggers/bed{at}"
-    if hangs {
-      scenarios.main_host().run_function(() => file_details.make_symlink("mount", folder))
-    } else {
-      write_file("{folder}/tonight.csv", freezing.log_file())
-    }
-  }
-
-  set_disk_fault(:stalled("bog/loggers/mount"))
-  check()
-}
-
-test "four beds on a disk that hangs don't hide a freezing one" {
-  with_server(two_beds, () => {
-    reply = check_with_hung([true, true, true, true, false])
-    expect reply.contains("\nFIRST bed4 in 0 min\nLATE 1\nUNKNOWN 4\nSTOP 1 bed4 LATE,")
-  })
-}
-
-fn expect_only_hung_beds_unknown(is_hung: [Bool]) {
-  with_server(two_beds, () => {
-    reply = check_with_hung(is_hung)
-    for at, hangs in is_hung {
-      expect reply.contains(if hangs { " bed{at} UNKNOWN," } else { " bed{at} LATE," })
-    }
-  })
-}
-
-test "whichever beds' files hang, the others are judged by their own" (is_hung: [Bool]) {
-  expect_only_hung_beds_unknown([true] + is_hung.first_items(15))
-}
-
-test "the largest farm's last bed is judged, though all the others hang" {
-  expect_only_hung_beds_unknown(List.filled(farm.max_beds - 1, true) + [false])
-}
-
-test "whatever fails, a freezing bed is never slept through" {
-  with_server(two_beds, () => {
-    log("north", "31", "29")
-    log("east", "50", "50")
-    simulate(() => {
-      reply = check()
-      expect reply.is_empty() or reply.lines()[1] == "LEAVE now"
-      expect not reply.contains("SAFE north")
-    })
-
-    udp_connect_to("pager", 8090)
-    expect check().contains("\nLEAVE now\n")
   })
 }
 

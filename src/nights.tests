@@ -28,6 +28,21 @@ pub data BedNight {
   marked_ago: MarkAge?,
 }
 
+// A bed that's steady at its limit.
+pub const freezing = BedNight {
+  road: 5,
+  pump: 5,
+  limit: 29,
+  margin: 0,
+  fall: 0,
+  span: 30,
+  gap: 0,
+  dip: 0,
+  age: 5,
+  has_stray_line: false,
+  marked_ago: none,
+}
+
 pub fn farm_file(beds: [BedNight], look_ahead: Int = 480) -> FarmText {
   var stages = List<Text>(), entries = List<Text>(), roads = List<Text>()
   for at, bed in beds {
