@@ -26,14 +26,14 @@ test "the server doesn't start without a key" {
 const key_rule = "16 to 400 bytes with no white space"
 
 // `setting` is the value of PAGER_KEYS, and `keys` are what the message mustn't show.
-fn expect_keys_refused(setting: Str, keys: [Text]) {
+fn expect_keys_refused(setting: Str, keys: [Text], reason: Str = key_rule) {
   scenarios.run(main.main, autostart: false, files: [("bog/farm.json", two_beds.json)], () => {
     command = scenarios.start_command(
       "PAGER_KEYS={shlex.quote(setting)} --listen 127.0.0.1:8090 --farm bog"
     )
     expect command.wait_for_exit(10s) == 2
     expect command.stdout() == ""
-    expect command.stderr().contains("PAGER_KEYS") and command.stderr().contains(key_rule)
+    expect command.stderr().contains("PAGER_KEYS") and command.stderr().contains(reason)
     for secret in keys { expect not command.stderr().contains(secret) }
   })
 }
@@ -64,6 +64,11 @@ fn expect_keys_work(setting: Str, keys: [Text]) {
 test "the shortest key and the longest both work in the longest request" {
   one = each(key[..16], key.pad_end(400, '0'))
   expect_keys_work("a:{one}", [one])
+}
+
+test "a key can't be listed twice, but a name can" {
+  expect_keys_refused("a:{key},b:{key}", [key], reason: "PAGER_KEYS")
+  expect_keys_work("a:{key},a:{other_key}", [key, other_key])
 }
 
 table Filling    | text: Str | is_space: Bool {

@@ -1,9 +1,10 @@
 // How marks are made and how they end: by an OFF, by time, or by a frost.
 import tasks
 import server/scenarios { udp_connect_to, write_bytes, write_file }
-import ../farm_files { example_farm }
+import ../farm_files { blooming_farm, example_farm }
 import ./harness {
-  ask, expect_lines, key, log_at, log_usual, other_key, watered_at, with_example_farm, write_farm,
+  ask, expect_lines, key, log, log_at, log_usual, other_key, verdict_at, watered_at,
+  with_example_farm, with_warm_beds, write_farm,
 }
 
 with scenarios
@@ -172,6 +173,24 @@ test "a mark stays with its bed when the farm's list changes" {
     expect watered_at(2m) == []
     write_farm(example_farm)
     expect watered_at(3m) == ["north"]
+  })
+}
+
+test "an OFF ends a mark even while the farm lacks its bed" {
+  with_warm_beds(() => {
+    log("north", "27", "27")
+    expect_lines(ask(0m, "ON a KEY north"), ["WATERED north, look again in 60 min, now 27F"])
+
+    write_farm(blooming_farm.edited("north", "x"))
+    expect ask(0m, "OFF b KEY north")
+      == "ERROR b 2027-03-01T10:00:00Z\nLEAVE now\nWHY no bed named north"
+
+    write_farm(blooming_farm)
+    expect_lines(verdict_at(0m), [
+      "LEAVE now",
+      "LATE 1",
+      "STOP 1 north LATE, water in 15 min, limit 29.5F in 0 min, now 27F",
+    ])
   })
 }
 

@@ -1,7 +1,11 @@
 // How a bed is judged from its logger files, even if they're damaged or hold two probes' readings.
+import file_details
+import io
 import server/scenarios { write_file }
-import ../farm_files { beds_near_home, two_beds }
-import ./harness { line, log, log_at, verdict_at, with_server }
+import ../farm_files { beds_near_home, blooming_farm, two_beds }
+import ./harness {
+  expect_lines, line, log, log_at, log_steady, verdict_at, with_server, with_warm_beds,
+}
 
 with scenarios
 
@@ -19,6 +23,56 @@ test "one bed's missing or damaged files don't hide the others" {
 
     log("east", "50", "-999")
     expect verdict_at(2m).contains("\nSTOP 1 east UNKNOWN, water in 22 min, last reading is bad\n")
+  })
+}
+
+test "a bed with no readings, or with one from the future, is unknown with that reason" {
+  with_warm_beds(() => {
+    write_file("bog/loggers/north/a.csv", "time,temp_f\n")
+    log_at(0m, "east", [(-121s, "50")])
+    expect verdict_at(0m) == """
+      LEAVE now
+      FIRST pond in 1230 min
+      LATE 0
+      UNKNOWN 2
+      STOP 1 north UNKNOWN, water in 15 min, no readings
+      STOP 2 east UNKNOWN, water in 27 min, logger clock ahead
+      SAFE pond
+      """
+  })
+}
+
+// North's folder is a link to `target`, and its warm readings are in `file`.
+fn expect_lines_through_link(target: Path, file: Str, expected: [Str]) {
+  with_server(blooming_farm, () => {
+    log_steady([("east", "50"), ("pond", "50")])
+    write_file(file, line(30m, "50") + line(0m, "50"))
+    scenarios.main_host().run_function(() => file_details.make_symlink(target, "bog/loggers/north"))
+    expect_lines(verdict_at(0m), expected)
+  })
+}
+
+test "a bed's folder can be a link, unless that leads out of the farm's folder" {
+  expect_lines_through_link("spare", "bog/loggers/spare/a.csv", ["SAFE north east pond"])
+  expect_lines_through_link("../../spare", "spare/a.csv", [
+    "LEAVE now",
+    "STOP 1 north UNKNOWN, water in 15 min, logger files unreadable",
+    "SAFE east pond",
+  ])
+}
+
+test "a file whose name starts with a dot isn't read" {
+  with_warm_beds(() => {
+    write_file("bog/loggers/north/.a.csv", line(0m, "27"))
+    expect_lines(verdict_at(0m), ["FIRST north in 1230 min", "SAFE north east pond"])
+
+    scenarios.main_host().run_function(() => {
+      io.rename("bog/loggers/north/.a.csv", "bog/loggers/north/0.csv")
+    })
+
+    expect_lines(verdict_at(0m), [
+      "STOP 1 north LATE, water in 15 min, limit 29.5F in 0 min, now 50F, low 27F",
+    ])
   })
 }
 

@@ -2,7 +2,7 @@
 import tasks
 import server/scenarios { udp_connect_to, write_bytes }
 import ../farm_files { two_beds }
-import ./harness { ask, check, key, log, send, with_example_farm, with_server }
+import ./harness { ask, check, key, log, send, with_example_farm, with_server, with_warm_beds }
 
 with scenarios
 
@@ -29,6 +29,15 @@ test "a datagram that isn't a request gets no reply" {
 
     expect send([0xff, 0]) == ""
     expect check().starts_with("VERDICT")
+  })
+}
+
+test "a request has at most 512 bytes and a verb in capitals, and tabs can part its words" {
+  with_warm_beds(() => {
+    expect send("CHECK a {key}".pad_end(512)).starts_with("VERDICT a ")
+    expect send("CHECK\ta\t{key}").starts_with("VERDICT a ")
+    expect send("CHECK a {key}".pad_end(513)) == ""
+    expect send("check a {key}") == ""
   })
 }
 

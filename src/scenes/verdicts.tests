@@ -2,7 +2,8 @@
 import server/scenarios
 import ../farm_files { two_beds }
 import ./harness {
-  ask, check, expect_lines, log, verdict_at, with_example_farm, with_server, write_farm,
+  ask, check, expect_lines, log, log_at, verdict_at, with_example_farm, with_server, with_warm_beds,
+  write_farm,
 }
 
 with scenarios
@@ -34,6 +35,15 @@ test "the reply says how many beds are late" {
       STOP 1 north in time, water in 15 min, limit 29.5F in 17 min, now 31F
       STOP 2 east LATE, water in 27 min, limit 20F in 23 min, now 22F
       """
+  })
+}
+
+test "temperatures around zero keep their sign, and lose their trailing zeros" {
+  with_warm_beds(() => {
+    log_at(0m, "north", [(5m, "-0.50"), (0m, "0.00")])
+    expect_lines(verdict_at(0m), [
+      "STOP 1 north LATE, water in 15 min, limit 29.5F in 0 min, now 0F, low -0.5F",
+    ])
   })
 }
 
