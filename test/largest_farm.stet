@@ -1,18 +1,13 @@
 // Asks the built server about the largest farm that it allows, over a real socket: 200 beds with
 // the longest names, a road between every two, and loggers that have written each second for 3
 // hours.
-//
-// It's run in an empty folder, with the program's path in PROGRAM and a free port in PORT.
-import exec
 import io
 import json
-import net
-import settings
 import tasks
 import time
+import ./built_server { connect, key, receive, send }
 
 const bed_count = 200
-const key: Literal = "5f1c9a7e03b84d62a1e7c4f09b3d8e25"
 
 fn name(bed: Int) -> Text { "bed{bed.zero_pad(29)}" }
 
@@ -50,15 +45,10 @@ fn write_logs() {
   }
 }
 
-fn ask(port: net.Port, request: Str) -> Text {
-  :ok(socket) = Udp.connect("127.0.0.1", port) else panic("there's no socket")
-  if Udp.write(socket, request) is not :sent { panic("the request wasn't sent") }
-  var reply = List<u8>()
-  if tasks.limit_waits(60s, () => Udp.receive(socket, edit reply, 65_507)) is not :ok(_, _) {
-    panic("there was no reply")
-  }
-
-  reply.utf8_lossy()
+fn ask(request: Str) -> Text {
+  pager = connect()
+  send(pager, request)
+  receive(pager, 60s) else panic("there was no reply")
 }
 
 // Each stop takes 10 minutes, so the first 102 are in time.
@@ -74,10 +64,10 @@ fn check_verdict(reply: Str, order: [Text]) {
 
 // Marks each bed five times, which fills the list of remembered ONs. The farm has just that bed
 // meanwhile, so that these requests are quick.
-fn mark_every_bed(port: net.Port) {
+fn mark_every_bed() {
   for bed in 0..bed_count {
     write_farm(bed, bed + 1)
-    for tag in 0..5 { _ = ask(port, "ON {tag.zero_pad(32)} {key} {name(bed)}") }
+    for tag in 0..5 { _ = ask("ON {tag.zero_pad(32)} {key} {name(bed)}") }
   }
 
   write_farm()
@@ -91,35 +81,28 @@ fn check_watered(reply: Str, count: Int) {
 }
 
 fn main() {
-  program = Env.get("PROGRAM") else panic("PROGRAM isn't set")
-  port = settings.port("PORT") else panic("PORT isn't set")
   write_farm()
   write_logs()
-
-  command = exec.any_program(program, ["--listen", "127.0.0.1:{port}", "--farm", "bog"])
-  keys = exec.EnvVar { name: "PAGER_KEYS", value: "bedside:{key}" }
-  start = exec.Start { output: :pipe, error: :inherit, settings: [keys] }
-  :started(server) = exec.start(command, start) else panic("the server didn't start")
-  if Exec.stream(server, :output)?.next() is none { panic("the server didn't start") }
+  server = built_server.start()
 
   listed = List.filled_by(bed_count, bed => name(bed))
   asked = Clock.monotonic()
-  check_verdict(ask(port, "CHECK 1 {key}"), listed)
+  check_verdict(ask("CHECK 1 {key}"), listed)
   Console.print("one request took {Clock.monotonic() - asked}")
 
   // Requests that come together mustn't use up each other's time for reading.
-  for reply in tasks.map_index(8, _ => ask(port, "CHECK 1 {key}")) { check_verdict(reply, listed) }
+  for reply in tasks.map_index(8, _ => ask("CHECK 1 {key}")) { check_verdict(reply, listed) }
 
   write_farm(round: listed.reversed())
   reordered = Clock.monotonic()
-  check_verdict(ask(port, "CHECK 1 {key}"), listed.reversed())
+  check_verdict(ask("CHECK 1 {key}"), listed.reversed())
   Console.print("with every bed in a round, one took {Clock.monotonic() - reordered}")
 
-  mark_every_bed(port)
+  mark_every_bed()
   marked = Clock.monotonic()
-  check_watered(ask(port, "ON last {key} {name(0)} {name(1)}"), bed_count)
+  check_watered(ask("ON last {key} {name(0)} {name(1)}"), bed_count)
   Console.print("with every bed watered, one took {Clock.monotonic() - marked}")
-  check_watered(ask(port, "OFF last {key} {name(0)} {name(1)}"), bed_count - 1)
+  check_watered(ask("OFF last {key} {name(0)} {name(1)}"), bed_count - 1)
 
-  if exec.stop(server, :term, 10s) is not :exited(0) { panic("the server didn't stop cleanly") }
+  built_server.stop(server)
 }

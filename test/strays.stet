@@ -1,15 +1,10 @@
 // Sends the built server stray datagrams over a real socket, and checks that the pager is still
 // answered.
-//
-// It's run in an empty folder, with the program's path in PROGRAM and a free port in PORT.
-import exec
 import io
 import net
-import settings
 import tasks
 import time
-
-const key: Literal = "5f1c9a7e03b84d62a1e7c4f09b3d8e25"
+import ./built_server { connect, key, receive, send }
 
 // North is freezing.
 fn write_farm() {
@@ -24,22 +19,6 @@ fn write_farm() {
 
   now = Clock.now()
   io.save("bog/loggers/north/tonight.csv", "{time.format(now - 30m)},30\n{time.format(now)},27\n")
-}
-
-fn connect(port: net.Port) -> net.Socket {
-  :ok(socket) = Udp.connect("127.0.0.1", port) else panic("there's no socket")
-  socket
-}
-
-fn send(socket: net.Socket, datagram: Str) {
-  if Udp.write(socket, datagram) is not :sent { panic("a datagram wasn't sent") }
-}
-
-fn receive(socket: net.Socket, limit: Duration) -> Text? {
-  var reply = List<u8>()
-  :ok(_, _) =
-    tasks.limit_waits(limit, () => Udp.receive(socket, edit reply, 65_507)) else return none
-  reply.utf8_lossy()
 }
 
 // Sends at random intervals for five seconds.
@@ -73,18 +52,11 @@ fn expect_alarms(pager: net.Socket) {
 }
 
 fn main() {
-  program = Env.get("PROGRAM") else panic("PROGRAM isn't set")
-  port = settings.port("PORT") else panic("PORT isn't set")
   write_farm()
+  server = built_server.start()
 
-  command = exec.any_program(program, ["--listen", "127.0.0.1:{port}", "--farm", "bog"])
-  keys = exec.EnvVar { name: "PAGER_KEYS", value: "bedside:{key}" }
-  start = exec.Start { output: :pipe, error: :inherit, settings: [keys] }
-  :started(server) = exec.start(command, start) else panic("the server didn't start")
-  if Exec.stream(server, :output)?.next() is none { panic("the server didn't start") }
-
-  pager = connect(port)
-  stranger = connect(port)
+  pager = connect()
+  stranger = connect()
   floods: List<(Str, Int)> = [("x", 3000), ("CHECK t wrongkey", 3000), ("CHECK t wrongkey", 10_000)]
   for tag, (stray, per_second) in floods {
     send(pager, "ON {tag} {key} north")
@@ -102,5 +74,5 @@ fn main() {
   send(pager, "CHECK last {key}")
   if receive(pager, 500ms) is none { panic("a request waited behind the burst") }
   if receive(stranger, 100ms) is not none { panic("a stray was answered") }
-  if exec.stop(server, :term, 10s) is not :exited(0) { panic("the server didn't stop cleanly") }
+  built_server.stop(server)
 }
