@@ -37,7 +37,7 @@ spec fn gives_advice(line: Str, decided: Verdict, now: Moment) -> Bool {
   wait = decided.wait_minutes
   if wait == 0 { return line == "LEAVE now" }
   end = timestamp(now + 1m * wait)
-  if decided.route.is_empty() and decided.watered.is_empty() {
+  if decided.stops.is_empty() and decided.watered.is_empty() {
     line == "SLEEP {wait} min until {end}"
   } else {
     line == "LEAVE in {wait} min at {end}"
@@ -45,12 +45,12 @@ spec fn gives_advice(line: Str, decided: Verdict, now: Moment) -> Bool {
 }
 
 // Whether the line names a bed that no other reaches its limit before.
-spec fn names_first(line: Str, stops: [Stop], bog: Farm) -> Bool {
-  any first in stops {
+spec fn names_first(line: Str, visits: [Stop], bog: Farm) -> Bool {
+  any first in visits {
     first.outlook is :projected(soonest)
       and first.bed < bog.beds.size
       and line == "FIRST {bog.beds[first.bed].name} in {soonest.minutes_left} min"
-      and every other in stops {
+      and every other in visits {
         if other.outlook is :projected(later) { soonest.minutes_left <= later.minutes_left }
       }
   }
@@ -98,7 +98,7 @@ spec fn describes_watered(line: Str, one: Watered, bog: Farm) -> Bool {
 
 pub fn verdict_reply(tag: Name, now: Moment, bog: Farm, decided: Verdict) -> Text {
   proved require route.is_most_urgent_first(decided.by_urgency)
-  proved require route.has_same_beds(decided.route + decided.safe, decided.by_urgency)
+  proved require route.has_same_beds(decided.visits(), decided.by_urgency)
   proved require verdict.gives_longest_wait(decided, bog.caution.look_ahead_minutes)
   claim result == verdict_lines(tag, now, bog, decided).join("\n") + "\n"
 
@@ -107,19 +107,18 @@ pub fn verdict_reply(tag: Name, now: Moment, bog: Farm, decided: Verdict) -> Tex
 
 fn verdict_lines(tag: Name, now: Moment, bog: Farm, decided: Verdict) -> List<Text> {
   proved require route.is_most_urgent_first(decided.by_urgency)
-  proved require route.has_same_beds(decided.route + decided.safe, decided.by_urgency)
+  proved require route.has_same_beds(decided.visits(), decided.by_urgency)
   proved require verdict.gives_longest_wait(decided, bog.caution.look_ahead_minutes)
-  spec stops = decided.route + decided.safe
-  spec has_first = stops.any(stop => stop.outlook is :projected(_))
+  spec has_first = decided.visits().any(stop => stop.outlook is :projected(_))
   spec late_at = if has_first { 3 } else { 2 }
-  spec watered_at = late_at + 2 + decided.route.size
+  spec watered_at = late_at + 2 + decided.stops.size
 
   claim result.size == watered_at + decided.watered.size + min(decided.safe.size, 1)
   claim result[0] == "VERDICT {tag} {timestamp(now)}" and gives_advice(result[1], decided, now)
-  claim if has_first { names_first(result[2], stops, bog) }
+  claim if has_first { names_first(result[2], decided.visits(), bog) }
   claim result[late_at] == "LATE {decided.late_count}"
-  claim result[late_at + 1] == "UNKNOWN {decided.route.count(stop => stop.outlook is :unknown(_))}"
-  claim every at, stop in decided.route {
+  claim result[late_at + 1] == "UNKNOWN {decided.stops.count(stop => stop.outlook is :unknown(_))}"
+  claim every at, stop in decided.stops {
     describes_stop(result[late_at + 2 + at], at + 1, stop, bog, decided.wait_minutes)
   }
 
@@ -131,15 +130,15 @@ fn verdict_lines(tag: Name, now: Moment, bog: Farm, decided: Verdict) -> List<Te
   var lines: List<Text> = ["VERDICT {tag} {timestamp(now)}", advice(decided, now)]
   if first_to_limit(bog, decided) is some(line) { lines.push(line) }
   lines.push("LATE {decided.late_count}")
-  lines.push("UNKNOWN {decided.route.count(stop => stop.outlook is :unknown(_))}")
+  lines.push("UNKNOWN {decided.stops.count(stop => stop.outlook is :unknown(_))}")
   spec heading = lines
-  for at, stop in decided.route {
+  for at, stop in decided.stops {
     invariant lines.size == heading.size + at and lines[..heading.size] == heading
     invariant every done in 0..at {
       describes_stop(
         lines[heading.size + done],
         done + 1,
-        decided.route[done],
+        decided.stops[done],
         bog,
         decided.wait_minutes,
       )
@@ -167,7 +166,7 @@ fn advice(decided: Verdict, now: Moment) -> Text {
   wait = decided.wait_minutes
   if wait == 0 { return "LEAVE now" }
   end = timestamp(now + 1m * wait)
-  if decided.route.is_empty() and decided.watered.is_empty() {
+  if decided.stops.is_empty() and decided.watered.is_empty() {
     "SLEEP {wait} min until {end}"
   } else {
     "LEAVE in {wait} min at {end}"
@@ -176,10 +175,9 @@ fn advice(decided: Verdict, now: Moment) -> Text {
 
 fn first_to_limit(bog: Farm, decided: Verdict) -> Text? {
   proved require route.is_most_urgent_first(decided.by_urgency)
-  proved require route.has_same_beds(decided.route + decided.safe, decided.by_urgency)
-  spec stops = decided.route + decided.safe
-  claim (result is not none) == stops.any(stop => stop.outlook is :projected(_))
-  claim if result is some(line) { names_first(line, stops, bog) }
+  proved require route.has_same_beds(decided.visits(), decided.by_urgency)
+  claim (result is not none) == decided.visits().any(stop => stop.outlook is :projected(_))
+  claim if result is some(line) { names_first(line, decided.visits(), bog) }
 
   for stop in decided.by_urgency {
     if stop.outlook is :projected(projection) {

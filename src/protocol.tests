@@ -22,8 +22,8 @@ test "the text names each bed once, counts the late ones, and calls no stale one
 ) {
   nights = all_nights.first_items(8)
   bog = row_of_beds(nights.size)
-  marks = List.filled<Size?>(nights.size, none)
-  decided = verdict.judge(bog, bog.home(), nights.map(night => night.findings()), marks, now)
+  mark_minutes = List.filled<Size?>(nights.size, none)
+  decided = verdict.judge(bog, bog.home(), nights.map(night => night.findings()), mark_minutes, now)
   lines = verdict_reply("1", now, bog, decided).lines()
   stops = lines.filter(line => line.starts_with("STOP "))
   safe = lines.filter(line => line.starts_with("SAFE ")).join(" ").words().list()
@@ -52,7 +52,7 @@ test "the leaving time reads back as the reply's time plus the wait" (ms: u32, m
   wait = Int(minutes) + 1
   stop = Stop { bed: 0, outlook: samples.freezes_in(wait + 15), water_after: 15 }
   var decided = Verdict {
-    route: [],
+    stops: [],
     safe: [],
     by_urgency: [stop],
     watered: [],
@@ -60,7 +60,7 @@ test "the leaving time reads back as the reply's time plus the wait" (ms: u32, m
     late_count: 0,
   }
 
-  if each(false, true) { decided.safe.push(stop) } else { decided.route.push(stop) }
+  if each(false, true) { decided.safe.push(stop) } else { decided.stops.push(stop) }
   words = advice(decided, asked).words().list()
   expect time.parse(timestamp(asked)) == second
   expect time.parse(words[words.size - 1]) == second + 60s * wait

@@ -9,17 +9,20 @@ pub type Findings = readings(List<Reading>) | cut_short(List<Reading>) | failed(
 // A bed with a mark. She has seen its water running, so it needs no stop for now.
 pub data Watered { bed: Size, outlook: Outlook, look_again_minutes: Size }
 
-// `route` is the beds at risk, in visiting order. The `safe` ones are timed as if she went on to
+// `stops` are the beds at risk, in visiting order. The `safe` ones are timed as if she went on to
 // them afterward. `by_urgency` is both together, in the order and at the times that they'd have
 // without a round.
 pub data Verdict {
-  route: List<Stop>,
+  stops: List<Stop>,
   safe: List<Stop>,
   by_urgency: List<Stop>,
   watered: List<Watered>,
   wait_minutes: Size,
   late_count: Size,
 }
+
+// Every bed that isn't watered, in the order that she'd reach them.
+pub spec fn Verdict.visits(self) -> [Stop] { @stops + @safe }
 
 // Whether the water is on by the bed's limit, if the watcher leaves in `wait` minutes.
 pub spec fn is_in_time(stop: Stop, wait: Int) -> Bool {
@@ -67,28 +70,28 @@ spec fn holds_out(minutes: Int, findings: Findings, limit: Limit, bog: Farm, now
 
 // A bed with a mark is watered, in the farm's order. Any other is a stop or safe. None is there
 // twice.
-spec fn has_each_bed_once(decided: Verdict, marks: [Size?]) -> Bool {
-  stops = decided.route + decided.safe
-  stops.all_distinct(stop => stop.bed)
-    and stops.all(stop => stop.bed < marks.size and marks[stop.bed] is none)
-    and lists_marked_beds(decided.watered, marks)
-    and every bed, mark in marks { mark is not none or stops.any(stop => stop.bed == bed) }
+spec fn has_each_bed_once(decided: Verdict, mark_minutes: [Size?]) -> Bool {
+  visits = decided.visits()
+  visits.all_distinct(stop => stop.bed)
+    and visits.all(stop => stop.bed < mark_minutes.size and mark_minutes[stop.bed] is none)
+    and lists_marked_beds(decided.watered, mark_minutes)
+    and every bed, mark in mark_minutes { mark is not none or visits.any(stop => stop.bed == bed) }
 }
 
-spec fn lists_marked_beds(watered: [Watered], marks: [Size?]) -> Bool {
-  watered.all(one => one.bed < marks.size and marks[one.bed] is not none)
+spec fn lists_marked_beds(watered: [Watered], mark_minutes: [Size?]) -> Bool {
+  watered.all(one => one.bed < mark_minutes.size and mark_minutes[one.bed] is not none)
     and (every later in 0..watered.size {
       every earlier in 0..later { watered[earlier].bed < watered[later].bed }
     })
-    and every bed, mark in marks { mark is none or watered.any(one => one.bed == bed) }
+    and every bed, mark in mark_minutes { mark is none or watered.any(one => one.bed == bed) }
 }
 
 // A watered bed can be left until its mark ends, or for as long as its own readings allow.
-spec fn is_left_longest(one: Watered, bog: Farm, start: Size, marks: [Size?]) -> Bool {
+spec fn is_left_longest(one: Watered, bog: Farm, start: Size, mark_minutes: [Size?]) -> Bool {
   start <= bog.home()
     and one.bed < bog.beds.size
-    and one.bed < marks.size
-    and marks[one.bed] is some(on_mark)
+    and one.bed < mark_minutes.size
+    and mark_minutes[one.bed] is some(on_mark)
     and one.look_again_minutes == match one.outlook {
       :projected(projection) => {
         trip = bog.drives[start][one.bed] + bog.beds[one.bed].pump_minutes
@@ -118,16 +121,16 @@ spec fn is_own_outlook(
 pub spec fn gives_longest_wait(decided: Verdict, look_ahead: Int) -> Bool {
   wait = decided.wait_minutes
   wait <= look_ahead
-    and (wait == 0 or every stop in decided.route + decided.safe { is_in_time(stop, wait) })
+    and (wait == 0 or every stop in decided.visits() { is_in_time(stop, wait) })
     and decided.watered.all(one => wait <= one.look_again_minutes)
     and (wait == look_ahead
       or decided.watered.any(one => wait == one.look_again_minutes)
-      or any stop in decided.route { not is_in_time(stop, wait + 1) })
+      or any stop in decided.stops { not is_in_time(stop, wait + 1) })
 }
 
 // The late beds are all those that she'd miss by leaving when she's told to.
 spec fn counts_late_beds(decided: Verdict) -> Bool {
-  decided.late_count == (decided.route + decided.safe).count(stop => {
+  decided.late_count == decided.visits().count(stop => {
     stop.outlook is :projected(_) and not is_in_time(stop, decided.wait_minutes)
   })
 }
@@ -136,9 +139,9 @@ spec fn counts_late_beds(decided: Verdict) -> Bool {
 // ends at the last one that can't.
 spec fn sets_safe_beds_apart(decided: Verdict, round: [Size], look_ahead: Int) -> Bool {
   every at, stop in decided.by_urgency {
-    if at >= decided.route.size {
+    if at >= decided.stops.size {
       is_in_time(stop, look_ahead)
-    } else if at == decided.route.size - 1 and round.is_empty() {
+    } else if at == decided.stops.size - 1 and round.is_empty() {
       not is_in_time(stop, look_ahead)
     } else {
       true
@@ -148,36 +151,42 @@ spec fn sets_safe_beds_apart(decided: Verdict, round: [Size], look_ahead: Int) -
 
 // The stops are the first beds in order of urgency, and the safe ones are the rest, in that order.
 spec fn stops_at_most_urgent(decided: Verdict) -> Bool {
-  count = decided.route.size
+  count = decided.stops.size
   decided.by_urgency.size == count + decided.safe.size
-    and route.has_same_beds(decided.route, decided.by_urgency[..count])
+    and route.has_same_beds(decided.stops, decided.by_urgency[..count])
     and every at, stop in decided.safe { stop.bed == decided.by_urgency[count + at].bed }
 }
 
-// `start` is the place where she is. `findings` and `marks` have an item for each of the farm's
-// beds. A mark is given as the whole minutes that are left on it.
-pub fn judge(bog: Farm, start: Size, findings: [Findings], marks: [Size?], now: Moment) -> Verdict {
-  require findings.size == bog.beds.size, marks.size == bog.beds.size, start <= bog.home()
+// `start` is the place where she is. `findings` and `mark_minutes` have an item for each of the
+// farm's beds. The second is the whole minutes left on the bed's mark, if it has one.
+pub fn judge(
+  bog: Farm,
+  start: Size,
+  findings: [Findings],
+  mark_minutes: [Size?],
+  now: Moment,
+) -> Verdict {
+  require findings.size == bog.beds.size, mark_minutes.size == bog.beds.size, start <= bog.home()
 
   claim terminates
-  claim has_each_bed_once(result, marks)
-  claim result.watered.all(one => is_left_longest(one, bog, start, marks))
-  claim route.allows_for_earlier_stops(result.route + result.safe, bog, start)
+  claim has_each_bed_once(result, mark_minutes)
+  claim result.watered.all(one => is_left_longest(one, bog, start, mark_minutes))
+  claim route.allows_for_earlier_stops(result.visits(), bog, start)
   claim route.allows_for_earlier_stops(result.by_urgency, bog, start)
   claim route.is_most_urgent_first(result.by_urgency)
   claim route.loses_none_to_a_doubt(result.by_urgency)
-  claim route.has_same_beds(result.route + result.safe, result.by_urgency)
+  claim route.has_same_beds(result.visits(), result.by_urgency)
   claim stops_at_most_urgent(result)
-  claim route.keeps_to_round(result.route, bog.round)
-  claim route.keeps_others_in_order(result.route, result.by_urgency, bog.round)
-  claim if bog.round.is_empty() { result.route + result.safe == result.by_urgency }
+  claim route.keeps_to_round(result.stops, bog.round)
+  claim route.keeps_others_in_order(result.stops, result.by_urgency, bog.round)
+  claim if bog.round.is_empty() { result.visits() == result.by_urgency }
   claim gives_longest_wait(result, bog.caution.look_ahead_minutes)
   claim counts_late_beds(result)
   claim sets_safe_beds_apart(result, bog.round, bog.caution.look_ahead_minutes)
 
   // Waiting as she's told never lets a bed with no mark pass its limit before its water is on.
   claim if result.wait_minutes > 0 {
-    every stop in result.route + result.safe {
+    every stop in result.visits() {
       water_in = result.wait_minutes + stop.water_after
       holds_out(water_in, findings[stop.bed], bog.beds[stop.bed].limit, bog, now)
     }
@@ -202,14 +211,14 @@ pub fn judge(bog: Farm, start: Size, findings: [Findings], marks: [Size?], now: 
 
   // She waits past the end of a mark only if she could then go to that bed, and start its pump in
   // time.
-  claim every bed, mark in marks {
+  claim every bed, mark in mark_minutes {
     if mark is some(on_mark) and result.wait_minutes > on_mark {
       water_in = result.wait_minutes + bog.drives[start][bed] + bog.beds[bed].pump_minutes
       holds_out(water_in, findings[bed], bog.beds[bed].limit, bog, now)
     }
   }
 
-  claim every stop in result.route + result.safe {
+  claim every stop in result.visits() {
     stop.bed < findings.size
       and is_own_outlook(stop.outlook, findings[stop.bed], bog.beds[stop.bed].limit, bog, now)
   }
@@ -224,12 +233,12 @@ pub fn judge(bog: Farm, start: Size, findings: [Findings], marks: [Size?], now: 
   claim every stop in result.safe { looks_unharmed(findings[stop.bed], stop.bed, bog, now) }
   claim if result.wait_minutes > 0 {
     every bed in 0..bog.beds.size {
-      marks[bed] is not none or looks_unharmed(findings[bed], bed, bog, now)
+      mark_minutes[bed] is not none or looks_unharmed(findings[bed], bed, bog, now)
     }
   }
 
   // No other line can make up for a fresh one that shows a frost. Even leaving now isn't in time.
-  claim every stop in result.route + result.safe {
+  claim every stop in result.visits() {
     if shows_frost(findings[stop.bed], bog.beds[stop.bed].limit, bog, now) {
       not is_in_time(stop, 0) and not result.safe.has(stop) and result.wait_minutes == 0
     }
@@ -237,7 +246,7 @@ pub fn judge(bog: Farm, start: Size, findings: [Findings], marks: [Size?], now: 
 
   // However the rest were lost, under half an hour of a stop's readings never lets her wait or
   // sleep.
-  claim every stop in result.route + result.safe {
+  claim every stop in result.visits() {
     if result.wait_minutes > 0 or is_in_time(stop, 0) { is_well_logged(findings[stop.bed]) }
   }
 
@@ -248,74 +257,74 @@ pub fn judge(bog: Farm, start: Size, findings: [Findings], marks: [Size?], now: 
     :failed(doubt) => :unknown(doubt)
   })
 
-  decide(bog, start, outlooks, marks)
+  decide(bog, start, outlooks, mark_minutes)
 }
 
-fn decide(bog: Farm, start: Size, outlooks: [Outlook], marks: [Size?]) -> Verdict {
-  require outlooks.size == bog.beds.size, marks.size == bog.beds.size, start <= bog.home()
+fn decide(bog: Farm, start: Size, outlooks: [Outlook], mark_minutes: [Size?]) -> Verdict {
+  require outlooks.size == bog.beds.size, mark_minutes.size == bog.beds.size, start <= bog.home()
   spec look_ahead = bog.caution.look_ahead_minutes
 
-  claim has_each_bed_once(result, marks)
-  claim (result.route + result.safe).all(stop => stop.outlook == outlooks[stop.bed])
+  claim has_each_bed_once(result, mark_minutes)
+  claim result.visits().all(stop => stop.outlook == outlooks[stop.bed])
   claim every one in result.watered {
-    one.outlook == outlooks[one.bed] and is_left_longest(one, bog, start, marks)
+    one.outlook == outlooks[one.bed] and is_left_longest(one, bog, start, mark_minutes)
   }
 
-  claim route.allows_for_earlier_stops(result.route + result.safe, bog, start)
+  claim route.allows_for_earlier_stops(result.visits(), bog, start)
   claim route.allows_for_earlier_stops(result.by_urgency, bog, start)
   claim route.is_most_urgent_first(result.by_urgency)
   claim route.loses_none_to_a_doubt(result.by_urgency)
-  claim route.has_same_beds(result.route + result.safe, result.by_urgency)
+  claim route.has_same_beds(result.visits(), result.by_urgency)
   claim stops_at_most_urgent(result)
-  claim route.keeps_to_round(result.route, bog.round)
-  claim route.keeps_others_in_order(result.route, result.by_urgency, bog.round)
-  claim if bog.round.is_empty() { result.route + result.safe == result.by_urgency }
+  claim route.keeps_to_round(result.stops, bog.round)
+  claim route.keeps_others_in_order(result.stops, result.by_urgency, bog.round)
+  claim if bog.round.is_empty() { result.visits() == result.by_urgency }
   claim gives_longest_wait(result, look_ahead)
   claim result.safe.all(stop => is_in_time(stop, result.wait_minutes))
   claim counts_late_beds(result)
   claim sets_safe_beds_apart(result, bog.round, look_ahead)
 
-  dry = List.filled_by(marks.size, bed => Size(bed)).filter(bed => marks[bed] is none)
+  dry = List.filled_by(mark_minutes.size, bed => Size(bed)).filter(bed => mark_minutes[bed] is none)
   by_urgency = route.plan(bog, start, dry, outlooks)
-  watered = watered_beds(bog, start, outlooks, marks)
-  var route_size = count_at_risk(by_urgency, bog.caution.look_ahead_minutes)
+  watered = watered_beds(bog, start, outlooks, mark_minutes)
+  var stop_count = count_through_last_missed(by_urgency, bog.caution.look_ahead_minutes)
 
   // A slow round can leave too little time to go on to a safe bed. That one becomes a stop, which
   // can change the route and the wait.
   loop {
     // The route only grows, so the beds that are still safe can be left for the look-ahead. Without
     // a round, it doesn't grow at all.
-    invariant every at in route_size..by_urgency.size { is_in_time(by_urgency[at], look_ahead) }
-    invariant if bog.round.is_empty() and route_size > 0 {
-      not is_in_time(by_urgency[route_size - 1], look_ahead)
+    invariant every at in stop_count..by_urgency.size { is_in_time(by_urgency[at], look_ahead) }
+    invariant if bog.round.is_empty() and stop_count > 0 {
+      not is_in_time(by_urgency[stop_count - 1], look_ahead)
     }
 
-    decreases by_urgency.size - route_size
+    decreases by_urgency.size - stop_count
 
-    stops = route.follow_round(bog, start, outlooks, by_urgency, route_size)
-    wait_minutes = wait_allowed(stops[..route_size], watered, bog.caution.look_ahead_minutes)
-    more_at_risk = count_at_risk(stops[route_size..], wait_minutes)
-    if more_at_risk == 0 {
+    visits = route.follow_round(bog, start, outlooks, by_urgency, stop_count)
+    wait_minutes = wait_allowed(visits[..stop_count], watered, bog.caution.look_ahead_minutes)
+    new_stops = count_through_last_missed(visits[stop_count..], wait_minutes)
+    if new_stops == 0 {
       return Verdict {
-        route: stops[..route_size],
-        safe: stops[route_size..],
+        stops: visits[..stop_count],
+        safe: visits[stop_count..],
         by_urgency,
         watered,
         wait_minutes,
-        late_count: stops.count(stop => stop.is_late()),
+        late_count: visits.count(stop => stop.is_late()),
       }
     }
 
-    route_size += more_at_risk
+    stop_count += new_stops
   }
 }
 
-// Counts up to the last of these beds that can't be left for `wait` minutes.
-fn count_at_risk(stops: [Stop], wait: Size) -> Size {
-  claim result <= stops.size and (result == 0 or not is_in_time(stops[result - 1], wait))
-  claim every at in result..stops.size { is_in_time(stops[at], wait) }
+// Counts these beds up to and including the last that she could miss by waiting `wait` minutes.
+fn count_through_last_missed(visits: [Stop], wait: Size) -> Size {
+  claim result <= visits.size and (result == 0 or not is_in_time(visits[result - 1], wait))
+  claim every at in result..visits.size { is_in_time(visits[at], wait) }
 
-  last = stops.find_last_where(stop => not can_wait(stop, wait)) else return 0
+  last = visits.find_last_where(stop => not can_wait(stop, wait)) else return 0
   last + 1
 }
 
@@ -336,15 +345,20 @@ fn wait_allowed(stops: [Stop], watered: [Watered], look_ahead: Size) -> Size {
   wait
 }
 
-fn watered_beds(bog: Farm, start: Size, outlooks: [Outlook], marks: [Size?]) -> List<Watered> {
-  require outlooks.size == bog.beds.size, marks.size == bog.beds.size, start <= bog.home()
-  claim lists_marked_beds(result, marks)
+fn watered_beds(
+  bog: Farm,
+  start: Size,
+  outlooks: [Outlook],
+  mark_minutes: [Size?],
+) -> List<Watered> {
+  require outlooks.size == bog.beds.size, mark_minutes.size == bog.beds.size, start <= bog.home()
+  claim lists_marked_beds(result, mark_minutes)
   claim every one in result {
-    one.outlook == outlooks[one.bed] and is_left_longest(one, bog, start, marks)
+    one.outlook == outlooks[one.bed] and is_left_longest(one, bog, start, mark_minutes)
   }
 
   var watered = List<Watered>()
-  for bed, mark in marks {
+  for bed, mark in mark_minutes {
     on_mark = mark else continue
     water_after = bog.drives[start][bed] + bog.beds[bed].pump_minutes
     alone = longest_wait(Stop { bed, outlook: outlooks[bed], water_after })
