@@ -24,7 +24,7 @@ pub table Doubt | words: Str {
   no_readings   | "no readings"
   stale         | "stale readings"
   too_few       | "too few readings"
-  too_long      | "too much logged in the last hour"
+  cut_short     | "too much logged in the last hour"
   clock_ahead   | "logger clock ahead"
   out_of_order  | "readings out of order"
   bad_reading   | "last reading is bad"
@@ -221,7 +221,7 @@ pub fn outlook(readings: [Reading], limit: Limit, caution: Caution, now: Moment)
 
 // For readings that may lack the start of the hour, where the steepest fall could be. They can only
 // show that a bed is at its limit.
-pub fn partial_outlook(
+pub fn cut_short_outlook(
   readings: [Reading],
   limit: Limit,
   caution: Caution,
@@ -235,7 +235,7 @@ pub fn partial_outlook(
 
   match outlook(readings, limit, caution, now) {
     :projected(projection) if projection.low <= limit => :projected(projection)
-    :projected(_) | :unknown(:too_few) => :unknown(:too_long)
+    :projected(_) | :unknown(:too_few) => :unknown(:cut_short)
     :unknown(doubt) => :unknown(doubt)
   }
 }

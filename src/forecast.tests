@@ -96,20 +96,20 @@ test "of two readings with one time, the fall is measured to the one written lat
   expect minutes_left([(30m, 35.5), (0m, 33.5), (0m, 34.5)]) == 120
 }
 
-fn partial_outlook_of(ago: Duration, temperature: Temperature) -> Outlook {
-  partial_outlook([Reading { at: now - ago, temperature }], 29.5, Caution {}, now)
+fn cut_short_outlook_of(ago: Duration, temperature: Temperature) -> Outlook {
+  cut_short_outlook([Reading { at: now - ago, temperature }], 29.5, Caution {}, now)
 }
 
 test "part of an hour can only show that a bed is at its limit, and only while it's fresh" {
-  expect partial_outlook_of(0m, 29.5)
+  expect cut_short_outlook_of(0m, 29.5)
     == :projected(Projection { temperature: 29.5, low: 29.5, minutes_left: 0 })
-  expect partial_outlook_of(0m, 29.51) == :unknown(:too_long)
-  expect partial_outlook_of(21m, 29.5) == :unknown(:stale)
+  expect cut_short_outlook_of(0m, 29.51) == :unknown(:cut_short)
+  expect cut_short_outlook_of(21m, 29.5) == :unknown(:stale)
 }
 
 test "part of an hour is enough if its low is at the limit" {
   readings = [Reading { at: now - 5m, temperature: 29.5 }, Reading { at: now, temperature: 45 }]
-  expect partial_outlook(readings, 29.5, Caution {}, now)
+  expect cut_short_outlook(readings, 29.5, Caution {}, now)
     == :projected(Projection { temperature: 45, low: 29.5, minutes_left: 0 })
 }
 

@@ -76,7 +76,7 @@ pub fn ending(text: [u8]) -> Ending {
 
 // This copies nothing, since a request may read two million lines.
 pub fn parse_reading(line: [u8]) -> Reading? {
-  (first, second) = without_mark(line.trim()).cut(',')
+  (first, second) = without_byte_order_mark(line.trim()).cut(',')
   at = try time.parse(unquoted(first))
   Reading { at, temperature: try Temperature.of(try parse_degrees(unquoted(try second))) }
 }
@@ -106,7 +106,7 @@ fn could_become_header(start: [u8]) -> Bool {
 
 fn could_become_reading(start: [u8]) -> Bool {
   if not is_short_text(start) { return false }
-  (first, second) = without_mark(start.trim()).cut(',')
+  (first, second) = without_byte_order_mark(start.trim()).cut(',')
   if second is some(degrees) {
     return time.parse(unquoted(first)) is not none
       and degrees.all(byte => number_characters.has(byte))
@@ -119,7 +119,7 @@ fn could_become_reading(start: [u8]) -> Bool {
 }
 
 fn first_name(line: [u8]) -> List<u8> {
-  without_mark(line.trim()).trim_start_chars("\"").lower_ascii()
+  without_byte_order_mark(line.trim()).trim_start_chars("\"").lower_ascii()
 }
 
 // A power cut leaves zero bytes, and some loggers end their lines with a carriage return alone.
@@ -127,7 +127,7 @@ fn is_short_text(line: [u8]) -> Bool {
   line.size <= max_line_bytes and line.trim().all(byte => byte >= ' ' or byte == '\t')
 }
 
-fn without_mark(line: [u8]) -> [u8] { line.strip_prefix(byte_order_mark) else line }
+fn without_byte_order_mark(line: [u8]) -> [u8] { line.strip_prefix(byte_order_mark) else line }
 
 fn unquoted(cell: [u8]) -> [u8] {
   is_quoted = cell.size >= 2 and cell[0] == '"' and cell[cell.size - 1] == '"'

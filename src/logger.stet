@@ -65,7 +65,7 @@ pub fn history(farm_folder: Path, bed: Name) -> History {
   claim after read_tail(_, _) returned tail { prepend_readings(text: tail.text) called }
 
   folder: Path = "{farm_folder}/loggers/{bed}"
-  var readings = List<Reading>(), bytes_left: Size = max_bytes_per_bed, is_at_limit = false
+  var readings = List<Reading>(), bytes_left: Size = max_bytes_per_bed, is_out_of_bytes = false
   for name in reverse io.list_names(folder) {
     invariant every read_tail(_, _) returned tail {
       every reading in log_text.written_in(tail.text) { readings.has(reading) }
@@ -77,17 +77,18 @@ pub fn history(farm_folder: Path, bed: Name) -> History {
 
     if name.starts_with(".") or not name.lower_ascii().ends_with(".csv") { continue }
     tail = read_tail(io.open("{folder}/{name}"), bytes_left)
-    is_at_limit = not tail.is_whole_file
-    if prepend_readings(edit readings, tail.text) is :enough or is_at_limit { break }
+    is_out_of_bytes = not tail.is_whole_file
+    if prepend_readings(edit readings, tail.text) is :enough or is_out_of_bytes { break }
     bytes_left -= tail.text.size
   }
 
-  newest = readings.last() else return History { readings: [], is_cut_short: is_at_limit, all: [] }
+  newest = readings.last()
+    else return History { readings: [], is_cut_short: is_out_of_bytes, all: [] }
   hour = forecast.last_hour(readings)
   earlier = readings[..readings.size - hour.size]
   History {
     readings: earlier.filter(reading => forecast.is_near(reading, newest)) + hour,
-    is_cut_short: is_at_limit and earlier.size < min_earlier_readings,
+    is_cut_short: is_out_of_bytes and earlier.size < min_earlier_readings,
     all: readings,
   }
 }

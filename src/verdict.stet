@@ -111,7 +111,7 @@ spec fn is_own_outlook(
 ) -> Bool {
   match findings {
     :readings(readings) => outlook == forecast.outlook(readings, limit, bog.caution, now)
-    :cut_short(readings) => outlook == forecast.partial_outlook(readings, limit, bog.caution, now)
+    :cut_short(readings) => outlook == forecast.cut_short_outlook(readings, limit, bog.caution, now)
     :failed(doubt) => outlook == :unknown(doubt)
   }
 }
@@ -253,7 +253,7 @@ pub fn judge(
   outlooks = List.filled_by(findings.size, bed => match findings[bed] {
     :readings(readings) => forecast.outlook(readings, bog.beds[bed].limit, bog.caution, now)
     :cut_short(readings) =>
-      forecast.partial_outlook(readings, bog.beds[bed].limit, bog.caution, now)
+      forecast.cut_short_outlook(readings, bog.beds[bed].limit, bog.caution, now)
     :failed(doubt) => :unknown(doubt)
   })
 
