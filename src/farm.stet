@@ -36,7 +36,7 @@ pub type HourlyFall = Fahrenheit where 0.1 <= it <= 20
 pub type TrustMinutes = Int where 1 <= it <= 240
 pub type SettleMinutes = Int where 1 <= it <= 60
 
-// How far the grower trusts her loggers, and what's projected from them.
+// How far the grower trusts her loggers, what's projected from them, and the water on a marked bed.
 pub data Caution {
   stale_minutes: StaleMinutes = 20,
   // A steady bed starts to cool again as soon as the wind drops or the sky clears.

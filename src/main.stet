@@ -24,7 +24,7 @@ claim never uses Udp.reply except [answer]
 claim never uses Marks.put except [update_marks]
 claim never uses update_marks except [reply_to]
 
-shared port Marks = marks.Book { put, end, review }
+shared port Marks = marks.Book { put, end, prune_and_get_minutes }
 
 // Requests share one core, so several at once would use up each other's time for reading.
 const max_requests_at_once = 1
@@ -97,26 +97,26 @@ fn update_marks(request: Request, bog: Farm, surveys: [Survey], now: Moment) -> 
       and sighting.tag == request.tag
       and sighting.key == request.key
       and made.date == now
-      and Marks.review never called
+      and Marks.prune_and_get_minutes never called
   }
 
   claim if request.action is :on(_) { Marks.put called }
-  claim last Marks.review(_, caution, at) returned minutes
+  claim last Marks.prune_and_get_minutes(_, caution, at) returned minutes
     and caution == bog.caution
     and at.date == now
     and minutes == result
 
-  time = marks.Time { date: now, steady: Clock.monotonic() }
+  clocks = marks.BothClocks { date: now, steady: Clock.monotonic() }
   if request.action is :on(bed) {
-    Marks.put(marks.Sighting { tag: request.tag, bed, key: request.key }, time)
+    Marks.put(marks.Sighting { tag: request.tag, bed, key: request.key }, clocks)
   }
 
-  reports = List.filled_by(bog.beds.size, at => marks.Report {
+  frosts = List.filled_by(bog.beds.size, at => marks.BedFrost {
     bed: bog.beds[at].name,
-    last_frost: forecast.last_frost(surveys[at].frosts, bog.beds[at].limit, bog.caution, now),
+    latest: forecast.last_frost(surveys[at].frosts, bog.beds[at].limit, bog.caution, now),
   })
 
-  Marks.review(reports, bog.caution, time)
+  Marks.prune_and_get_minutes(frosts, bog.caution, clocks)
 }
 
 fn reply_to(request: Request, folder: Path) -> Text {

@@ -10,17 +10,20 @@ const max_remembered = 1000
 // What tells one ON from another. A datagram that's repeated has all three the same.
 pub data Sighting { tag: Name, bed: Name, key: Text }
 
-// Both clocks are read, since the date can be put back, and the steady clock stops while the
-// machine sleeps.
-pub data Time { date: Moment, steady: MonotonicTime }
+// One moment, as each of the server's clocks gives it. Neither is enough alone, since the date can
+// be put back, and the steady clock stops while the machine sleeps.
+pub data BothClocks { date: Moment, steady: MonotonicTime }
 
-// `last_frost` is the date of the bed's latest fresh reading at or below its limit.
-pub data Report { bed: Name, last_frost: Moment? }
+// A mark's age and its date, in whole seconds, once `reconcile` has weighed the two clocks.
+data MarkTimes { age: Int, date: Int }
+
+// `latest` is the date of the bed's latest fresh reading at or below its limit, if it has any.
+pub data BedFrost { bed: Name, latest: Moment? }
 
 // `marks` has the time that each was made, and `recent` the latest ONs that made one, oldest first.
 // `trust_minutes` is what the last verdict went by.
 pub type Book {
-  marks: Map<Name, Time> = Map(),
+  marks: Map<Name, BothClocks> = Map(),
   recent: List<Sighting> = [],
   trust_minutes: TrustMinutes = Caution {}.trust_minutes,
 }
@@ -32,14 +35,14 @@ pub type Book {
   }
 
 // Whether, by both clocks, a mark that's trusted for `minutes` still has `seconds` to run.
-spec fn has_left(seconds: Int, made: Time, minutes: Int, now: Time) -> Bool {
+spec fn has_left(seconds: Int, made: BothClocks, minutes: Int, now: BothClocks) -> Bool {
   now.date.seconds() + seconds <= made.date.seconds() + 60 * minutes
     and (now.steady - made.steady).seconds() + seconds <= 60 * minutes
 }
 
 // How long the water had been on when a reading was taken. That's the mark's age by the steady
 // clock, less the reading's age by today's date.
-spec fn micros_running(made: Time, read_at: Moment, now: Time) -> Int {
+spec fn micros_running(made: BothClocks, read_at: Moment, now: BothClocks) -> Int {
   (now.steady - made.steady).micros() - (now.date.micros() - 1_000_000 * read_at.seconds())
 }
 
@@ -49,7 +52,7 @@ pub fn Book.new() -> Book {
   Book {}
 }
 
-pub fn Book.put(edit self, sighting: Sighting, now: Time) {
+pub fn Book.put(edit self, sighting: Sighting, now: BothClocks) {
   claim if (old @recent).has(sighting) {
     identical(self, old self)
   } else {
@@ -74,25 +77,30 @@ pub fn Book.end(edit self, bed: Name) {
   @marks.swap_remove(bed)
 }
 
-// Forgets the marks that have ended, and returns the whole minutes left on each reported bed's.
-pub fn Book.review(edit self, reports: [Report], caution: Caution, now: Time) -> List<Size?> {
+// Forgets every mark that has run out, or that one of `frosts` ends. Then returns the whole minutes
+// left on the mark of each bed in `frosts`, or none for a bed without one.
+pub fn Book.prune_and_get_minutes(
+  edit self,
+  frosts: [BedFrost],
+  caution: Caution,
+  now: BothClocks,
+) -> List<Size?> {
   // A mark ends exactly when it has run out, or a frost shows that the water isn't working.
   claim every bed, made in old @marks {
     @marks.has(bed)
       == (has_left(1, made, old @trust_minutes, now)
         and has_left(1, made, caution.trust_minutes, now)
-        and every report in reports {
-          if report.bed == bed and report.last_frost is some(at) {
-            at.seconds()
-              < made.date.seconds() - seconds_put_back(made, now) + 60 * caution.settle_minutes
+        and every frost in frosts {
+          if frost.bed == bed and frost.latest is some(at) {
+            at.seconds() < reconcile(made, now).date + 60 * caution.settle_minutes
           }
         })
   }
 
   // However the clock was set, no mark outlives a frost that came once its water had really had
   // time to settle.
-  claim every report in reports {
-    if @marks.get(report.bed) is some(made) and report.last_frost is some(at) {
+  claim every frost in frosts {
+    if @marks.get(frost.bed) is some(made) and frost.latest is some(at) {
       micros_running(made, at, now) < 60_000_000 * caution.settle_minutes
     }
   }
@@ -100,8 +108,8 @@ pub fn Book.review(edit self, reports: [Report], caution: Caution, now: Time) ->
   claim @trust_minutes == caution.trust_minutes
 
   // A bed is given minutes only while it has a mark, and they never run past its end.
-  claim result.size == reports.size and every at, report in reports {
-    if @marks.get(report.bed) is some(made) {
+  claim result.size == frosts.size and every at, frost in frosts {
+    if @marks.get(frost.bed) is some(made) {
       result[at] is some(minutes)
         and has_left(60 * minutes, made, caution.trust_minutes, now)
         and not has_left(60 * minutes + 60, made, caution.trust_minutes, now)
@@ -114,33 +122,38 @@ pub fn Book.review(edit self, reports: [Report], caution: Caution, now: Time) ->
   trusted = min(@trust_minutes, caution.trust_minutes)
   @trust_minutes = caution.trust_minutes
   @marks.retain((bed, made) => {
-    age_seconds(made, now) < 60 * trusted
-      and not reports.any(report => report.bed == bed and shows_failure(report, made, caution, now))
+    mark = reconcile(made, now)
+    mark.age < 60 * trusted
+      and not frosts.any(frost => frost.bed == bed and shows_failure(frost, mark, caution))
   })
 
-  reports.map(report => minutes_left(try @marks.get(report.bed), caution, now))
+  frosts.map(frost => minutes_left(try @marks.get(frost.bed), caution, now))
 }
 
-// If the clock has been put back, the mark's date goes back as far.
-fn shows_failure(report: Report, made: Time, caution: Caution, now: Time) -> Bool {
-  date = made.date.seconds() - seconds_put_back(made, now)
-  report.last_frost is some(at) and at.seconds() - date >= 60 * caution.settle_minutes
+// Where the two clocks disagree, a mark gets whichever answer ends it sooner.
+//
+// - Its age is the greater of the two. So it counts the time that the machine slept, and gains none
+//   when the date is put back. Dates count in whole seconds here, as a reply gives them.
+// - Its date is compared with those of readings, so it goes back as far as the clock has overall,
+//   and never forward. That's to the nearest second, since the clocks aren't read in the same
+//   instant. The two ages can't give it: they may be a second apart when no clock has been set.
+fn reconcile(made: BothClocks, now: BothClocks) -> MarkTimes {
+  spec behind = (now.steady - made.steady).micros() - (now.date.micros() - made.date.micros())
+  claim -500_000 < 1_000_000 * (made.date.seconds() - result.date) - max(behind, 0) <= 500_000
+
+  steady_age = now.steady - made.steady
+  micros_put_back = steady_age.micros() - (now.date - made.date).micros()
+  MarkTimes {
+    age: max(now.date.seconds() - made.date.seconds(), steady_age.seconds()),
+    date: made.date.seconds() - max((micros_put_back + 500_000) / 1_000_000, 0),
+  }
 }
 
-// How far the clock has gone back overall. It's to the nearest second, since the two clocks aren't
-// read in the same instant.
-fn seconds_put_back(since: Time, now: Time) -> Int {
-  spec behind = (now.steady - since.steady).micros() - (now.date.micros() - since.date.micros())
-  claim -500_000 < 1_000_000 * result - max(behind, 0) <= 500_000
-
-  lost = (now.steady - since.steady).micros() - (now.date - since.date).micros()
-  max((lost + 500_000) / 1_000_000, 0)
+// Whether the bed was still at its limit once its water had had time to settle.
+fn shows_failure(frost: BedFrost, mark: MarkTimes, caution: Caution) -> Bool {
+  frost.latest is some(at) and at.seconds() - 60 * caution.settle_minutes >= mark.date
 }
 
-fn minutes_left(made: Time, caution: Caution, now: Time) -> Size? {
-  Size.of((60 * caution.trust_minutes - age_seconds(made, now)) / 60)
-}
-
-fn age_seconds(made: Time, now: Time) -> Int {
-  max(now.date.seconds() - made.date.seconds(), (now.steady - made.steady).seconds())
+fn minutes_left(made: BothClocks, caution: Caution, now: BothClocks) -> Size? {
+  Size.of((60 * caution.trust_minutes - reconcile(made, now).age) / 60)
 }

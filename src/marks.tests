@@ -1,6 +1,6 @@
 // `fast` is how far the date has been put forward, or back if it's negative.
-fn after(since: Duration, fast: Duration = 0s) -> Time {
-  Time {
+fn after(since: Duration, fast: Duration = 0s) -> BothClocks {
+  BothClocks {
     date: Moment.from_seconds(1_800_000_000) + since + fast,
     steady: MonotonicTime.distant_past() + since,
   }
@@ -9,7 +9,7 @@ fn after(since: Duration, fast: Duration = 0s) -> Time {
 fn north(tag: Int) -> Sighting { Sighting { tag: Name("{tag}"), bed: "north", key: "secret" } }
 
 fn Book.minutes_on_north(edit self, since: Duration) -> Size? {
-  @review([Report { bed: "north", last_frost: none }], Caution {}, after(since))[0]
+  @prune_and_get_minutes([BedFrost { bed: "north", latest: none }], Caution {}, after(since))[0]
 }
 
 test "the last 1,000 ONs that made a mark are known, however often they were repeated" {
@@ -47,8 +47,8 @@ test "the water has just as long to settle, however far the clock is put back" {
   var book = Book()
   book.put(north(0), after(each(0s, 500ms, 999ms)))
   for (running, is_watered) in [(15m - 1s, true), (15m, false)] {
-    report = Report { bed: "north", last_frost: after(running, -back).date }
-    expect (book.review([report], Caution {}, now)[0] is not none) == is_watered
+    frost = BedFrost { bed: "north", latest: after(running, -back).date }
+    expect (book.prune_and_get_minutes([frost], Caution {}, now)[0] is not none) == is_watered
   }
 }
 
@@ -71,7 +71,7 @@ test "the marks agree with a model that counts down each one's minutes" (steps: 
   var left = [0, 0], dates = [0, 0], sent = List<(Int, Int, Int)>()
   var fast = 0, fast_when_made = [0, 0]
   for step in steps {
-    var reports = List.filled_by(2, bed => Report { bed: Name("{bed}"), last_frost: none })
+    var frosts = List.filled_by(2, bed => BedFrost { bed: Name("{bed}"), latest: none })
     match step {
       :on(bed, tag, key) => {
         book.put(
@@ -95,7 +95,7 @@ test "the marks agree with a model that counts down each one's minutes" (steps: 
       }
       :frost(bed, minutes) => {
         dated = minute + 2 - minutes
-        reports[bed].last_frost = after(1m * dated, 1m * fast).date
+        frosts[bed].latest = after(1m * dated, 1m * fast).date
         if dated + max(fast - fast_when_made[bed], 0) >= dates[bed] + 2 { left[bed] = 0 }
       }
       :trust(minutes) => {
@@ -109,7 +109,7 @@ test "the marks agree with a model that counts down each one's minutes" (steps: 
     }
 
     // Putting the clock forward skips minutes, and putting it back gives none.
-    found = book.review(reports, caution, after(1m * minute, 1m * fast))
+    found = book.prune_and_get_minutes(frosts, caution, after(1m * minute, 1m * fast))
     for bed in 0..2 {
       shown = left[bed] - max(fast - fast_when_made[bed], 0)
       if shown <= 0 { left[bed] = 0 }
