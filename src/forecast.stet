@@ -9,10 +9,7 @@ const max_trend_seconds = 3600
 const min_history_seconds = 1800
 
 // A logger's clock may be this far ahead of the server's.
-const max_skew_seconds = 120
-
-// Two readings that are further apart than this are never both fresh.
-const max_fresh_span_seconds = 60 * farm.max_stale_minutes + max_skew_seconds
+pub const max_skew_seconds = 120
 
 // The range refuses the -999 and the like that loggers write for a broken probe.
 pub type Temperature = Fahrenheit where -60 <= it <= 140
@@ -52,19 +49,6 @@ spec fn is_low(low: Temperature, readings: [Reading], caution: Caution, now: Mom
 
 pub spec fn is_in_last_hour(reading: Reading, newest: Reading) -> Bool {
   0 <= newest.at.seconds() - reading.at.seconds() <= 60 * 60
-}
-
-// Whether there's a time when both would be believed.
-pub spec fn could_both_be_fresh(reading: Reading, newest: Reading) -> Bool {
-  any now: Moment {
-    any caution: Caution {
-      is_fresh(reading, caution, now) and is_fresh(newest, caution, now)
-    }
-  }
-}
-
-spec fn could_supersede(reading: Reading, newest: Reading) -> Bool {
-  reading.at > newest.at and could_both_be_fresh(reading, newest)
 }
 
 spec fn is_trend(earlier: Reading, newest: Reading) -> Bool {
@@ -114,51 +98,8 @@ pub spec fn lasts(
 }
 
 // Whether a reading was taken too long before the newest to begin a trend.
-pub fn is_too_old(reading: Reading, newest: Reading) -> Bool {
+pub fn is_before_last_hour(reading: Reading, newest: Reading) -> Bool {
   newest.at.seconds() - reading.at.seconds() > max_trend_seconds
-}
-
-// Whether a reading could count toward the low. If the logger's clock is ahead, one that's too old
-// to begin a trend can still be fresh.
-pub fn is_near(reading: Reading, newest: Reading) -> Bool {
-  (newest.at.seconds() - reading.at.seconds()).abs() <= max_fresh_span_seconds
-}
-
-// Drops what was written before the first reading that's from the last hour or soon after it, so
-// that a clock that was far ahead long ago is forgiven. The reading just before that one stays,
-// since it shows if the clock was put back.
-pub fn last_hour(readings: [Reading]) -> List<Reading> {
-  claim result.size <= readings.size and result == readings[readings.size - result.size..]
-  claim result.last() == readings.last()
-  claim if readings.last() is some(newest) {
-    every reading in readings {
-      if is_in_last_hour(reading, newest) or could_supersede(reading, newest) {
-        result.has(reading)
-      }
-    }
-  }
-
-  // What's dropped never gives a bed more time.
-  claim if readings.last() is some(newest) {
-    every seconds: Size {
-      every limit: Limit {
-        every caution: Caution {
-          every start: Temperature {
-            if lasts(seconds, start, result, newest, limit, caution) {
-              lasts(seconds, start, readings, newest, limit, caution)
-            }
-          }
-        }
-      }
-    }
-  }
-
-  newest = readings.last() else return []
-  first = readings.find_where(reading => {
-    -max_fresh_span_seconds <= newest.at.seconds() - reading.at.seconds() <= max_trend_seconds
-  }) else panic("the newest is in its own hour")
-
-  readings[max(first - 1, 0)..]
 }
 
 // `readings` are in the order that the logger wrote them.
@@ -299,7 +240,7 @@ fn goes_back(readings: [Reading], newest: Reading, caution: Caution, now: Moment
 
     is_new = seen.add(reading)
     is_behind = latest >= fresh_from and latest - reading.at.seconds() > max_skew_seconds
-    if is_new and is_behind and not is_too_old(reading, newest) { return true }
+    if is_new and is_behind and not is_before_last_hour(reading, newest) { return true }
     latest = max(latest, reading.at.seconds())
   }
 

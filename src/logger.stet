@@ -3,25 +3,16 @@
 import io
 import ./farm { Name }
 import ./forecast { Doubt, Reading }
+import ./history { History }
 import ./log_text
 
 // This holds two hours of readings that are a second apart.
 const max_bytes_per_bed = 256 << 10
 
-// If reading stops at that limit, it takes this many earlier readings to show that the whole hour
-// was reached. A logger that crashes may write a flood of rubbish, and then a few wrong dates.
-const min_earlier_readings = 100
-
-// The last reading that was written, those of the hour before it and any others that could be
-// fresh, in written order. If they're cut short, more of that hour's may lie beyond the limit.
-// `all` has every reading that was read, since a last line with a wrong date can leave fresh ones
-// out of `readings`.
-pub data History { readings: List<Reading>, is_cut_short: Bool, all: List<Reading> }
-
 // The end of a file, from the start of a line.
 type Tail { text: List<u8>, is_whole_file: Bool }
 
-pub fn history(farm_folder: Path, bed: Name) -> History {
+pub fn read_history(farm_folder: Path, bed: Name) -> History {
   claim never uses files except [files.read]
 
   // No reading of the last hour is left out, whatever other lines were read with it.
@@ -38,7 +29,7 @@ pub fn history(farm_folder: Path, bed: Name) -> History {
   claim if succeeds and result.readings.last() is some(newest) {
     every read_tail(_, _) returned tail {
       every reading in log_text.written_in(tail.text) {
-        result.readings.has(reading) or not forecast.could_both_be_fresh(reading, newest)
+        result.readings.has(reading) or not history.could_both_be_fresh(reading, newest)
       }
     }
   }
@@ -82,15 +73,7 @@ pub fn history(farm_folder: Path, bed: Name) -> History {
     bytes_left -= tail.text.size
   }
 
-  newest = readings.last()
-    else return History { readings: [], is_cut_short: is_out_of_bytes, all: [] }
-  hour = forecast.last_hour(readings)
-  earlier = readings[..readings.size - hour.size]
-  History {
-    readings: earlier.filter(reading => forecast.is_near(reading, newest)) + hour,
-    is_cut_short: is_out_of_bytes and earlier.size < min_earlier_readings,
-    all: readings,
-  }
+  History(readings, is_out_of_bytes)
 }
 
 fn read_tail(file: io.File, max_bytes: Size) -> Tail {
@@ -139,6 +122,7 @@ fn prepend_readings(edit readings: List<Reading>, text: [u8]) -> Progress {
 
   // A clock can be wrong for a while, so some old readings don't show that the hour has been
   // passed. A whole file of them does.
-  is_old = not found.is_empty() and found.all(reading => forecast.is_too_old(reading, newest))
+  is_old =
+    not found.is_empty() and found.all(reading => forecast.is_before_last_hour(reading, newest))
   if is_old { :enough } else { :needs_more }
 }

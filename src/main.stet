@@ -53,13 +53,13 @@ fn survey_of(bed: Bed, folder: Path) -> Survey {
   // A bed is given readings only if its own files were read without fault, and went back far
   // enough.
   claim if result.findings is :readings(readings) {
-    any logger.history(from, name) returned found {
+    any logger.read_history(from, name) returned found {
       from == folder and name == bed.name and found.readings == readings and not found.is_cut_short
     }
   }
 
   // No frost that was read is left out, and none is made up.
-  claim every logger.history(_, _) returned found {
+  claim every logger.read_history(_, _) returned found {
     if result.findings is not :failed(_) {
       result.frosts == found.all.filter(reading => reading.temperature <= bed.limit)
     }
@@ -67,7 +67,7 @@ fn survey_of(bed: Bed, folder: Path) -> Survey {
 
   claim if result.findings is :failed(_) { result.frosts.is_empty() }
 
-  history = cores.without_blocking(() => logger.history(folder, bed.name)) catch e {
+  history = cores.without_blocking(() => logger.read_history(folder, bed.name)) catch e {
     if e is Doubt(doubt) { return Survey { findings: :failed(doubt) } }
     Log.line("can't read the logger files of {bed.name}: {e}")
     return Survey { findings: :failed(:unreadable) }
