@@ -181,30 +181,6 @@ pub fn cut_short_outlook(
   }
 }
 
-// The date of the latest fresh reading that's at or below the limit. `readings` may be in any
-// order.
-pub fn last_frost(readings: [Reading], limit: Limit, caution: Caution, now: Moment) -> Moment? {
-  claim every reading in readings {
-    if is_fresh(reading, caution, now) and reading.temperature <= limit {
-      result is some(latest) and reading.at <= latest
-    }
-  }
-
-  claim if result is some(latest) {
-    any reading in readings {
-      reading.at == latest and is_fresh(reading, caution, now) and reading.temperature <= limit
-    }
-  }
-
-  frosts = readings.filter(reading => {
-    reading.temperature <= limit
-      and not is_stale(reading, caution, now)
-      and not is_ahead(reading, now)
-  })
-
-  frosts.max_by(reading => reading.at)?.at
-}
-
 // The files can't say which of two fresh readings is true, so a bed is judged by the colder.
 fn low_of(readings: [Reading], caution: Caution, now: Moment) -> Temperature {
   proved require readings.last() is some(newest)
@@ -217,11 +193,11 @@ fn low_of(readings: [Reading], caution: Caution, now: Moment) -> Temperature {
   coldest.temperature
 }
 
-fn is_stale(reading: Reading, caution: Caution, now: Moment) -> Bool {
+pub fn is_stale(reading: Reading, caution: Caution, now: Moment) -> Bool {
   now.seconds() - reading.at.seconds() > 60 * caution.stale_minutes
 }
 
-fn is_ahead(reading: Reading, now: Moment) -> Bool {
+pub fn is_ahead(reading: Reading, now: Moment) -> Bool {
   reading.at.seconds() - now.seconds() > max_skew_seconds
 }
 

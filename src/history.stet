@@ -1,6 +1,6 @@
 // What's kept of the readings that were read for one bed.
 import ./farm { Caution, Limit }
-import ./forecast { Reading, Temperature }
+import ./forecast { Doubt, Reading, Temperature }
 
 // Two readings that are further apart than this are never both fresh.
 const max_fresh_span_seconds = 60 * farm.max_stale_minutes + forecast.max_skew_seconds
@@ -9,10 +9,18 @@ const max_fresh_span_seconds = 60 * farm.max_stale_minutes + forecast.max_skew_s
 // reached. A logger that crashes may write a flood of rubbish, and then a few wrong dates.
 pub const min_earlier_readings = 100
 
-// `readings` are those that the bed is projected from, in written order. If they're cut short, more
-// of the last hour's may have gone unread. `all` has every reading that was read, since a last line
-// with a wrong date can leave fresh ones out of `readings`.
-pub data History { readings: List<Reading>, is_cut_short: Bool, all: List<Reading> }
+pub data History {
+  // What the bed is projected from, in written order.
+  readings: List<Reading>,
+  // Whether more of the last hour's readings may have gone unread.
+  is_cut_short: Bool,
+  // Every reading at or below the bed's limit, for ending its mark. A last line with a wrong date
+  // can leave fresh ones out of `readings`. Which are fresh isn't known until the clock is read.
+  frosts: List<Reading>,
+}
+
+// What came of reading one bed's logger files.
+pub type Findings = found(History) | failed(Doubt)
 
 // Whether there's a time when both would be believed.
 pub spec fn could_both_be_fresh(reading: Reading, newest: Reading) -> Bool {
@@ -36,8 +44,8 @@ spec fn could_supersede(reading: Reading, newest: Reading) -> Bool {
 //   dated from 60 minutes before the newest to 62 after it.
 //
 // The rest are dropped, so that a clock that was far ahead long ago is forgiven.
-pub fn History.new(written: [Reading], is_out_of_bytes: Bool) -> History {
-  claim result.all == written
+pub fn History.new(written: [Reading], limit: Limit, is_out_of_bytes: Bool) -> History {
+  claim result.frosts == written.filter(reading => reading.temperature <= limit)
   claim result.readings.last() == written.last()
 
   // Nothing is dropped that could begin a trend or be the low, and nothing is made up.
@@ -76,7 +84,7 @@ pub fn History.new(written: [Reading], is_out_of_bytes: Bool) -> History {
   }
 
   newest = written.last()
-    else return History { readings: [], is_cut_short: is_out_of_bytes, all: [] }
+    else return History { readings: [], is_cut_short: is_out_of_bytes, frosts: [] }
   first_of_hour = written.find_where(reading => {
     is_near(reading, newest) and not forecast.is_before_last_hour(reading, newest)
   }) else panic("the newest is in its own hour")
@@ -85,10 +93,32 @@ pub fn History.new(written: [Reading], is_out_of_bytes: Bool) -> History {
   History {
     readings: earlier.filter(reading => is_near(reading, newest)) + written[earlier.size..],
     is_cut_short: is_out_of_bytes and earlier.size < min_earlier_readings,
-    all: written,
+    frosts: written.filter(reading => reading.temperature <= limit),
   }
 }
 
 fn is_near(reading: Reading, newest: Reading) -> Bool {
   (newest.at.seconds() - reading.at.seconds()).abs() <= max_fresh_span_seconds
+}
+
+// The date of the latest frost that's fresh.
+pub fn Findings.last_frost(self, caution: Caution, now: Moment) -> Moment? {
+  claim if self is :found(kept) {
+    every frost in kept.frosts {
+      if forecast.is_fresh(frost, caution, now) { result is some(latest) and frost.at <= latest }
+    }
+  }
+
+  claim if result is some(latest) {
+    self is :found(kept) and any frost in kept.frosts {
+      frost.at == latest and forecast.is_fresh(frost, caution, now)
+    }
+  }
+
+  :found(kept) = self else return none
+  fresh = kept.frosts.filter(frost => {
+    not forecast.is_stale(frost, caution, now) and not forecast.is_ahead(frost, now)
+  })
+
+  fresh.max_by(frost => frost.at)?.at
 }

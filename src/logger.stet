@@ -1,9 +1,10 @@
 // Reads a bed's latest readings from its logger's files, whose names sort from oldest to newest.
 // They're read backward, so a season's worth costs no more than a night's.
+import cores
 import io
-import ./farm { Name }
+import ./farm { Bed }
 import ./forecast { Doubt, Reading }
-import ./history { History }
+import ./history { Findings, History }
 import ./log_text
 
 // This holds two hours of readings that are a second apart.
@@ -12,7 +13,26 @@ const max_bytes_per_bed = 256 << 10
 // The end of a file, from the start of a line.
 type Tail { text: List<u8>, is_whole_file: Bool }
 
-pub fn read_history(farm_folder: Path, bed: Name) -> History {
+// The files may be on a network disk that has hung, so they're read by another thread.
+pub fn findings_for(farm_folder: Path, bed: Bed) -> Findings {
+  // A bed is given readings only if its own files were read without fault, and then just as they
+  // were read.
+  claim if result is :found(given) {
+    any read_history(from, asked) returned kept {
+      from == farm_folder and asked == bed and kept == given
+    }
+  }
+
+  kept = cores.without_blocking(() => read_history(farm_folder, bed)) catch e {
+    if e is Doubt(doubt) { return :failed(doubt) }
+    Log.line("can't read the logger files of {bed.name}: {e}")
+    return :failed(:unreadable)
+  }
+
+  :found(kept)
+}
+
+fn read_history(farm_folder: Path, bed: Bed) -> History {
   claim never uses files except [files.read]
 
   // No reading of the last hour is left out, whatever other lines were read with it.
@@ -34,9 +54,12 @@ pub fn read_history(farm_folder: Path, bed: Name) -> History {
     }
   }
 
+  // No frost is left out, whatever its date.
   claim if succeeds {
     every read_tail(_, _) returned tail {
-      every reading in log_text.written_in(tail.text) { result.all.has(reading) }
+      every reading in log_text.written_in(tail.text) {
+        result.frosts.has(reading) == (reading.temperature <= bed.limit)
+      }
     }
   }
 
@@ -55,7 +78,7 @@ pub fn read_history(farm_folder: Path, bed: Name) -> History {
 
   claim after read_tail(_, _) returned tail { prepend_readings(text: tail.text) called }
 
-  folder: Path = "{farm_folder}/loggers/{bed}"
+  folder: Path = "{farm_folder}/loggers/{bed.name}"
   var readings = List<Reading>(), bytes_left: Size = max_bytes_per_bed, is_out_of_bytes = false
   for name in reverse io.list_names(folder) {
     invariant every read_tail(_, _) returned tail {
@@ -73,7 +96,7 @@ pub fn read_history(farm_folder: Path, bed: Name) -> History {
     bytes_left -= tail.text.size
   }
 
-  History(readings, is_out_of_bytes)
+  History(readings, bed.limit, is_out_of_bytes)
 }
 
 fn read_tail(file: io.File, max_bytes: Size) -> Tail {

@@ -4,6 +4,8 @@ import ./forecast { Temperature }
 
 with Fs, Disk, FileInfo, FileControl = FakeDisk.new()
 
+const north = Bed { name: "north", limit: 29.5, pump_minutes: 5 }
+
 fn put(name: Str, contents: [u8]) {
   io.make_folders("bog/loggers/north")
   io.save("bog/loggers/north/{name}", contents)
@@ -12,12 +14,12 @@ fn put(name: Str, contents: [u8]) {
 fn line(clock: Str, degrees: Str) -> Text { "2027-05-12T{clock}:00Z,{degrees}\n" }
 
 fn temperatures() -> List<Temperature> {
-  read_history("bog", "north").readings.map(reading => reading.temperature)
+  read_history("bog", north).readings.map(reading => reading.temperature)
 }
 
 test "a file may come from a spreadsheet, in local time" {
   put("a.CSV", "\u{feff}\"Time\",\"Temp F\"\r\n\r\n\"2027-05-12T03:00:00-04:00\", 31.5\r\n")
-  [reading] = read_history("bog", "north").readings else panic("there's one reading")
+  [reading] = read_history("bog", north).readings else panic("there's one reading")
   expect reading.at == time.parse("2027-05-12T07:00:00Z")
   expect reading.temperature == 31.5
 }
@@ -76,7 +78,7 @@ test "a logger whose clock has stuck is read only so far back" {
   put("a.csv", line("02:59", "40"))
   put("b.csv", stuck.repeat(11_000))
   expect temperatures() == List.filled(max_bytes_per_bed / stuck.size, Temperature(32.5))
-  expect read_history("bog", "north").is_cut_short
+  expect read_history("bog", north).is_cut_short
 }
 
 test "whatever came before, the last whole line is the last reading" (before: [u8]) {
@@ -245,7 +247,7 @@ test "the last hour's readings are all found, whatever lies among them" (entries
   }
 
   put("{file}.csv", text)
-  found = read_history("bog", "north").readings.map(reading => reading.at)
+  found = read_history("bog", north).readings.map(reading => reading.at)
   expect found.last() == newest
   expect found.filter(at => newest - 60m <= at <= newest) == expected
 }
@@ -254,22 +256,22 @@ test "a flood of rubbish doesn't make part of the hour pass for all of it" {
   flood = each("ERR\n", "\u{0}\u{0}\u{0}\u{0}").repeat(max_bytes_per_bed / 4) + "\n"
   restart = "1970-01-01T00:00:00Z,41\n".repeat(each(0, history.min_earlier_readings))
   put("a.csv", line("02:10", "45") + flood + restart + line("02:45", "40") + line("03:00", "40"))
-  expect read_history("bog", "north").is_cut_short
+  expect read_history("bog", north).is_cut_short
 }
 
 test "a long file isn't cut short if the limit is well before the hour" {
   put("a.csv", line("01:00", "45").repeat(11_000) + each(line("02:45", "40"), ""))
   put("b.csv", line("03:00", "40"))
-  expect not read_history("bog", "north").is_cut_short
+  expect not read_history("bog", north).is_cut_short
 }
 
 test "files that fill the limit exactly are whole" {
   hour = line("02:45", "40") + line("03:00", "40")
   put("b.csv", " ".repeat(max_bytes_per_bed - hour.size) + hour)
-  expect not read_history("bog", "north").is_cut_short
+  expect not read_history("bog", north).is_cut_short
 
   put("a.csv", line("02:10", "45"))
-  expect read_history("bog", "north").is_cut_short
+  expect read_history("bog", north).is_cut_short
 }
 
 test "a bed whose logger has written nothing yet has no readings" {

@@ -12,13 +12,13 @@ import serving
 import tasks
 import server/auth
 import server/config
-import ./farm { Bed, Farm, InvalidFarm }
-import ./forecast { Doubt, Reading }
+import ./farm { Farm, InvalidFarm }
+import ./history { Findings }
 import ./logger
 import ./marks
 import ./pager_keys
 import ./protocol { Request }
-import ./verdict { Findings }
+import ./verdict
 
 claim never uses Udp.reply except [answer]
 claim never uses Marks.put except [update_marks]
@@ -39,47 +39,10 @@ data Options is cli.Cli {
 
 data Call { sender: net.Peer, request: Request }
 
-// `frosts` are all of the bed's readings that were read and are at or below its limit.
-data Survey { findings: Findings, frosts: List<Reading> = [] }
-
 // The files may be on a network disk that has hung, so they're read by other threads.
 fn load_farm(folder: Path) -> Farm {
   cores.without_blocking(() => farm.load(folder)) catch cores.Interrupted(_) {
     fail InvalidFarm { reason: "it wasn't read in time" }
-  }
-}
-
-fn survey_of(bed: Bed, folder: Path) -> Survey {
-  // A bed is given readings only if its own files were read without fault, and went back far
-  // enough.
-  claim if result.findings is :readings(readings) {
-    any logger.read_history(from, name) returned found {
-      from == folder and name == bed.name and found.readings == readings and not found.is_cut_short
-    }
-  }
-
-  // No frost that was read is left out, and none is made up.
-  claim every logger.read_history(_, _) returned found {
-    if result.findings is not :failed(_) {
-      result.frosts == found.all.filter(reading => reading.temperature <= bed.limit)
-    }
-  }
-
-  claim if result.findings is :failed(_) { result.frosts.is_empty() }
-
-  history = cores.without_blocking(() => logger.read_history(folder, bed.name)) catch e {
-    if e is Doubt(doubt) { return Survey { findings: :failed(doubt) } }
-    Log.line("can't read the logger files of {bed.name}: {e}")
-    return Survey { findings: :failed(:unreadable) }
-  }
-
-  Survey {
-    findings: if history.is_cut_short {
-      :cut_short(history.readings)
-    } else {
-      :readings(history.readings)
-    },
-    frosts: history.all.filter(reading => reading.temperature <= bed.limit),
   }
 }
 
@@ -91,7 +54,7 @@ fn check_names(request: Request, bog: Farm) -> Size {
 
 // Makes an ON's mark, and returns the minutes left on each bed's once those that have ended are
 // gone.
-fn update_marks(request: Request, bog: Farm, surveys: [Survey], now: Moment) -> List<Size?> {
+fn update_marks(request: Request, bog: Farm, findings: [Findings], now: Moment) -> List<Size?> {
   claim before Marks.put(sighting, made) {
     request.action == :on(sighting.bed)
       and sighting.tag == request.tag
@@ -113,7 +76,7 @@ fn update_marks(request: Request, bog: Farm, surveys: [Survey], now: Moment) -> 
 
   frosts = List.filled_by(bog.beds.size, at => marks.BedFrost {
     bed: bog.beds[at].name,
-    latest: forecast.last_frost(surveys[at].frosts, bog.beds[at].limit, bog.caution, now),
+    latest: findings[at].last_frost(bog.caution, now),
   })
 
   Marks.prune_and_get_minutes(frosts, bog.caution, clocks)
@@ -156,12 +119,11 @@ fn reply_to(request: Request, folder: Path) -> Text {
 
   // All the beds are read at once, since any that waited its turn could be held up by ones that
   // hang.
-  surveys = tasks.map(bog.beds, bed => survey_of(bed, folder))
+  findings = tasks.map(bog.beds, bed => logger.findings_for(folder, bed))
 
   // The clock is read last, so that a slow disk can't make readings look fresher than they are.
   now = Clock.now()
-  minutes_on_marks = update_marks(request, bog, surveys, now)
-  findings = surveys.map(survey => survey.findings)
+  minutes_on_marks = update_marks(request, bog, findings, now)
   decided = verdict.judge(bog, start, findings, minutes_on_marks, now)
   protocol.verdict_reply(request.tag, now, bog, decided)
 }

@@ -1,6 +1,6 @@
 import ./forecast { Reading, Temperature }
+import ./history { Findings, History }
 import ./samples { row_of_beds }
-import ./verdict { Findings }
 
 const now = Moment.from_seconds(1_800_000_000)
 
@@ -13,8 +13,12 @@ fn reading(minutes_old: Int, tenths: Tenths) -> Reading {
   Reading { at: now - 1m * minutes_old, temperature: Temperature(Fahrenheit.units(10 * tenths)) }
 }
 
+fn found(readings: [Reading]) -> Findings {
+  :found(History(readings, 29.5, is_out_of_bytes: false))
+}
+
 fn Night.findings(self) -> Findings {
-  :readings([reading(@minutes_old + 30, @earlier), reading(@minutes_old, @newest)])
+  found([reading(@minutes_old + 30, @earlier), reading(@minutes_old, @newest)])
 }
 
 test "the text names each bed once, counts the late ones, and calls no stale one safe" (
@@ -69,10 +73,10 @@ test "the leaving time reads back as the reply's time plus the wait" (ms: u32, m
 test "watered beds come between the stops and the safe ones, and are left out of the counts" {
   bog = row_of_beds(4)
   findings: List<Findings> = [
-    :readings([reading(30, 450), reading(0, 450)]),
+    found([reading(30, 450), reading(0, 450)]),
     :failed(:unreadable),
-    :readings([reading(30, 355), reading(0, 335)]),
-    :readings([reading(5, 290), reading(0, 320)]),
+    found([reading(30, 355), reading(0, 335)]),
+    found([reading(5, 290), reading(0, 320)]),
   ]
 
   decided = verdict.judge(bog, bog.home(), findings, [none, 20, none, 40], now)
@@ -91,7 +95,6 @@ test "watered beds come between the stops and the safe ones, and are left out of
 
 test "she isn't told to sleep while a bed is watered, however warm it is" {
   bog = row_of_beds(1)
-  decided =
-    verdict.judge(bog, bog.home(), [:readings([reading(30, 450), reading(0, 450)])], [60], now)
+  decided = verdict.judge(bog, bog.home(), [found([reading(30, 450), reading(0, 450)])], [60], now)
   expect advice(decided, now) == "LEAVE in 480 min at 2027-01-15T16:00:00Z"
 }

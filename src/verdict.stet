@@ -1,10 +1,8 @@
 // Decides which beds are at risk and when to leave, by working backward from their limits.
 import ./farm { Farm, Limit }
-import ./forecast { Doubt, Outlook, Reading }
+import ./forecast { Outlook }
+import ./history { Findings }
 import ./route { Stop }
-
-// What was found in one bed's logger files.
-pub type Findings = readings(List<Reading>) | cut_short(List<Reading>) | failed(Doubt)
 
 // A bed with a mark. She has seen its water running, so it needs no stop for now.
 pub data Watered { bed: Size, outlook: Outlook, look_again_minutes: Size }
@@ -31,8 +29,9 @@ pub spec fn is_in_time(stop: Stop, wait: Int) -> Bool {
 
 // Whether the bed's last reading is fresh, and above its limit.
 spec fn looks_unharmed(findings: Findings, bed: Size, bog: Farm, now: Moment) -> Bool {
-  findings is :readings(readings)
-    and readings.last() is some(newest)
+  findings is :found(kept)
+    and not kept.is_cut_short
+    and kept.readings.last() is some(newest)
     and forecast.is_fresh(newest, bog.caution, now)
     and bed < bog.beds.size
     and newest.temperature > bog.beds[bed].limit
@@ -40,25 +39,25 @@ spec fn looks_unharmed(findings: Findings, bed: Size, bog: Farm, now: Moment) ->
 
 // Whether enough of the bed's last hour was found to go by.
 spec fn is_well_logged(findings: Findings) -> Bool {
-  findings is :readings(readings)
-    and readings.last() is some(newest)
-    and forecast.has_half_an_hour(readings, newest)
+  findings is :found(kept)
+    and not kept.is_cut_short
+    and kept.readings.last() is some(newest)
+    and forecast.has_half_an_hour(kept.readings, newest)
 }
 
 // Whether any of the bed's fresh readings is at or below its limit.
 spec fn shows_frost(findings: Findings, limit: Limit, bog: Farm, now: Moment) -> Bool {
-  match findings {
-    :readings(readings) | :cut_short(readings) => any reading in readings {
-      forecast.is_fresh(reading, bog.caution, now) and reading.temperature <= limit
-    }
-    :failed(_) => false
+  findings is :found(kept) and any reading in kept.readings {
+    forecast.is_fresh(reading, bog.caution, now) and reading.temperature <= limit
   }
 }
 
 // Whether the bed won't have passed its limit `minutes` from now, if it keeps cooling as it has
 // been, whichever of its fresh readings is the true one.
 spec fn holds_out(minutes: Int, findings: Findings, limit: Limit, bog: Farm, now: Moment) -> Bool {
-  :readings(readings) = findings else return false
+  :found(kept) = findings else return false
+  if kept.is_cut_short { return false }
+  readings = kept.readings
   newest = readings.last() else return false
   seconds = max(now.seconds() - newest.at.seconds(), 0) + 60 * minutes
   forecast.is_fresh(newest, bog.caution, now) and every reading in readings {
@@ -110,8 +109,9 @@ spec fn is_own_outlook(
   now: Moment,
 ) -> Bool {
   match findings {
-    :readings(readings) => outlook == forecast.outlook(readings, limit, bog.caution, now)
-    :cut_short(readings) => outlook == forecast.cut_short_outlook(readings, limit, bog.caution, now)
+    :found(kept) if kept.is_cut_short =>
+      outlook == forecast.cut_short_outlook(kept.readings, limit, bog.caution, now)
+    :found(kept) => outlook == forecast.outlook(kept.readings, limit, bog.caution, now)
     :failed(doubt) => outlook == :unknown(doubt)
   }
 }
@@ -251,9 +251,9 @@ pub fn judge(
   }
 
   outlooks = List.filled_by(findings.size, bed => match findings[bed] {
-    :readings(readings) => forecast.outlook(readings, bog.beds[bed].limit, bog.caution, now)
-    :cut_short(readings) =>
-      forecast.cut_short_outlook(readings, bog.beds[bed].limit, bog.caution, now)
+    :found(kept) if kept.is_cut_short =>
+      forecast.cut_short_outlook(kept.readings, bog.beds[bed].limit, bog.caution, now)
+    :found(kept) => forecast.outlook(kept.readings, bog.beds[bed].limit, bog.caution, now)
     :failed(doubt) => :unknown(doubt)
   })
 
