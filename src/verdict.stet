@@ -27,14 +27,11 @@ pub spec fn is_in_time(stop: Stop, wait: Int) -> Bool {
   stop.outlook is :projected(projection) and wait + stop.water_after <= projection.minutes_left
 }
 
-// Whether the bed's last reading is fresh, and above its limit.
-spec fn looks_unharmed(findings: Findings, bed: Size, bog: Farm, now: Moment) -> Bool {
+// Whether the bed's files could be read, and its last reading is fresh.
+spec fn is_up_to_date(findings: Findings, bog: Farm, now: Moment) -> Bool {
   findings is :found(kept)
-    and not kept.is_cut_short
     and kept.readings.last() is some(newest)
     and forecast.is_fresh(newest, bog.caution, now)
-    and bed < bog.beds.size
-    and newest.temperature > bog.beds[bed].limit
 }
 
 // Whether enough of the bed's last hour was found to go by.
@@ -167,57 +164,12 @@ pub fn judge(
   now: Moment,
 ) -> Verdict {
   require findings.size == bog.beds.size, mark_minutes.size == bog.beds.size, start <= bog.home()
+  spec look_ahead = bog.caution.look_ahead_minutes
 
   claim terminates
+
+  // Every bed is there once, and is judged by its own readings and its own limit.
   claim has_each_bed_once(result, mark_minutes)
-  claim result.watered.all(one => is_left_longest(one, bog, start, mark_minutes))
-  claim route.allows_for_earlier_stops(result.visits(), bog, start)
-  claim route.allows_for_earlier_stops(result.by_urgency, bog, start)
-  claim route.is_most_urgent_first(result.by_urgency)
-  claim route.loses_none_to_a_doubt(result.by_urgency)
-  claim route.has_same_beds(result.visits(), result.by_urgency)
-  claim stops_at_most_urgent(result)
-  claim route.keeps_to_round(result.stops, bog.round)
-  claim route.keeps_others_in_order(result.stops, result.by_urgency, bog.round)
-  claim if bog.round.is_empty() { result.visits() == result.by_urgency }
-  claim gives_longest_wait(result, bog.caution.look_ahead_minutes)
-  claim counts_late_beds(result)
-  claim sets_safe_beds_apart(result, bog.round, bog.caution.look_ahead_minutes)
-
-  // Waiting as she's told never lets a bed with no mark pass its limit before its water is on.
-  claim if result.wait_minutes > 0 {
-    every stop in result.visits() {
-      water_in = result.wait_minutes + stop.water_after
-      holds_out(water_in, findings[stop.bed], bog.beds[stop.bed].limit, bog, now)
-    }
-  }
-
-  // Even if she's told to leave now, she can drive the route and go on to every safe bed in time.
-  claim every stop in result.safe {
-    water_in = result.wait_minutes + stop.water_after
-    holds_out(water_in, findings[stop.bed], bog.beds[stop.bed].limit, bog, now)
-  }
-
-  // Whatever the round, a bed that's called safe outlasts the look-ahead.
-  claim every stop in result.safe {
-    holds_out(
-      bog.caution.look_ahead_minutes,
-      findings[stop.bed],
-      bog.beds[stop.bed].limit,
-      bog,
-      now,
-    )
-  }
-
-  // She waits past the end of a mark only if she could then go to that bed, and start its pump in
-  // time.
-  claim every bed, mark in mark_minutes {
-    if mark is some(on_mark) and result.wait_minutes > on_mark {
-      water_in = result.wait_minutes + bog.drives[start][bed] + bog.beds[bed].pump_minutes
-      holds_out(water_in, findings[bed], bog.beds[bed].limit, bog, now)
-    }
-  }
-
   claim every stop in result.visits() {
     stop.bed < findings.size
       and is_own_outlook(stop.outlook, findings[stop.bed], bog.beds[stop.bed].limit, bog, now)
@@ -228,26 +180,74 @@ pub fn judge(
       and is_own_outlook(one.outlook, findings[one.bed], bog.beds[one.bed].limit, bog, now)
   }
 
-  // A bed that's stale, unreadable or freezing is never called safe, and nobody waits on it unless
-  // it has a mark.
-  claim every stop in result.safe { looks_unharmed(findings[stop.bed], stop.bed, bog, now) }
-  claim if result.wait_minutes > 0 {
-    every bed in 0..bog.beds.size {
-      mark_minutes[bed] is not none or looks_unharmed(findings[bed], bed, bog, now)
+  // A bed with stale readings, or none, is never safe. Unless it has a mark, she leaves now.
+  claim every stop in result.visits() {
+    if not is_up_to_date(findings[stop.bed], bog, now) {
+      not result.safe.has(stop) and result.wait_minutes == 0
     }
   }
 
-  // No other line can make up for a fresh one that shows a frost. Even leaving now isn't in time.
+  // The same goes for one with a fresh frost, whatever its other lines say. It's never in time.
   claim every stop in result.visits() {
     if shows_frost(findings[stop.bed], bog.beds[stop.bed].limit, bog, now) {
       not is_in_time(stop, 0) and not result.safe.has(stop) and result.wait_minutes == 0
     }
   }
 
-  // However the rest were lost, under half an hour of a stop's readings never lets her wait or
-  // sleep.
+  // Under half an hour of readings never lets her wait or sleep, however the rest were lost.
   claim every stop in result.visits() {
     if result.wait_minutes > 0 or is_in_time(stop, 0) { is_well_logged(findings[stop.bed]) }
+  }
+
+  // Without a round, the beds come as they reach their limits, and none is late behind an unknown
+  // one.
+  claim if bog.round.is_empty() { result.visits() == result.by_urgency }
+  claim route.has_same_beds(result.visits(), result.by_urgency)
+  claim route.is_most_urgent_first(result.by_urgency)
+  claim route.loses_none_to_a_doubt(result.by_urgency)
+
+  // The stops that a round names come first, in its order, and the others keep theirs.
+  claim route.keeps_to_round(result.stops, bog.round)
+  claim route.keeps_others_in_order(result.stops, result.by_urgency, bog.round)
+
+  // Each bed's time allows for every drive and pump before it.
+  claim route.allows_for_earlier_stops(result.visits(), bog, start)
+  claim route.allows_for_earlier_stops(result.by_urgency, bog, start)
+
+  // She waits as long as she can, and that never lets a bed with no mark pass its limit before its
+  // water is on.
+  claim gives_longest_wait(result, look_ahead)
+  claim if result.wait_minutes > 0 {
+    every stop in result.visits() {
+      water_in = result.wait_minutes + stop.water_after
+      holds_out(water_in, findings[stop.bed], bog.beds[stop.bed].limit, bog, now)
+    }
+  }
+
+  // If she can't reach every bed in time, she's told exactly how many are late.
+  claim counts_late_beds(result)
+
+  // The safe beds are the least urgent, and each outlasts the look-ahead, whatever the round.
+  claim stops_at_most_urgent(result)
+  claim sets_safe_beds_apart(result, bog.round, look_ahead)
+  claim every stop in result.safe {
+    holds_out(look_ahead, findings[stop.bed], bog.beds[stop.bed].limit, bog, now)
+  }
+
+  // She can drive the route and go on to every safe bed in time, even if she's told to leave now.
+  claim every stop in result.safe {
+    water_in = result.wait_minutes + stop.water_after
+    holds_out(water_in, findings[stop.bed], bog.beds[stop.bed].limit, bog, now)
+  }
+
+  // A watered bed is left as long as it can be. She waits past the end of its mark only if she
+  // could then go to it, and start its pump in time.
+  claim result.watered.all(one => is_left_longest(one, bog, start, mark_minutes))
+  claim every bed, mark in mark_minutes {
+    if mark is some(on_mark) and result.wait_minutes > on_mark {
+      water_in = result.wait_minutes + bog.drives[start][bed] + bog.beds[bed].pump_minutes
+      holds_out(water_in, findings[bed], bog.beds[bed].limit, bog, now)
+    }
   }
 
   outlooks = List.filled_by(findings.size, bed => match findings[bed] {
@@ -260,6 +260,7 @@ pub fn judge(
   decide(bog, start, outlooks, mark_minutes)
 }
 
+// Does the part of `judge` that needs no readings. Its claims are explained there.
 fn decide(bog: Farm, start: Size, outlooks: [Outlook], mark_minutes: [Size?]) -> Verdict {
   require outlooks.size == bog.beds.size, mark_minutes.size == bog.beds.size, start <= bog.home()
   spec look_ahead = bog.caution.look_ahead_minutes
