@@ -1,25 +1,51 @@
 # Bog Frost Bedside Check
 
-A UDP server that tells a bedside pager which cranberry bed will reach its frost limit first, and
-how long the watcher can safely wait. For each request it reads the latest logger files, projects
-each bed's cooling, and works backward through the drives and the pumps' starting times.
+On a cold night, a cranberry grower has to start each bed's sprinklers before its buds freeze. This
+server tells her how long she can safely stay in bed. Her pager asks it over UDP, and it reads the
+files that the beds' temperature loggers write, projects each bed's cooling, and works backward
+through the drives and the pumps' starting times. Its reply, the *verdict*, names the beds at risk,
+the order to visit them in, and when she should leave.
+
+Before you rely on it, read its [Limits](#limits).
+
+## Words used here
+
+- A bed's *limit* is the lowest temperature that its growth stage can bear.
+- A reading is *stale* once it's over 20 minutes old. It's *fresh* if it's neither stale nor dated
+  over two minutes ahead.
+- A bed's *low* is the coldest of its fresh readings. A *frost* is a fresh reading at or below its
+  limit.
+- A *stop* is a bed at risk, which she has to visit, and the *route* is the stops in visiting order.
+  A stop is *in time* if its water would be on by the time that it reaches its limit, and *late* if
+  not. It's *unknown* if its cooling can't be projected, as when its readings are stale.
+- A bed is *safe* if it can be left for the *look-ahead*, which is eight hours, and she can still
+  reach it in time after the route.
+- A bed is *watered* while it has a *mark*, which is her word that she has seen its water running.
+- A *round* is the order in which she likes to drive the beds, if she has one.
+
+She can change the 20 minutes and the eight hours in [farm.json](#the-files).
 
 ## Try it
 
-This builds the server, makes up some readings with GNU `date`, and asks for a verdict from bash.
+Run this in bash, from the top of the project. It builds the server, makes up two readings for each
+of three beds with GNU `date`, and asks for a verdict.
 
 ```sh
 stet build
-mkdir -p tmp/bog && cp example/farm.json tmp/bog/
-log() { mkdir -p tmp/bog/loggers/$1; echo "$(date -u -d "$2 min ago" +%FT%TZ),$3" >> tmp/bog/loggers/$1/tonight.csv; }
-log north 30 35.5; log north 0 33.5; log east 30 36; log east 0 33.9; log pond 30 36; log pond 0 36
+mkdir -p tmp/bog/loggers/{north,east,pond} && cp example/farm.json tmp/bog/
+now=$(date -u +%FT%TZ); before=$(date -u -d "$now 30 minutes ago" +%FT%TZ)
+log() { printf '%s\n' "$before,$2" "$now,$3" > tmp/bog/loggers/$1/tonight.csv; }
+log north 35.5 33.5; log east 36 33.9; log pond 36 36
 
 key=$(od -An -N16 -tx1 /dev/urandom | tr -d ' ')
 PAGER_KEYS=bedside:$key tmp/main --listen 127.0.0.1:7700 --farm tmp/bog &
 sleep 1
-exec 3<>/dev/udp/127.0.0.1/7700; echo "CHECK 17 $key" >&3; timeout 1 cat <&3
-kill $!
+(echo "CHECK 17 $key" >&3; timeout 1 cat <&3) 3<>/dev/udp/127.0.0.1/7700
+kill $!; wait $!
 ```
+
+After the server says that it's listening, you'll see this verdict, with your own date and times.
+
 ```
 VERDICT 17 2027-05-12T07:00:01Z
 LEAVE in 35 min at 2027-05-12T07:35:01Z
@@ -30,7 +56,11 @@ STOP 1 north in time, water in 50 min, limit 29.5F in 59 min, now 33.5F
 STOP 2 east in time, water in 62 min, limit 29.5F in 62 min, now 33.9F
 SAFE pond
 ```
-North alone could wait 44 minutes, but east has to wait for north's pump.
+
+She should leave in 35 minutes. North alone could wait 44, but east has to wait for north's pump.
+
+For a real farm, give `--farm` a folder with [your own files](#the-files), give `--listen` an address
+that the pager can reach, and put the same key in the pager.
 
 ## The protocol
 
@@ -38,9 +68,9 @@ The pager sends one of these in a datagram, and gets a verdict back in another.
 
 | Request | Meaning |
 |-|-|
-| `CHECK TAG KEY [PLACE]` | Just asks. |
+| `CHECK TAG KEY [PLACE]` | This just asks for a verdict. |
 | `ON TAG KEY BED [PLACE]` | She has just seen BED's water running. This puts a [mark](#marks) on the bed, in place of any earlier one. |
-| `OFF TAG KEY BED [PLACE]` | Ends the bed's mark, if it has one. |
+| `OFF TAG KEY BED [PLACE]` | This ends the bed's mark, if it has one. |
 
 TAG is the pager's own choice of up to 32 letters, digits, dashes or underscores, and should be new
 each time. KEY is one of those in `PAGER_KEYS`, which holds `NAME:KEY` pairs separated by commas.
@@ -57,25 +87,26 @@ verdict only knows how the beds have cooled so far.
 | Line | Meaning |
 |-|-|
 | `VERDICT TAG TIME` | Every "in N min" counts from this time, which is in UTC. |
-| `LEAVE now`, `LEAVE in N min at TIME` or `SLEEP N min until TIME` | The latest leaving time. `SLEEP` means that every bed is safe. |
-| `FIRST BED in N min` | The first to reach its limit, of the beds that can be projected and aren't watered, wherever it comes in the route. It's left out if there are none. |
-| `LATE N` | How many of the stops will pass their limits before their water is on. |
-| `UNKNOWN N` | How many can't be projected, as when their readings are stale. Any at all means `LEAVE now`. |
-| `STOP N BED …` | A bed at risk, in visiting order. It's `in time`, `LATE`, or `UNKNOWN` with the reason. `now` is its newest reading, and a colder low follows that, as in `now 45F, low 27F`. |
-| `WATERED BED, look again in N min, …` | A bed with a mark, in the farm's order. `LATE` and `UNKNOWN` leave it out. It ends as its `STOP` line would, with `now` and any low, or with the reason. |
-| `SAFE BED …` | The other beds, if there are any. |
+| `LEAVE now`, `LEAVE in N min at TIME` or `SLEEP N min until TIME` | This is the latest that she can leave. `SLEEP` means that every bed is safe. |
+| `FIRST BED in N min` | This bed is the first to reach its limit, of the beds that can be projected and aren't watered, wherever it comes in the route. It's left out if there are none. |
+| `LATE N` | This many of the stops will pass their limits before their water is on. |
+| `UNKNOWN N` | This many of the stops are unknown. If there are any, she's told to `LEAVE now`. |
+| `STOP N BED …` | Each stop has one of these lines, in visiting order. It's `in time`, `LATE`, or `UNKNOWN` with the reason. `now` is its newest reading, and a colder low follows that, as in `now 45F, low 27F`. |
+| `WATERED BED, look again in N min, …` | Each watered bed has one of these lines, in the farm's order. `LATE` and `UNKNOWN` leave it out. It ends as its `STOP` line would, with `now` and any low, or with the reason. |
+| `SAFE BED …` | These beds are safe. The line is left out if none is. |
 
-If farm.json can't be used, the reply is `ERROR TAG TIME`, `LEAVE now` and `WHY …`. So it is if the
-farm lacks BED or PLACE, with `WHY no bed named NAME`, which names BED if both are wrong. After an
-`ERROR`, an `ON` has changed nothing, but an `OFF` has still ended its mark.
+If farm.json can't be used, the reply is `ERROR TAG TIME`, `LEAVE now` and `WHY …`. The reply is
+also an `ERROR` if the farm lacks BED or PLACE. It then says `WHY no bed named NAME`, and names BED if
+both are wrong. After an `ERROR`, an `ON` has changed nothing, but an `OFF` has still ended its
+mark.
 
 ## Marks
 
-A bed with a mark is *watered*, and is neither a stop nor safe. All pagers share the marks, and a
-restart forgets them. A mark is dated at its reply's time. It ends for good with an `OFF`, once
-`trust_minutes` have passed, or when a verdict finds a fresh reading at or below the bed's limit
-that's dated `settle_minutes` or more after it. An unreadable file or a bad last line yields no
-readings for that.
+A watered bed is neither a stop nor safe. All pagers share the marks, and a restart forgets them. A
+mark is dated at its reply's time, and goes by two settings in [farm.json](#the-files). It ends for
+good with an `OFF`, once `trust_minutes` have passed, or when a verdict finds a frost that's dated
+`settle_minutes` or more after it. No frost is found while the bed has an unreadable file or a bad
+last line.
 
 If the server's clock has gone back overall since a mark was made, the mark's date goes back as far,
 to the nearest second. So the mark lasts no longer, and nor does the time for its water to settle.
@@ -114,18 +145,20 @@ farm's beds, or names one twice, farm.json can't be used. `home` isn't a bed.
 
 ## The files
 
+FOLDER is the folder that `--farm` names.
+
 **FOLDER/farm.json** is like [example/farm.json](example/farm.json), and an edit counts from the next
 request. `stages` gives the temperature in °F that each growth stage can bear. The example's numbers
 are only examples, and the server adds no margin to yours. There can be 200 `beds`, whose names are
 spelled as tags are. `roads` run both ways, and have to join every bed to `home`. A
 [`round`](#a-round) is optional. So is `caution`, and the example shows its defaults:
 
-- `stale_minutes`: a reading is stale once it's older than this. A bed is unknown if its newest is.
-- `min_fall_per_hour`: every bed is taken to cool at least this fast, even if it's steady or warming.
-- `look_ahead_minutes`: a bed is safe if she could wait this long, drive the route, go on to it and
-  still be in time. That's the route without a round, and a round can make more stops.
-- `trust_minutes`, from 1 to 240: how long a mark lasts.
-- `settle_minutes`, from 1 to 60: how long the water has to lift a marked bed above its limit.
+- A reading is stale once it's older than `stale_minutes`. A bed is unknown if its newest is.
+- Every bed is taken to cool by at least `min_fall_per_hour`, even if it's steady or warming.
+- A bed is safe if she could wait for `look_ahead_minutes`, drive the route, go on to it and still be
+  in time. That's the route without a round, and a round can make more stops.
+- A mark lasts for `trust_minutes`, which can be from 1 to 240.
+- The water has `settle_minutes`, from 1 to 60, to lift a marked bed above its limit.
 
 **FOLDER/loggers/BED/\*.csv** hold a bed's readings, oldest first, in lines such as
 `2027-05-12T03:00:00-04:00,33.5`. That's an RFC 3339 time and a temperature in °F. A file's first
@@ -133,10 +166,10 @@ line may be a header of two names, whose first word is `time` or `timestamp`. Th
 to sort from oldest to newest, as dates do and `log9`, `log10` don't. **Keep just one probe's
 readings in a bed's folder, and no other .csv files,** since a second probe isn't always noticed.
 
-A bed's *low* is the coldest of its readings that aren't stale at the reply's time. The bed is taken
-to have been at its low when its newest reading was taken, and to cool at the steepest fall to that
-newest reading from any that's 10 to 60 minutes older. If its low is above its limit, it's unknown
-unless one of those is at least 30 minutes older, so a logger that has just started wakes her.
+A bed is taken to have been at its low when its newest reading was taken, and to cool at the steepest
+fall to that newest reading from any that's 10 to 60 minutes older. If its low is above its limit,
+it's unknown unless one of those is at least 30 minutes older, so a logger that has just started
+wakes her. Only a bed's last 256 KiB are read, and its hour is *cut short* if they don't cover it.
 
 ## Limits
 
@@ -169,9 +202,23 @@ These can delay a reply, or lose it.
 
 ## What's proved, and what's only tested
 
-The rules below are proved for any farm, files and time. They go by the readings that were found, and
-[Limits](#limits) says when those can mislead. A reading is *fresh* if it's neither stale nor dated
-over two minutes ahead.
+A rule that's *proved* has been checked by the compiler for every farm, every set of files and every
+time of night. One that's *only tested* has been tried on many examples.
+
+In short, these things are proved of the beds that she hasn't marked as watered:
+
+- A bed with stale readings or a frost is never called safe, and she's told to leave now.
+- If she's told to wait, she can still reach every bed in time, so long as each keeps cooling as it
+  has been. That allows for every drive and every pump on the way.
+- If she can't reach them all in time, the reply says exactly how many are late. Unknown beds are
+  counted separately.
+
+The proofs go by the readings that were found, and [Limits](#limits) says when those can mislead.
+Picking the right files, understanding their lines and most of farm.json, and getting a reply to the
+pager at all are only tested.
+
+The rest of this page gives the details for each step of a request. To check them yourself, run
+`stet prove --thorough` and then `stet test --thorough --scripts`.
 
 **From the files to the readings**
 
@@ -181,8 +228,8 @@ over two minutes ahead.
 - A bed is never called safe if a file that's opened can't be read. Nor is it if its last whole line,
   skipping blank ones, is neither a reading nor a header at the top of its file.
 
-Only tested: which files are read and in what order, noticing that the 256 KiB didn't cover the hour,
-what counts as a reading or a header, and whether an unfinished line looks like the start of one.
+It's only tested which files are read and in what order, when an hour is found to be cut short, what
+counts as a reading or a header, and whether an unfinished line looks like the start of one.
 
 **From the readings to the verdict**
 
@@ -221,9 +268,9 @@ The rest are about beds with no mark.
 - The drives are the quickest that the roads allow, provided that no road takes 0 minutes.
 - Working out the verdict always ends.
 
-Only tested: that a round makes no more stops than [A round](#a-round) says, the order of beds with
-the same whole minutes, roads of 0 minutes, and handing the verdict her PLACE, the table of drives
-and each bed's own readings.
+It's only tested that a round makes no more stops than [A round](#a-round) says. So are the order of
+beds with the same whole minutes, roads of 0 minutes, and handing the verdict her PLACE, the table of
+drives and each bed's own readings.
 
 **From the requests to the marks**
 
@@ -238,9 +285,9 @@ and each bed's own readings.
   set. That clock stops while the machine sleeps.
 - A mark's minutes are the whole minutes left on it, and it has none once it has ended.
 
-Only tested: that 10,000 strays a second lose no request, reading a request's words and passing it on
-to be answered, and matching each mark with the right bed. That's both checking it against that bed's
-own frosts, and handing it to the verdict as that bed's.
+It's only tested that 10,000 stray datagrams a second lose no request. So are reading a request's
+words, passing it on to be answered, and matching each mark with the right bed. That's both checking
+it against that bed's own frosts, and handing it to the verdict as that bed's.
 
 **From the verdict to the pager**
 
@@ -253,8 +300,8 @@ own frosts, and handing it to the verdict as that bed's.
 - A `STOP` or `WATERED` line ends with the low exactly when that's colder than the newest reading.
 - She's never told to `SLEEP` while a bed is watered.
 
-Only tested: that a good request gets a reply at all, and a verdict rather than an `ERROR`; and the
-spelling of times and temperatures.
+It's only tested that a good request gets a reply at all, and a verdict rather than an `ERROR`. So is
+the spelling of times and temperatures.
 
 **Everything else**
 
