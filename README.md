@@ -19,7 +19,7 @@ Before you rely on it, read its [Limits](#limits).
   A stop is *in time* if its water would be on by the time that it reaches its limit, and *late* if
   not. It's *unknown* if its cooling can't be projected, as when its readings are stale.
 - A bed is *safe* if it can be left for the *look-ahead*, which is eight hours, and she can still
-  reach it in time after the route.
+  reach it in time after the route. A slow [round](#a-round) can make it a stop all the same.
 - A bed is *watered* while it has a *mark*, which is her word that she has seen its water running.
 - A *round* is the order in which she likes to drive the beds, if she has one.
 
@@ -207,15 +207,16 @@ time of night. One that's *only tested* has been tried on many examples.
 
 In short, these things are proved of the beds that she hasn't marked as watered:
 
-- A bed with stale readings or a frost is never called safe, and she's told to leave now.
+- A bed that has a frost, or whose newest reading is stale, is never called safe, and she's told to
+  leave now.
 - If she's told to wait, she can still reach every bed in time, so long as each keeps cooling as it
   has been. That allows for every drive and every pump on the way.
 - If she can't reach them all in time, the reply says exactly how many are late. Unknown beds are
   counted separately.
 
 The proofs go by the readings that were found, and [Limits](#limits) says when those can mislead.
-Picking the right files, understanding their lines and most of farm.json, and getting a reply to the
-pager at all are only tested.
+Finding each bed's readings, understanding most of farm.json, and getting a reply to the pager at all
+are only tested.
 
 The rest of this page gives the details for each step of a request. To check them yourself, run
 `stet prove --thorough` and then `stet test --thorough --scripts`.
